@@ -1,6 +1,33 @@
 import time { Date }
+import ./diary { Diary, Terms }
+import ./entry { Entry, Payment, Spread, Turn }
+import ./money { Amount, Balance }
+import ./schedule { Rhythm, Schedule }
+
+pub const first_pay = Turn { id: 0, number: 0 }
+pub const march_rent = Turn { id: 1, number: 0 }
 
 // The tests are set in March 2027, which begins on a Monday.
 pub fn march(day: Int) -> Date { date("2027-03-01").plus_days(day - 1) else panic("too far") }
 
 pub fn date(text: Str) -> Date { Date.parse(text) else panic("that isn't a date") }
+
+pub fn terms(name: Str, amount: Amount, start: Date, rhythm: Rhythm = :monthly) -> Terms {
+  Terms { name, amount, schedule: Schedule { start, rhythm } }
+}
+
+// On March 1 there are ten days to payday, and $500 of rent is due. From $800, that's $30 a day.
+pub fn simple_diary(balance: Balance = 800_00) -> Diary {
+  var diary = Diary(balance, march(1))
+  diary.apply(:add(:payday, terms("Paycheck", 1000_00, march(11), rhythm: :fortnightly)))
+  diary.apply(:add(:bill, terms("Rent", 500_00, march(5))))
+  diary
+}
+
+pub fn purchase(note: Str, amount: Amount, day: Date, days: Spread = 1) -> Entry {
+  Entry { day, note, amount, kind: :purchase(days) }
+}
+
+pub fn rent_payment(amount: Amount, settles: Bool = true) -> Entry {
+  Entry { day: march(1), note: "Rent", amount, kind: :bill(Payment { turn: march_rent, settles }) }
+}

@@ -1,0 +1,122 @@
+// All that the page keeps. Diary.apply is the only way to change one.
+import json { Json }
+import time { Date }
+import ./entry { Entry, Turn }
+import ./money { Amount, Balance, Currency }
+import ./regular { Regular }
+import ./schedule { Schedule }
+
+pub type Side = bill | payday
+
+// What a person says about a bill or a payday.
+pub data Terms { name: Text, amount: Amount, schedule: Schedule }
+
+pub type Change =
+  | record(Entry)
+  | correct(id: Int, entry: Entry)
+  | erase(id: Int)
+  | add(side: Side, terms: Terms)
+  | revise(side: Side, id: Int, terms: Terms)
+  | remove(side: Side, id: Int)
+  | recount(balance: Balance, day: Date)
+  | set_currency(Currency)
+
+pub table Refusal | message: Str {
+  already_settled | "That one is already in your diary, so it wasn't counted again."
+  gone            | "That's no longer in your diary."
+}
+
+pub type Diary {
+  // The balance that was last given, and when.
+  pub readonly balance: Balance,
+  pub readonly balance_day: Date,
+  pub readonly currency: Currency,
+  pub readonly entries: Map<Int, Entry> = Map(),
+  pub readonly bills: Map<Int, Regular> = Map(),
+  pub readonly paydays: Map<Int, Regular> = Map(),
+  next_id: Int = 0,
+}
+  claim every id, _ in @entries { id < @next_id }
+  claim every id, _ in @bills { id < @next_id }
+  claim every id, _ in @paydays { id < @next_id }
+
+pub Diary is Json
+
+pub fn Diary.new(balance: Balance, day: Date, currency: Currency = :usd) -> Diary {
+  claim result.bills.is_empty()
+
+  Diary { balance, balance_day: day, currency }
+}
+
+pub fn Diary.money_left(self) -> Int {
+  @balance + @entries.values().sum(entry => entry.effect_on_balance())
+}
+
+pub fn Diary.regulars(self, side: Side) -> read Map<Int, Regular> {
+  if side == :bill { @bills } else { @paydays }
+}
+
+pub fn Diary.apply(edit self, change: Change) fails Refusal {
+  claim if fails { identical(self, old self) }
+
+  // A bill appears only when it's added by name. No run of purchases can make one.
+  claim change is :add(:bill, _) or every id, _ in @bills { (old @bills).has(id) }
+
+  // An entry is refused just when it's for a turn that has been settled.
+  claim if change is :record(entry) {
+    fails == (entry.turn() is some(turn) and any _, other in old @entries { other.settles(turn) })
+  }
+
+  // Nor can some other entry be corrected into a payment for such a turn.
+  claim if succeeds and change is :correct(id, entry) and entry.turn() is some(turn) {
+    (old @entries).get(id)?.turn() == turn
+      or every _, other in old @entries { not other.settles(turn) }
+  }
+
+  match change {
+    :record(entry) => {
+      if @is_repeat(entry) { fail Refusal.already_settled }
+      @entries[@next_id] = entry
+      @next_id += 1
+    }
+    :correct(id, entry) => {
+      before = @entries.get(id) else fail Refusal.gone
+      if entry.turn() != before.turn() and @is_repeat(entry) { fail Refusal.already_settled }
+      @entries[id] = entry
+    }
+    :erase(id) => @entries.retain((other, _) => other != id)
+    :add(side, terms) => @add(side, terms)
+    :revise(side, id, terms) => @revise(side, id, terms)
+    :remove(:bill, id) => @bills.retain((other, _) => other != id)
+    :remove(:payday, id) => @paydays.retain((other, _) => other != id)
+    :recount(balance, day) => @recount(balance, day)
+    :set_currency(currency) => @currency = currency
+  }
+}
+
+fn Diary.is_repeat(self, entry: Entry) -> Bool {
+  turn = entry.turn() else return false
+  @entries.any((_, other) => other.settles(turn))
+}
+
+fn Diary.add(edit self, side: Side, terms: Terms) {
+  regular = Regular { name: terms.name, amount: terms.amount, schedule: terms.schedule }
+  if side == :bill { @bills[@next_id] = regular } else { @paydays[@next_id] = regular }
+  @next_id += 1
+}
+
+// A new schedule takes over from the first open turn, so it can't bring back one that was settled.
+fn Diary.revise(edit self, side: Side, id: Int, terms: Terms) {
+  var regular: Regular = @regulars(side).get(id) else fail Refusal.gone
+  if terms.schedule != regular.schedule {
+    regular.first_turn = u32(regular.first_open_turn(id, @entries.values()).number)
+  }
+
+  (regular.name, regular.amount, regular.schedule) = (terms.name, terms.amount, terms.schedule)
+  if side == :bill { @bills[id] = regular } else { @paydays[id] = regular }
+}
+
+fn Diary.recount(edit self, balance: Balance, day: Date) {
+  (@balance, @balance_day) = (balance, day)
+  for _, edit entry in @entries { entry.is_in_balance = true }
+}

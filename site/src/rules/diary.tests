@@ -1,0 +1,72 @@
+import ./helpers { date, march, march_rent, purchase, rent_payment, simple_diary, terms }
+
+fn next_rent(diary: Diary) -> Text {
+  rent = diary.bills.get(march_rent.id) else return "no bill"
+  due = rent.next_due(march_rent.id, diary.entries.values()) else return "nothing due"
+  "{due.amount} on {due.day}"
+}
+
+test "the money left follows what's spent and what comes in" {
+  var diary = simple_diary()
+  diary.apply(:record(purchase("coffee", 4_50, march(1))))
+  diary.apply(:record(purchase("groceries", 70_00, march(1), days: 7)))
+  diary.apply(:record(Entry { day: march(1), note: "gift", amount: 20_00, kind: :income }))
+  expect diary.money_left() == 745_50
+}
+
+test "a new balance includes all that came before it" {
+  var diary = simple_diary()
+  diary.apply(:record(purchase("coffee", 4_50, march(1))))
+  diary.apply(:recount(700_00, march(2)))
+  expect diary.money_left() == 700_00
+  diary.apply(:erase(2))
+  diary.apply(:record(purchase("lunch", 10_00, march(2))))
+  expect diary.money_left() == 690_00
+}
+
+test "a bill can't be paid twice" {
+  var diary = simple_diary()
+  diary.apply(:record(rent_payment(500_00)))
+  expect diary.apply(:record(rent_payment(500_00))) fails Refusal.already_settled
+  diary.apply(:record(purchase("coffee", 4_50, march(1))))
+  expect diary.apply(:correct(3, rent_payment(500_00))) fails Refusal.already_settled
+  expect diary.money_left() == 295_50
+}
+
+test "deleting a payment brings its bill back" {
+  var diary = simple_diary()
+  diary.apply(:record(rent_payment(500_00)))
+  expect next_rent(diary) == "50000 on 2027-04-05"
+  diary.apply(:erase(2))
+  expect next_rent(diary) == "50000 on 2027-03-05"
+}
+
+test "a part payment leaves the rest owing" {
+  var diary = simple_diary()
+  diary.apply(:record(rent_payment(200_00, settles: false)))
+  expect next_rent(diary) == "30000 on 2027-03-05"
+}
+
+test "a part payment can still be corrected once its bill is settled" {
+  var diary = simple_diary()
+  diary.apply(:record(rent_payment(200_00, settles: false)))
+  diary.apply(:record(rent_payment(300_00)))
+  diary.apply(:correct(2, rent_payment(210_00, settles: false)))
+  expect diary.money_left() == 290_00
+}
+
+test "a paid bill stays paid when its date or its amount is changed" {
+  var diary = simple_diary()
+  diary.apply(:record(rent_payment(500_00)))
+  diary.apply(:revise(:bill, 1, terms("Rent", 550_00, march(5))))
+  expect next_rent(diary) == "55000 on 2027-04-05"
+  diary.apply(:revise(:bill, 1, terms("Rent", 550_00, date("2027-04-01"))))
+  expect next_rent(diary) == "55000 on 2027-04-01"
+}
+
+test "what has been deleted can't be changed" {
+  var diary = simple_diary()
+  diary.apply(:remove(:bill, 1))
+  expect diary.apply(:revise(:bill, 1, terms("Rent", 1, march(5)))) fails Refusal.gone
+  expect diary.apply(:correct(7, purchase("tea", 1, march(1)))) fails Refusal.gone
+}
