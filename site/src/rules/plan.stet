@@ -1,0 +1,108 @@
+// Works out where all the money that's left goes, from today until payday.
+import time { Date }
+import ./diary { Diary }
+import ./entry { Entry }
+import ./regular { Due, calendar, still_open, total }
+import ./schedule { shifted }
+import ./sharing { share_out }
+
+const days_without_payday = 30
+pub const days_to_find_payday = 400
+
+// Looking a month past payday takes in every monthly bill.
+const days_past_payday = 31
+
+pub type Plan {
+  pub readonly today: Date,
+  pub readonly payday: Date?,
+  pub readonly money_left: Int,
+  // These are the unpaid bills that are due before payday, or overdue.
+  pub readonly bills: List<Due>,
+  // These are the parts of later bills that the expected pay won't cover.
+  pub readonly later_bills: List<Due>,
+  // These two have an item for each day before payday, beginning with today.
+  pub readonly used: List<Int>,
+  pub readonly allowances: List<Int>,
+  pub readonly shortfall: Int,
+}
+  // The allowances and the reserved bills add up to the money left, apart from the shortfall.
+  claim @allowances.sum()
+      + @bills.sum(due => due.amount)
+      + @later_bills.sum(due => due.amount)
+      - @shortfall
+    == @money_left
+  claim @allowances.size == @used.size and @used.size > 0
+  claim @shortfall >= 0 and every allowance in @allowances { allowance >= 0 }
+  // Nobody is told to spend a cent while the bills can't be met.
+  claim @shortfall == 0 or @allowances.sum() == 0
+
+pub fn Plan.new(diary: Diary, today: Date) -> Plan {
+  claim result.money_left == diary.money_left()
+
+  entries = diary.entries.values()
+  pay = expected_pay(diary, today)
+  payday = pay.map(due => due.day).min()
+  end = payday else shifted(today, days_without_payday)
+
+  turns = calendar(diary.bills, shifted(end, days_past_payday))
+  bills = still_open(turns.filter(due => due.day < end), entries)
+  later_bills = uncovered(still_open(turns.filter(due => due.day >= end), entries), pay)
+
+  money_left = diary.money_left()
+  free = money_left - total(bills) - total(later_bills)
+  used = used_by_day(entries, today, end)
+  allowances = share_out(max(0, free), used)
+  Plan {
+    today,
+    payday,
+    money_left,
+    bills,
+    later_bills,
+    used,
+    allowances,
+    shortfall: max(0, 0 - free),
+  }
+}
+
+pub fn Plan.left_today(self) -> Int { @allowances[0] }
+
+pub fn Plan.left_after_today(self) -> Int { @allowances[1..].sum() }
+
+pub fn Plan.reserved(self) -> Int { total(@bills) + total(@later_bills) }
+
+pub fn Plan.days(self) -> Int { @allowances.size }
+
+// Returns how far today's spending has gone past the share that it would have had.
+pub fn Plan.overspent(self) -> Int {
+  if @left_today() > 0 { return 0 }
+  this_morning = max(0, @money_left - @reserved() + @used[0])
+  @used[0] - share_out(this_morning, [0] + @used[1..])[0]
+}
+
+// Lists the pay that should have come by now. It isn't money until it has been confirmed.
+pub fn awaited_pay(diary: Diary, today: Date) -> List<Due> {
+  turns = calendar(diary.paydays, shifted(today, 1))
+  still_open(turns, diary.entries.values()).sorted_by(due => due.day)
+}
+
+fn expected_pay(diary: Diary, today: Date) -> List<Due> {
+  turns = calendar(diary.paydays, shifted(today, days_to_find_payday))
+  still_open(turns.filter(due => due.day > today), diary.entries.values())
+}
+
+// Without this, a small wage on Friday would free the money that's needed for Monday's rent.
+fn uncovered(bills: [Due], pay: [Due]) -> List<Due> {
+  var parts = List<Due>(), pay_spent = 0
+  for bill in bills.sorted_by(due => due.day) {
+    pay_left = total(pay.filter(due => due.day <= bill.day)) - pay_spent
+    covered = min(bill.amount, pay_left)
+    pay_spent += covered
+    if covered < bill.amount { parts.push(Due { ..bill, amount: bill.amount - covered }) }
+  }
+
+  parts
+}
+
+fn used_by_day(entries: [Entry], today: Date, end: Date) -> List<Int> {
+  today.through(shifted(end, -1)).map(day => entries.sum(entry => entry.counted_on(day)))
+}
