@@ -38,7 +38,7 @@ pub type Diary {
 }
   claim every id, _ in @entries { id < @next_id }
   claim every id, _ in @bills { id < @next_id }
-  claim every id, _ in @paydays { id < @next_id }
+  claim every id, _ in @paydays { id < @next_id and not @bills.has(id) }
 
 pub Diary is Json
 

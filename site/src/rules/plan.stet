@@ -2,9 +2,11 @@
 import time { Date }
 import ./diary { Diary }
 import ./entry { Entry }
-import ./regular { Due, calendar, still_open, total }
+import ./regular { Due, calendar, has_no_repeats, open_part, still_open, total }
 import ./schedule { shifted }
 import ./sharing { share_out }
+
+part paying
 
 const days_without_payday = 30
 pub const days_to_find_payday = 400
@@ -36,32 +38,20 @@ pub type Plan {
   // Nobody is told to spend a cent while the bills can't be met.
   claim @shortfall == 0 or @allowances.sum() == 0
 
+// All that a plan needs to know from a diary. `end` is the first day that it doesn't cover.
+data Facts {
+  today: Date,
+  end: Date,
+  money_left: Int,
+  pay: List<Due>,
+  unpaid: List<Due>,
+  used: List<Int>,
+}
+
 pub fn Plan.new(diary: Diary, today: Date) -> Plan {
   claim result.money_left == diary.money_left()
 
-  entries = diary.entries.values()
-  pay = expected_pay(diary, today)
-  payday = pay.map(due => due.day).min()
-  end = payday else shifted(today, days_without_payday)
-
-  turns = calendar(diary.bills, shifted(end, days_past_payday))
-  bills = still_open(turns.filter(due => due.day < end), entries)
-  later_bills = uncovered(still_open(turns.filter(due => due.day >= end), entries), pay)
-
-  money_left = diary.money_left()
-  free = money_left - total(bills) - total(later_bills)
-  used = used_by_day(entries, today, end)
-  allowances = share_out(max(0, free), used)
-  Plan {
-    today,
-    payday,
-    money_left,
-    bills,
-    later_bills,
-    used,
-    allowances,
-    shortfall: max(0, 0 - free),
-  }
+  divide(gather(diary, today))
 }
 
 pub fn Plan.left_today(self) -> Int { @allowances[0] }
@@ -81,13 +71,58 @@ pub fn Plan.overspent(self) -> Int {
 
 // Lists the pay that should have come by now. It isn't money until it has been confirmed.
 pub fn awaited_pay(diary: Diary, today: Date) -> List<Due> {
-  turns = calendar(diary.paydays, shifted(today, 1))
-  still_open(turns, diary.entries.values()).sorted_by(due => due.day)
+  unreceived_pay(diary, shifted(today, 1)).sorted_by(due => due.day)
 }
 
+fn gather(diary: Diary, today: Date) -> Facts {
+  claim has_no_repeats(result.unpaid)
+
+  pay = expected_pay(diary, today)
+  end = first_day(pay) else shifted(today, days_without_payday)
+  Facts {
+    today,
+    end,
+    money_left: diary.money_left(),
+    pay,
+    unpaid: unpaid_bills(diary, shifted(end, days_past_payday)),
+    used: used_by_day(diary.entries.values(), today.through(shifted(end, -1))),
+  }
+}
+
+fn divide(facts: Facts) -> Plan {
+  bills = facts.unpaid.filter(due => due.is_before(facts.end))
+  later_bills = uncovered(facts.unpaid.filter(due => not due.is_before(facts.end)), facts.pay)
+  free = facts.money_left - total(bills) - total(later_bills)
+  Plan {
+    today: facts.today,
+    payday: first_day(facts.pay),
+    money_left: facts.money_left,
+    bills,
+    later_bills,
+    used: facts.used,
+    allowances: share_out(max(0, free), facts.used),
+    shortfall: max(0, 0 - free),
+  }
+}
+
+fn first_day(dues: [Due]) -> Date? { dues.map(due => due.day).min() }
+
 fn expected_pay(diary: Diary, today: Date) -> List<Due> {
-  turns = calendar(diary.paydays, shifted(today, days_to_find_payday))
-  still_open(turns.filter(due => due.day > today), diary.entries.values())
+  unreceived_pay(diary, shifted(today, days_to_find_payday)).filter(due => due.day > today)
+}
+
+fn unreceived_pay(diary: Diary, end: Date) -> List<Due> {
+  claim result == open_part(calendar(diary.paydays, end), diary.entries.values())
+
+  still_open(calendar(diary.paydays, end), diary.entries.values())
+}
+
+fn unpaid_bills(diary: Diary, end: Date) -> List<Due> {
+  claim result == open_part(calendar(diary.bills, end), diary.entries.values())
+  claim has_no_repeats(result)
+
+  proof open_turns_are_listed(calendar(diary.bills, end), diary.entries.values())
+  still_open(calendar(diary.bills, end), diary.entries.values())
 }
 
 // Without this, a small wage on Friday would free the money that's needed for Monday's rent.
@@ -103,6 +138,13 @@ fn uncovered(bills: [Due], pay: [Due]) -> List<Due> {
   parts
 }
 
-fn used_by_day(entries: [Entry], today: Date, end: Date) -> List<Int> {
-  today.through(shifted(end, -1)).map(day => entries.sum(entry => entry.counted_on(day)))
+fn used_by_day(entries: [Entry], days: [Date]) -> List<Int> {
+  claim result == charges(entries, days)
+
+  days.map(day => entries.sum(entry => entry.counted_on(day)))
+}
+
+// This is used_by_day for the proofs, whose numbers have no limit.
+spec fn charges(entries: [Entry], days: [Date]) -> [Int] {
+  days.map(day => entries.sum(entry => entry.counted_on(day)))
 }
