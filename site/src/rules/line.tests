@@ -1,0 +1,73 @@
+import ./helpers { date, march }
+import ./money { plain }
+
+// Today is Wednesday, March 10.
+fn jot(text: Str) -> Line { read_line(text, march(10)) }
+
+test "the amount can be anywhere in the line" {
+  line = jot(each("coffee 4.50", "$4.50 coffee", "a coffee for 4,50", "Spent 4.5 on coffee."))
+  expect line
+    == Line { note: "Coffee", amount: 4_50, day: march(10), spread: none, is_income: false }
+}
+
+test "a line may lack its amount or its note" {
+  expect jot("a coffee yesterday").amount is none
+  expect jot("12").note == ""
+}
+
+test "a day can be named in many ways" {
+  expect jot(each("tea 2 today", "tea 2 wednesday", "this morning tea 2")).day == march(10)
+  expect jot(each("tea 2 Yesterday", "tea yesterday, 2", "tea 2 last night")).day == march(9)
+  expect jot(each("tea 2 fri", "tea 2 on friday", "tea 2 last friday", "tea 2 five days ago")).day
+    == march(5)
+  expect jot(each("tea 2 last wed", "tea 2 a week ago", "tea 2 2027-03-03")).day == march(3)
+  expect jot("tea 2 dec 30").day == date("2026-12-30")
+}
+
+test "the number in a date isn't the amount" {
+  line =
+    jot(each("tea 2 mar 4", "tea 2 on March 4th", "tea 2 4 march", "4 mar tea 2", "mar 4 tea 2"))
+  expect line.note == "Tea" and line.amount == 2_00 and line.day == march(4)
+}
+
+test "a day that hasn't come is refused" {
+  expect jot(
+    each("tea 2 tomorrow", "tea 2 mar 11", "tea 2 next wed", "tea 2 9999-01-01")
+  ) fails Problem.not_yet
+  expect jot("tea 2 9999999 days ago") fails Problem.bad_day
+}
+
+test "a purchase can be spread" {
+  line = jot(each("food 84 over a week", "food for the week 84", "food 84 across 7 days"))
+  expect line.note == "Food" and line.amount == 84_00 and line.spread == 7
+  expect jot("food 84 yesterday over two weeks").spread == 14
+  expect jot(each("food 84 over 0 days", "food 84 over 367 days")) fails Problem.bad_spread
+}
+
+test "other numbers and words stay in the note" {
+  expect jot("2 coffees 9").note == "2 coffees"
+  expect jot("bus 42 2.75").note == "Bus 42"
+  expect jot("sun cream 8").note == "Sun cream"
+  expect jot("éclair 3").note == "éclair"
+}
+
+test "the amount isn't guessed at" {
+  expect jot(
+    each("tea 4 bagel 3", "tea 4.50 bagel 3.25", "30 dinner for 2")
+  ) fails Problem.unclear_amount
+}
+
+test "money can come in" {
+  expect jot(each("+20 gift", "gift +$20", "+ 20 gift", "refund 20", "got paid 20")).is_income
+  expect not jot(each("fish + chips 9", "solder 5", "disney+ 9")).is_income
+}
+
+test "any amount and day read back" (amount: Amount, days: u8) {
+  line = jot("lunch {plain(amount)} {days} days ago")
+  expect line.note == "Lunch" and line.amount == amount and line.day == march(10 - Int(days))
+}
+
+test "no line gives a day in the future" (text: Text) {
+  line = jot(text) catch _ { return }
+  expect line.day <= march(10)
+}
