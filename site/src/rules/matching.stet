@@ -1,0 +1,88 @@
+// Recognizes a bill or a payday in what's jotted. If "rent 500" were taken for an ordinary purchase
+// while the rent stayed reserved, it would be charged twice.
+import time { Date, days_between }
+import ./diary { Diary, Side }
+import ./entry { Entry }
+import ./line { Line }
+import ./names
+import ./regular { Due, Regular }
+
+// A sure match is used without asking, a likely one is asked about, and a faint one is only
+// offered.
+pub type Likeness = sure | likely | faint
+
+pub data Match { side: Side, name: Text, due: Due?, last_settled: Date?, likeness: Likeness }
+
+// Lists the best match first.
+pub fn matches(line: Line, diary: Diary) -> List<Match> {
+  entries = diary.entries.values()
+  var found = List<Match>()
+  for side in Side.all {
+    if side == :bill and line.is_income { continue }
+    for id, regular in diary.regulars(side) {
+      due = regular.next_due(id, entries)
+      last_settled = last_settled_on(id, entries)
+      is_timely = due is some(next) and is_timely_for(line.day, next, regular, last_settled)
+      expected = due?.amount else regular.amount
+      likeness = judge(line, side, regular.name, expected, is_timely) else continue
+
+      // A one-off that was settled long ago no longer raises a question.
+      if due is none and not is_near(last_settled else continue, line.day) { continue }
+      found.push(Match { side, name: regular.name, due, last_settled, likeness })
+    }
+  }
+
+  found.sorted_by(it => (Int(it.likeness), it.due?.day else line.day))
+}
+
+// Lists the purchases that may really have been this bill, as when it was listed only afterward.
+pub fn possible_payments(bill: Due, diary: Diary) -> List<(Int, Entry)> {
+  var found = List<(Int, Entry)>()
+  for id, entry in diary.entries {
+    if entry.kind is not :purchase(_) or not is_near(entry.day, bill.day) { continue }
+    if entry.amount == bill.amount or names.key(entry.note) == names.key(bill.name) {
+      found.push((id, entry))
+    }
+  }
+
+  found
+}
+
+fn judge(line: Line, side: Side, name: Str, expected: Int, is_timely: Bool) -> Likeness? {
+  note = names.key(line.note)
+  is_named = (note != "" and note == names.key(name)) or (side == :payday and means_pay(note))
+  is_alike = is_named or names.share_a_word(note, name)
+  amount = line.amount else expected
+  is_exact = line.amount == expected and (side == :bill or line.is_income)
+  is_close = (amount - expected).abs() * 4 <= expected
+
+  // Less than a bill's amount could be all of it or only a part, so that's always asked about.
+  is_whole = is_close and line.spread is none and (side == :payday or amount >= expected)
+
+  if is_named or (is_alike and is_exact) {
+    return if is_whole and is_timely { :sure } else { :likely }
+  }
+
+  if line.amount is none { return none }
+  if is_timely and (is_exact or (is_close and (is_alike or line.is_income))) { return :likely }
+  if is_alike or is_exact { :faint } else { none }
+}
+
+fn means_pay(note: Str) -> Bool {
+  note is "got" | "pay" | "payday" | "paycheck" | "salary" | "wages"
+}
+
+// A day is too soon if it's long before the turn, or closer to the last payment than to the turn.
+fn is_timely_for(day: Date, due: Due, regular: Regular, last_settled: Date?) -> Bool {
+  days_early = days_between(day, due.day)
+  if last_settled is some(last) and days_between(last, day) <= max(0, days_early) { return false }
+  days_early * 2 <= regular.schedule.rhythm.days
+}
+
+fn is_near(a: Date, b: Date) -> Bool { days_between(a, b).abs() <= 14 }
+
+fn last_settled_on(id: Int, entries: [Entry]) -> Date? {
+  settled =
+    entries.filter(entry => entry.turn() is some(turn) and turn.id == id and entry.settles(turn))
+  settled.map(entry => entry.day).max()
+}

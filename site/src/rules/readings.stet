@@ -1,0 +1,61 @@
+// Turns a jotted line into the entries that it could stand for.
+import time { Date }
+import ./diary { Diary }
+import ./entry { Entry, Kind, Payment }
+import ./line { Line, Problem, read_line }
+import ./matching { Match, matches }
+import ./regular { Due }
+
+pub data Reading { entry: Entry, due: Due? = none }
+
+// With no doubt, the first reading is the one that was meant. Otherwise the person has to choose.
+pub data Readings { options: List<Reading>, doubt: Match? }
+
+pub fn Readings.new(text: Str, diary: Diary, today: Date) -> Readings fails Problem {
+  line = read_line(text, today)
+  found = matches(line, diary)
+  strong = found.filter(it => it.likeness != :faint)
+  faint = found.filter(it => it.likeness == :faint)
+  var options = strong.flat_map(it => as_regular(line, it))
+    + as_written(line)
+    + faint.flat_map(it => as_regular(line, it))
+  if options.is_empty() { fail Problem.no_amount }
+
+  for edit option in options { option.entry.is_in_balance = line.day < diary.balance_day }
+  is_sure = strong.any(it => it.likeness == :sure)
+  Readings { options, doubt: if is_sure { none } else { strong.first() } }
+}
+
+pub fn Readings.chosen(self, kind: Kind?) -> Entry? {
+  if @options.first_where(option => option.entry.kind == kind) is some(option) {
+    return option.entry
+  }
+
+  if @doubt is none { @options.first()?.entry } else { none }
+}
+
+fn as_written(line: Line) -> List<Reading> {
+  amount = line.amount else return []
+  kinds: List<Kind> = match line.spread {
+    _ if line.is_income => [:income]
+    some(days) => [:purchase(days)]
+    none => [:purchase(1), :purchase(7)]
+  }
+
+  unnamed = if line.is_income { "Money in" } else { "Purchase" }
+  note: Text = if line.note.is_empty() { unnamed } else { line.note }
+  kinds.map(kind => Reading { entry: Entry { day: line.day, note, amount, kind } })
+}
+
+fn as_regular(line: Line, found: Match) -> List<Reading> {
+  due = found.due else return []
+  amount = line.amount else due.amount
+  whole = Kind.bill(Payment { turn: due.turn })
+  kinds: List<Kind> = match found.side {
+    :payday => [:pay(due.turn)]
+    :bill if amount < due.amount => [whole, :bill(Payment { turn: due.turn, settles: false })]
+    :bill => [whole]
+  }
+
+  kinds.map(kind => Reading { entry: Entry { day: line.day, note: due.name, amount, kind }, due })
+}
