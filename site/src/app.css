@@ -1,0 +1,7 @@
+.page { max-width: 72rem; margin-inline: auto; padding: 0 clamp(0.75rem, 3vw, 2rem) 5rem }
+
+header { display: flex; flex-wrap: wrap; align-items: center; gap: 0.5rem 2rem; padding-block: 1rem }
+
+.name { display: flex; align-items: center; gap: 0.625rem; font: 600 1.25rem var(--font-heading) }
+
+main { display: grid; grid-template-columns: minmax(0, 1fr); gap: 1rem }

@@ -1,0 +1,20 @@
+// Steps that the page tests share. Their clock starts on Monday, March 1, 2027.
+import test_tabs { BrowserTab, css, open_blank_tab }
+
+// Payday is ten days off, so $300 makes $30 a day.
+pub fn start(balance: Str = "300", zone: Str = "UTC") -> BrowserTab {
+  tab = open_blank_tab()
+  tab.set_time_zone(zone)
+  tab.visit("/")
+  tab.type("Money you have now", balance)
+  tab.type("Next payday", "2027-03-11")
+  tab.type("Usual take-home pay", "1000")
+  tab.click("Show what's left today")
+  tab
+}
+
+pub fn shown(tab: BrowserTab, selector: Str) -> Text { tab.texts(css(selector)).join(" | ") }
+
+pub fn left_today(tab: BrowserTab) -> Text { shown(tab, "#left-today") }
+
+pub fn receipt(tab: BrowserTab) -> Text { shown(tab, "#receipt dd") }

@@ -1,0 +1,49 @@
+// The fields that several forms share, and the checks on what's typed in them.
+import time { Date }
+import ../rules/money { Amount, Balance, read_amount, read_balance }
+import ../rules/schedule { Rhythm }
+import ../state
+
+pub data Mistake { message: Text }
+
+pub fn amount_from(text: Str, what: Str) -> Amount {
+  read_amount(text) else fail Mistake { message: "Enter {what} as a number, such as 45.50." }
+}
+
+pub fn balance_from(text: Str) -> Balance {
+  read_balance(text)
+    else fail Mistake { message: "Enter the money you have as a number, such as 820.50." }
+}
+
+pub fn nearby_day_from(typed: Date?, what: Str) -> Date {
+  if typed is some(day) and time.days_between(state.today, day).abs() <= 366 { return day }
+  fail Mistake { message: "Choose {what}, within a year of today." }
+}
+
+pub view MoneyField(label: Str, edit text: Text, hint: Str = "", ...input) {
+  <label>
+    {label}
+    <input
+      aria-label={label}
+      inputmode="decimal"
+      autocomplete="off"
+      placeholder="0.00"
+      value={edit @text}
+      ...
+    />
+    if hint != "" { <small>{hint}</small> }
+  </label>
+}
+
+pub view RhythmField(edit rhythm: Rhythm) {
+  <label>
+    "How often"
+    <select value={edit @rhythm}>
+      for choice in Rhythm.all { <option value={choice.name}>{choice.label}</option> }
+    </select>
+  </label>
+}
+
+pub view Complaint(text: Str) {
+  if text != "" { <p class="alert danger" role="alert">{text}</p> }
+}

@@ -1,0 +1,27 @@
+// Shows that the allowances and the reserved bills add up to the money left.
+import ../rules/plan { Plan }
+import ./say
+
+pub view Receipt(plan: Plan) {
+  <section class="panel receipt">
+    <h2>"To the cent"</h2>
+    <dl id="receipt">
+      <Sum label="Left today" cents={plan.left_today()}/>
+      if plan.days() > 1 {
+        <Sum
+          label={(plan.days() - 1).with_noun("more day", "more days")}
+          cents={plan.left_after_today()}
+        />
+      }
+      <Sum label="Set aside for bills" cents={plan.reserved()}/>
+      if plan.shortfall > 0 {
+        <Sum class="shortfall" label="Shortfall" cents={0 - plan.shortfall}/>
+      }
+      <Sum class="total" label="Money left" cents={plan.money_left}/>
+    </dl>
+  </section>
+}
+
+view Sum(label: Str, cents: Int, ...div) {
+  <div ...><dt>{label}</dt><dd class="money">{say.money(cents)}</dd></div>
+}

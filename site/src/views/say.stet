@@ -1,0 +1,23 @@
+// Puts amounts and days into words.
+import locale
+import time { Date }
+import ../state
+
+pub fn money(cents: Int) -> Text {
+  locale.money_minor(cents, state.diary?.currency.code else "USD")
+}
+
+pub fn date(day: Date) -> Text {
+  if time.days_between(day, state.today).abs() > 180 { return locale.date(day) }
+  "{locale.date(day, :short_weekday)}, {locale.date(day, :month_and_day)}"
+}
+
+// This reads well after a word such as "due".
+pub fn when(day: Date) -> Text {
+  match time.days_between(state.today, day) {
+    -1 => "yesterday"
+    0 => "today"
+    1 => "tomorrow"
+    else => date(day)
+  }
+}

@@ -1,0 +1,19 @@
+// The main screen.
+import ../rules/diary { Diary }
+import ../rules/plan { Plan }
+import ../state
+import ./headline { Headline }
+import ./receipt { Receipt }
+
+pub view Today(diary: Diary) {
+  live plan = Plan(diary, state.today)
+
+  <div class="today">
+    <div class="column">
+      <Headline plan={@plan}/>
+    </div>
+    <div class="column">
+      <Receipt plan={@plan}/>
+    </div>
+  </div>
+}
