@@ -4,4 +4,6 @@ header { display: flex; flex-wrap: wrap; align-items: center; gap: 0.5rem 2rem; 
 
 .name { display: flex; align-items: center; gap: 0.625rem; font: 600 1.25rem var(--font-heading) }
 
+.tools { display: flex; align-items: center; min-height: 2.75rem; margin-inline-start: auto }
+
 main { display: grid; grid-template-columns: minmax(0, 1fr); gap: 1rem }

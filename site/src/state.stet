@@ -3,14 +3,18 @@ import json { Json }
 import locale
 import storage
 import time { Date }
-import ./rules/diary { Diary }
+import extra/undo
+import widgets/toasts
+import ./rules/diary { Change, Diary, Refusal }
 
 data Saved { diary: Diary? = none }
 Saved is Json
 
-live saved = storage.slot("diary", Saved {}, area: :unsent)
+live saved = storage.slot("diary", Saved {}, area: :unsent, on.outside_change: forget_history())
+var history = undo.History<Saved>.new(max_steps: 50)
 
 pub live diary = @saved.value.diary
+pub live can_undo = @history.can_undo()
 pub var today = local_today()
 
 // A phone stops the timers of a page that's out of sight, so coming back is watched for as well.
@@ -29,5 +33,47 @@ task notice_coming_back {
 }
 
 pub fn begin(first: Diary) { @saved.set(Saved { diary: first }) }
+
+// Makes all of the changes as one step, or none of them. Returns false if they were refused.
+pub fn apply(changes: [Change], notice: Str) -> ignorable Bool {
+  before = @saved.change(it => it.apply(changes)) catch refusal {
+    toasts.show(refusal.message, kind: :warning)
+    return false
+  }
+
+  @history.record(before)
+  offer_undo(notice)
+  true
+}
+
+pub fn undo_last() {
+  offer_undo.stop()
+  step_back()
+}
+
+// Returns what was saved before.
+fn Saved.apply(edit self, changes: [Change]) -> Saved {
+  var changed = @diary else fail Refusal.gone
+  for change in changes { changed.apply(change) }
+  replace(edit self, Saved { ..self, diary: changed })
+}
+
+// Only the newest toast stays, so its Undo always takes back the step that it names.
+action offer_undo(notice: Text) {
+  restart if running
+
+  if await toasts.show_with_button(notice, "Undo", duration: 6s) { step_back() }
+}
+
+fn step_back() {
+  var earlier = copy @saved.value
+  if @history.undo(edit earlier) { @saved.set(earlier) }
+}
+
+// Undoing after another tab has saved would erase that tab's work.
+fn forget_history() {
+  offer_undo.stop()
+  @history.clear()
+}
 
 fn local_today() -> Date { locale.local_date(Clock.now()) else time.date(Clock.now()) }

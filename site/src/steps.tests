@@ -18,3 +18,8 @@ pub fn shown(tab: BrowserTab, selector: Str) -> Text { tab.texts(css(selector)).
 pub fn left_today(tab: BrowserTab) -> Text { shown(tab, "#left-today") }
 
 pub fn receipt(tab: BrowserTab) -> Text { shown(tab, "#receipt dd") }
+
+pub fn jot(tab: BrowserTab, line: Str) {
+  tab.type("What did you spend?", line)
+  tab.press_in("What did you spend?", "enter")
+}

@@ -4,6 +4,8 @@ import ./diary { Diary }
 import ./entry { Entry, Kind, Payment }
 import ./line { Line, Problem, read_line }
 import ./matching { Match, matches }
+import ./money { Amount }
+import ./names
 import ./regular { Due }
 
 pub data Reading { entry: Entry, due: Due? = none }
@@ -16,8 +18,14 @@ pub fn Readings.new(text: Str, diary: Diary, today: Date) -> Readings fails Prob
   found = matches(line, diary)
   strong = found.filter(it => it.likeness != :faint)
   faint = found.filter(it => it.likeness == :faint)
+  price = if line.amount is none and strong.is_empty() {
+    last_price(line, diary)
+  } else {
+    line.amount
+  }
+
   var options = strong.flat_map(it => as_regular(line, it))
-    + as_written(line)
+    + as_written(line, price)
     + faint.flat_map(it => as_regular(line, it))
   if options.is_empty() { fail Problem.no_amount }
 
@@ -34,8 +42,16 @@ pub fn Readings.chosen(self, kind: Kind?) -> Entry? {
   if @doubt is none { @options.first()?.entry } else { none }
 }
 
-fn as_written(line: Line) -> List<Reading> {
-  amount = line.amount else return []
+// "A coffee yesterday" needs no amount if there has been a coffee before.
+fn last_price(line: Line, diary: Diary) -> Amount? {
+  name = names.key(line.note)
+  if line.is_income or name == "" { return none }
+  diary.entries.values()
+    .last_where(entry => entry.kind is :purchase(_) and names.key(entry.note) == name)?.amount
+}
+
+fn as_written(line: Line, price: Amount?) -> List<Reading> {
+  amount = price else return []
   kinds: List<Kind> = match line.spread {
     _ if line.is_income => [:income]
     some(days) => [:purchase(days)]

@@ -1,8 +1,10 @@
 // The fields that several forms share, and the checks on what's typed in them.
 import time { Date }
+import ../rules/diary { Diary }
 import ../rules/money { Amount, Balance, read_amount, read_balance }
 import ../rules/schedule { Rhythm }
 import ../state
+import ./say
 
 pub data Mistake { message: Text }
 
@@ -46,4 +48,11 @@ pub view RhythmField(edit rhythm: Rhythm) {
 
 pub view Complaint(text: Str) {
   if text != "" { <p class="alert danger" role="alert">{text}</p> }
+}
+
+pub view InBalanceBox(diary: Diary, is_on: Bool, on.toggle: Bool) {
+  <label>
+    <input type="checkbox" checked={is_on} on.change={on.toggle(checked)}/>
+    "The balance I gave {say.on_day(diary.balance_day)} already reflects this"
+  </label>
 }

@@ -21,3 +21,7 @@ pub fn when(day: Date) -> Text {
     else => date(day)
   }
 }
+
+pub fn on_day(day: Date) -> Text {
+  if time.days_between(state.today, day).abs() <= 1 { when(day) } else { "on {date(day)}" }
+}

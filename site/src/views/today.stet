@@ -3,6 +3,7 @@ import ../rules/diary { Diary }
 import ../rules/plan { Plan }
 import ../state
 import ./headline { Headline }
+import ./jot { Jot }
 import ./receipt { Receipt }
 
 pub view Today(diary: Diary) {
@@ -11,6 +12,7 @@ pub view Today(diary: Diary) {
   <div class="today">
     <div class="column">
       <Headline plan={@plan}/>
+      <Jot diary={diary}/>
     </div>
     <div class="column">
       <Receipt plan={@plan}/>

@@ -1,0 +1,142 @@
+// The field for short lines. It shows what a line will do before it's added.
+import ../rules/diary { Diary }
+import ../rules/entry { Entry, Kind }
+import ../rules/line { Problem }
+import ../rules/matching { Match }
+import ../rules/plan { Plan }
+import ../rules/readings { Reading, Readings }
+import ../state
+import ./inputs { InBalanceBox }
+import ./say
+
+const examples: List<Text> = [
+  "coffee 4.50",
+  "lunch 12 yesterday",
+  "groceries 84 over a week",
+  "+20 from Sam",
+]
+
+type Understood = blank | problem(Problem) | readings(Readings)
+
+pub view Jot(diary: Diary) {
+  var text = ""
+  var chosen_kind: Kind? = none
+  var chosen_in_balance: Bool? = none
+  var was_refused = false
+
+  live understood = understand(@text, diary)
+  live entry = entry_for(@understood, @chosen_kind, @chosen_in_balance)
+
+  // A choice that was made for one line mustn't carry over to another.
+  fn write(line: Str) {
+    (@text, @chosen_kind, @chosen_in_balance, @was_refused) = (line, none, none, false)
+    Window.focus("line")
+  }
+
+  fn add() {
+    @was_refused = true
+    added = copy @entry else return
+    if state.apply([:record(added)], "Added {added.note}, {say.money(added.amount)}.") { write("") }
+  }
+
+  <form class="panel" on.submit={add()}>
+    <div class="line">
+      <input
+        id="line"
+        aria-label="What did you spend?"
+        aria-describedby="reading"
+        placeholder="What did you spend?"
+        autocomplete="off"
+        enterkeyhint="done"
+        value={@text}
+        on.input={write(value)}
+        on.keydown.escape={write("")}
+      />
+      <button class="primary">"Add"</button>
+    </div>
+    <div id="reading" class.refused={@was_refused}>
+      match @understood {
+        :blank => <div class="chips">
+          <span class="muted">"Try"</span>
+          for example in examples {
+            <button type="button" class="plain chip" on.click={write(example)}>{example}</button>
+          }
+        </div>
+        :problem(problem) => <p class="question" role="status">{problem.message}</p>
+        :readings(readings) => {
+          if @entry is some(entry) {
+            <p class="preview">
+              <span id="understood">
+                <strong>{entry.note}</strong> ", {say.money(entry.amount)}, {say.when(entry.day)}"
+              </span>
+              <span id="effect">{effect(entry, diary)}</span>
+            </p>
+          } else if readings.doubt is some(doubt) {
+            <p class="question" role="status">{question(doubt)}</p>
+          }
+          <div class="chips" role="group" aria-label="How to count it">
+            for i, option in readings.options key i {
+              <button
+                type="button"
+                class="plain chip"
+                aria-pressed={@entry?.kind == option.entry.kind}
+                on.click={
+                  @chosen_kind = option.entry.kind
+                  Window.focus("line")
+                }
+              >
+                {label(option)}
+              </button>
+            }
+          </div>
+          if @entry is some(entry) and entry.day < diary.balance_day {
+            <InBalanceBox
+              diary={diary}
+              is_on={entry.is_in_balance}
+              on.toggle={@chosen_in_balance = value}
+            />
+          }
+        }
+      }
+    </div>
+  </form>
+}
+
+fn understand(text: Str, diary: Diary) -> Understood {
+  if text.is_blank() { return :blank }
+  readings = Readings(text, diary, state.today) catch problem { return :problem(problem) }
+  :readings(readings)
+}
+
+fn entry_for(understood: Understood, kind: Kind?, is_in_balance: Bool?) -> Entry? {
+  :readings(readings) = understood else return none
+  entry = try readings.chosen(kind)
+  Entry { ..entry, is_in_balance: is_in_balance else entry.is_in_balance }
+}
+
+fn effect(entry: Entry, diary: Diary) -> Text {
+  var changed = copy diary
+  changed.apply(:record(entry)) catch refusal { return refusal.message }
+  plan = Plan(changed, state.today)
+  if plan.shortfall > 0 { return "Leaves you {say.money(plan.shortfall)} short" }
+  today = "Leaves {say.money(plan.left_today())} today"
+  tomorrow = plan.allowances.get(1) else return today
+  "{today}, {say.money(tomorrow)} tomorrow"
+}
+
+fn question(doubt: Match) -> Text {
+  last = doubt.last_settled else return "This looks like {doubt.name}. Choose how to count it."
+  "{doubt.name} was last paid {say.on_day(last)}. Choose how to count this one."
+}
+
+fn label(reading: Reading) -> Text {
+  turn = if reading.due is some(due) { "{due.name} due {say.when(due.day)}" } else { "" }
+  match reading.entry.kind {
+    :purchase(1) => "All on that day"
+    :purchase(7) => "Across a week"
+    :purchase(days) => "Across {days} days"
+    :bill(payment) => if payment.settles { "Settles {turn}" } else { "Part of {turn}" }
+    :pay(_) => turn
+    :income => "Extra money in"
+  }
+}
