@@ -51,3 +51,13 @@ h2 { font-size: 1.35rem }
 @media (prefers-reduced-motion: reduce) {
   * { transition: none !important; animation: none !important }
 }
+
+.rows { margin: 0; padding: 0 }
+.rows > li { display: flex; align-items: center; gap: 0.75rem; padding-block: 0.625rem }
+.rows > li + li { border-top: 1px solid var(--rule) }
+.rows > li > div { display: grid; flex: 1; min-width: 0; overflow-wrap: anywhere }
+.rows small { color: var(--muted-foreground) }
+.rows .late { color: var(--bill); font-weight: 600 }
+
+dialog { background: var(--sheet) }
+dialog .aside { margin-inline-end: auto; color: var(--bill) }

@@ -7,3 +7,9 @@ header { display: flex; flex-wrap: wrap; align-items: center; gap: 0.5rem 2rem; 
 .tools { display: flex; align-items: center; min-height: 2.75rem; margin-inline-start: auto }
 
 main { display: grid; grid-template-columns: minmax(0, 1fr); gap: 1rem }
+
+@media (max-width: 44rem) {
+  header { gap: 0 0.5rem; padding-block: 0.5rem }
+  nav { order: 1; width: 100% }
+  nav :global([role="tab"]) { flex: 1; justify-content: center }
+}

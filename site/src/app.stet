@@ -1,15 +1,37 @@
 import icons { Icon }
+import widgets/tabs
 import widgets/toasts
 import ./state
+import ./views/regulars { Regulars }
 import ./views/today { Today }
 import ./views/welcome { Welcome }
 
+table Screen | label: Str {
+  today      | "Today"
+  regulars   | "Bills & pay"
+}
+
 view Page() {
+  var screen = Screen.today
+
   <div class="page">
     <header>
       <span class="name">
         <img src="/icon.svg" alt="" width="30" height="30"/>"What Is Left Today"
       </span>
+      if state.diary is not none {
+        <nav>
+          <tabs.Tabs
+            id="screens"
+            aria-label="Screens"
+            items={Screen.all}
+            selected={@screen}
+            on.select={@screen = value}
+          >
+            view label(tab) { {tab.label} }
+          </tabs.Tabs>
+        </nav>
+      }
       <div class="tools">
         if state.can_undo {
           <button
@@ -24,7 +46,16 @@ view Page() {
       </div>
     </header>
     <main>
-      if state.diary is some(diary) { <Today diary={diary}/> } else { <Welcome/> }
+      if state.diary is some(diary) {
+        <tabs.Panel id="screens">
+          match @screen {
+            :today => <Today diary={diary}/>
+            :regulars => <Regulars diary={diary}/>
+          }
+        </tabs.Panel>
+      } else {
+        <Welcome/>
+      }
     </main>
     <toasts.ToastList/>
   </div>

@@ -23,3 +23,20 @@ pub fn jot(tab: BrowserTab, line: Str) {
   tab.type("What did you spend?", line)
   tab.press_in("What did you spend?", "enter")
 }
+
+pub fn add_bill(tab: BrowserTab, name: Str, amount: Str, due: Str) {
+  tab.click("Bills & pay")
+  tab.click("Add a bill")
+  tab.type("Name", name)
+  tab.type("Amount", amount)
+  tab.type("Next due", due)
+  tab.click("Save")
+  tab.click("Today")
+}
+
+// With $500 of rent due on March 5, this is still $30 a day.
+pub fn start_with_rent() -> BrowserTab {
+  tab = start(balance: "800")
+  add_bill(tab, "Rent", "500", "2027-03-05")
+  tab
+}

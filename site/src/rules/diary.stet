@@ -3,7 +3,7 @@ import json { Json }
 import time { Date }
 import ./entry { Entry, Turn }
 import ./money { Amount, Balance, Currency }
-import ./regular { Regular }
+import ./regular { Due, Regular }
 import ./schedule { Schedule }
 
 pub type Side = bill | payday
@@ -54,6 +54,14 @@ pub fn Diary.money_left(self) -> Int {
 
 pub fn Diary.regulars(self, side: Side) -> read Map<Int, Regular> {
   if side == :bill { @bills } else { @paydays }
+}
+
+// Lists the oldest open turn of each bill or each payday, soonest first.
+pub fn Diary.next_dues(self, side: Side) -> List<Due> {
+  entries = @entries.values()
+  var dues = List<Due>()
+  for id, regular in @regulars(side) { dues.push(regular.next_due(id, entries) else continue) }
+  dues.sorted_by(due => due.day)
 }
 
 pub fn Diary.apply(edit self, change: Change) fails Refusal {

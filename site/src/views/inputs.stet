@@ -1,5 +1,6 @@
 // The fields that several forms share, and the checks on what's typed in them.
 import time { Date }
+import widgets/dialog
 import ../rules/diary { Diary }
 import ../rules/money { Amount, Balance, read_amount, read_balance }
 import ../rules/schedule { Rhythm }
@@ -55,4 +56,19 @@ pub view InBalanceBox(diary: Diary, is_on: Bool, on.toggle: Bool) {
     <input type="checkbox" checked={is_on} on.change={on.toggle(checked)}/>
     "The balance I gave {say.on_day(diary.balance_day)} already reflects this"
   </label>
+}
+
+// A stray click outside doesn't close this, since that would lose what has been typed.
+pub view FormDialog(title: Str, on.submit, on.close, children: view(), extra_button: view()) {
+  <dialog.AlertDialog aria-label={title} on.close={on.close()}>
+    <form on.submit={on.submit()}>
+      <h2>{title}</h2>
+      children()
+      <footer>
+        extra_button()
+        <button type="button" on.click={on.close()}>"Cancel"</button>
+        <button class="primary">"Save"</button>
+      </footer>
+    </form>
+  </dialog.AlertDialog>
 }

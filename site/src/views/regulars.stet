@@ -1,0 +1,68 @@
+// The screen that lists the bills and the paydays.
+import icons { Icon }
+import ../rules/diary { Diary, Side }
+import ../rules/regular { Due, Regular }
+import ../state
+import ./regular_form { EditRegular, NewRegular }
+import ./say
+
+pub view Regulars(diary: Diary) {
+  <div class="columns" style.--column-width="20rem" style.--gap="1rem">
+    <Listing
+      diary={diary}
+      side={:bill}
+      title="Bills"
+      empty="List your rent, your phone and anything else that's coming, and it will be set aside."
+    />
+    <Listing
+      diary={diary}
+      side={:payday}
+      title="Paydays"
+      empty="With no payday, your money is planned over the next 30 days."
+    />
+  </div>
+}
+
+pub view AddButton(side: Side) {
+  var is_adding = false
+
+  <button class="small" on.click={@is_adding = true}>
+    <Icon name={icons.plus}/>"Add a {side.name}"
+  </button>
+  if @is_adding { <NewRegular side={side} on.close={@is_adding = false}/> }
+}
+
+view Listing(diary: Diary, side: Side, title: Str, empty: Str) {
+  live dues = diary.next_dues(side)
+
+  <section class="panel">
+    <header><h2>{title}</h2><AddButton side={side}/></header>
+    if @dues.is_empty() { <p class="muted">{empty}</p> }
+    <ul class="rows" id="all-{side.name}s" tabindex="-1">
+      for due in @dues {
+        regular = diary.regulars(side).get(due.turn.id) else continue
+        <Row side={side} regular={regular} due={due}/>
+      }
+    </ul>
+  </section>
+}
+
+view Row(side: Side, regular: Regular, due: Due) {
+  var is_editing = false
+
+  <li>
+    <div>
+      <strong>{regular.name}</strong>
+      <small class.late={due.day < state.today}>
+        "{regular.schedule.rhythm.label} · due {say.when(due.day)}"
+      </small>
+    </div>
+    <span class="money">{say.money(regular.amount)}</span>
+    <button class="ghost icon" aria-label="Edit {regular.name}" on.click={@is_editing = true}>
+      <Icon name={icons.pencil}/>
+    </button>
+    if @is_editing {
+      <EditRegular side={side} regular={regular} due={due} on.close={@is_editing = false}/>
+    }
+  </li>
+}

@@ -1,0 +1,78 @@
+import test_tabs
+import ../steps { add_bill, jot, left_today, receipt, shown, start, start_with_rent }
+
+with test_tabs
+
+test "bills are listed by date, and only those before payday are set aside" {
+  tab = start(balance: "800")
+  add_bill(tab, "Phone", "40", "2027-03-20")
+  add_bill(tab, "Rent", "500", "2027-03-05")
+  expect receipt(tab) == "$30.00 | $270.00 | $500.00 | $800.00"
+  tab.click("Bills & pay")
+  expect shown(tab, "#all-bills strong, #all-bills .money") == "Rent | $500.00 | Phone | $40.00"
+  expect shown(tab, "#all-paydays small") == "Every two weeks · due Thu, Mar 11"
+}
+
+test "a bill that can't be met shows the shortfall" {
+  tab = start()
+  add_bill(tab, "Rent", "500", "2027-03-05")
+  expect shown(tab, "#explanation") == "You're $200.00 short of covering your bills."
+  expect receipt(tab) == "$0.00 | $0.00 | $500.00 | -$200.00 | $300.00"
+}
+
+test "jotting a bill pays it, and jotting it again does nothing without a choice" {
+  tab = start_with_rent()
+  jot(tab, "rent 500")
+  expect receipt(tab) == "$30.00 | $270.00 | $0.00 | $300.00"
+  jot(tab, "rent 500")
+  expect tab.is_visible("Rent was last paid today. Choose how to count this one.")
+  expect receipt(tab) == "$30.00 | $270.00 | $0.00 | $300.00"
+}
+
+test "part of a bill can be jotted" {
+  tab = start_with_rent()
+  jot(tab, "rent 200")
+  tab.click("Part of Rent due Fri, Mar 5")
+  tab.click("Add")
+  expect receipt(tab) == "$30.00 | $270.00 | $300.00 | $600.00"
+}
+
+test "a bill can be changed and deleted" {
+  tab = start_with_rent()
+  tab.click("Bills & pay")
+  tab.click("Edit Rent")
+  tab.type("Amount", "600")
+  tab.click("Save")
+  tab.click("Today")
+  expect left_today(tab) == "$20.00"
+  tab.click("Bills & pay")
+  tab.click("Edit Rent")
+  tab.click("Delete")
+  tab.click("Today")
+  expect left_today(tab) == "$80.00"
+}
+
+test "a half-filled form says what's missing, and leaves nothing behind" {
+  tab = start()
+  tab.click("Bills & pay")
+  tab.click("Add a bill")
+  tab.click("Save")
+  expect tab.is_visible("Give it a name.")
+  tab.type("Name", "Gym")
+  tab.type("Amount", "20")
+  tab.click("Save")
+  expect tab.is_visible("Choose when it's next due, within a year of today.")
+  tab.press("escape")
+  expect shown(tab, "#all-bills li") == ""
+  tab.click("Add a bill")
+  expect tab.value("Name") == ""
+}
+
+test "with no payday, the page says how it plans" {
+  tab = start()
+  tab.click("Bills & pay")
+  tab.click("Edit Paycheck")
+  tab.click("Delete")
+  tab.click("Today")
+  expect left_today(tab) == "$10.00" and shown(tab, "#to-go") == "Planned over 30 days"
+}
