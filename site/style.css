@@ -39,6 +39,8 @@ h2 { font-size: 1.35rem }
   gap: 0.25rem 1rem;
 }
 
+.nudge { border-color: var(--spread); background: color-mix(in oklab, var(--spread) 16%, var(--sheet)) }
+
 .pair {
   display: grid;
   grid-template-columns: repeat(auto-fit, minmax(10rem, 1fr));
@@ -53,6 +55,7 @@ h2 { font-size: 1.35rem }
 }
 
 .rows { margin: 0; padding: 0 }
+.rows:empty { display: none }
 .rows > li { display: flex; align-items: center; gap: 0.75rem; padding-block: 0.625rem }
 .rows > li + li { border-top: 1px solid var(--rule) }
 .rows > li > div { display: grid; flex: 1; min-width: 0; overflow-wrap: anywhere }

@@ -1,5 +1,5 @@
 // Steps that the page tests share. Their clock starts on Monday, March 1, 2027.
-import test_tabs { BrowserTab, css, open_blank_tab }
+import test_tabs { BrowserTab, css, open_blank_tab, open_tab, wait }
 
 // Payday is ten days off, so $300 makes $30 a day.
 pub fn start(balance: Str = "300", zone: Str = "UTC") -> BrowserTab {
@@ -39,4 +39,10 @@ pub fn start_with_rent() -> BrowserTab {
   tab = start(balance: "800")
   add_bill(tab, "Rent", "500", "2027-03-05")
   tab
+}
+
+pub fn days_later(tab: BrowserTab, days: Int) -> BrowserTab {
+  tab.close()
+  wait(24h * days)
+  open_tab("/")
 }

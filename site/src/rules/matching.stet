@@ -37,9 +37,11 @@ pub fn matches(line: Line, diary: Diary) -> List<Match> {
 
 // Lists the purchases that may really have been this bill, as when it was listed only afterward.
 pub fn possible_payments(bill: Due, diary: Diary) -> List<(Int, Entry)> {
+  rhythm = diary.bills.get(bill.turn.id)?.schedule.rhythm else return []
   var found = List<(Int, Entry)>()
   for id, entry in diary.entries {
-    if entry.kind is not :purchase(_) or not is_near(entry.day, bill.day) { continue }
+    is_nearest_turn = days_between(entry.day, bill.day).abs() * 2 < rhythm.days
+    if entry.kind is not :purchase(_) or not is_nearest_turn { continue }
     if entry.amount == bill.amount or names.key(entry.note) == names.key(bill.name) {
       found.push((id, entry))
     }

@@ -23,6 +23,11 @@ pub fn nearby_day_from(typed: Date?, what: Str) -> Date {
   fail Mistake { message: "Choose {what}, within a year of today." }
 }
 
+pub fn past_day_from(typed: Date?) -> Date {
+  if typed is some(day) and day <= state.today { return day }
+  fail Mistake { message: "Choose today or an earlier day." }
+}
+
 pub view MoneyField(label: Str, edit text: Text, hint: Str = "", ...input) {
   <label>
     {label}

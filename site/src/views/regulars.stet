@@ -5,6 +5,7 @@ import ../rules/regular { Due, Regular }
 import ../state
 import ./regular_form { EditRegular, NewRegular }
 import ./say
+import ./settle { SettleButton }
 
 pub view Regulars(diary: Diary) {
   <div class="columns" style.--column-width="20rem" style.--gap="1rem">
@@ -41,13 +42,13 @@ view Listing(diary: Diary, side: Side, title: Str, empty: Str) {
     <ul class="rows" id="all-{side.name}s" tabindex="-1">
       for due in @dues {
         regular = diary.regulars(side).get(due.turn.id) else continue
-        <Row side={side} regular={regular} due={due}/>
+        <Row diary={diary} side={side} regular={regular} due={due}/>
       }
     </ul>
   </section>
 }
 
-view Row(side: Side, regular: Regular, due: Due) {
+view Row(diary: Diary, side: Side, regular: Regular, due: Due) {
   var is_editing = false
 
   <li>
@@ -58,6 +59,7 @@ view Row(side: Side, regular: Regular, due: Due) {
       </small>
     </div>
     <span class="money">{say.money(regular.amount)}</span>
+    <SettleButton diary={diary} side={side} due={due}/>
     <button class="ghost icon" aria-label="Edit {regular.name}" on.click={@is_editing = true}>
       <Icon name={icons.pencil}/>
     </button>

@@ -5,17 +5,20 @@ import ../state
 import ./headline { Headline }
 import ./jot { Jot }
 import ./receipt { Receipt }
+import ./set_aside { AwaitedPay, SetAside }
 
 pub view Today(diary: Diary) {
   live plan = Plan(diary, state.today)
 
   <div class="today">
     <div class="column">
+      <AwaitedPay diary={diary}/>
       <Headline plan={@plan}/>
       <Jot diary={diary}/>
     </div>
     <div class="column">
       <Receipt plan={@plan}/>
+      <SetAside diary={diary} plan={@plan}/>
     </div>
   </div>
 }

@@ -1,0 +1,88 @@
+import test_tabs { open_tab }
+import ../steps { add_bill, days_later, jot, receipt, shown, start, start_with_rent }
+
+with test_tabs
+
+const pay_rent = "Paid: Rent due Fri, Mar 5"
+
+test "paying a reserved bill leaves the allowances as they were" {
+  tab = start_with_rent()
+  expect shown(tab, "#set-aside :is(strong, small, .money)") == "Rent | Due Fri, Mar 5 | $500.00"
+  tab.click(pay_rent)
+  tab.double_click("Save")
+  expect receipt(tab) == "$30.00 | $270.00 | $0.00 | $300.00"
+  expect tab.is_visible("Nothing more is due for now.")
+}
+
+test "two tabs can't both pay one bill" {
+  first = start_with_rent()
+  second = open_tab("/")
+  first.click(pay_rent)
+  second.type("What did you spend?", "rent")
+  first.click("Save")
+  second.click("Add")
+  expect receipt(second) == "$30.00 | $270.00 | $0.00 | $300.00"
+}
+
+test "paying less keeps the rest aside, unless that was all of it" {
+  tab = start_with_rent()
+  tab.click(pay_rent)
+  tab.type("Amount", "200")
+  tab.click("Save")
+  expect receipt(tab) == "$30.00 | $270.00 | $300.00 | $600.00"
+  tab.click(pay_rent)
+  tab.type("Amount", "250")
+  tab.click("That was all of it, so free the other $50.00")
+  tab.click("Save")
+  expect receipt(tab) == "$35.00 | $315.00 | $0.00 | $350.00"
+}
+
+test "a bill that was paid before the balance was given doesn't come out of it again" {
+  tab = start_with_rent()
+  tab.click(pay_rent)
+  tab.type("Paid on", "2027-03-02")
+  tab.click("Save")
+  expect tab.is_visible("Choose today or an earlier day.")
+  tab.type("Paid on", "2027-02-28")
+  tab.click("Save")
+  expect receipt(tab) == "$80.00 | $720.00 | $0.00 | $800.00"
+}
+
+test "skipping a bill frees its money" {
+  tab = start_with_rent()
+  tab.click(pay_rent)
+  tab.click("Skip this one")
+  expect receipt(tab) == "$80.00 | $720.00 | $0.00 | $800.00"
+}
+
+test "a purchase that was jotted before its bill was listed can be made its payment" {
+  tab = start(balance: "800")
+  jot(tab, "landlord 500")
+  add_bill(tab, "Rent", "500", "2027-03-05")
+  tab.click("Yes, that paid Rent")
+  expect receipt(tab) == "$30.00 | $270.00 | $0.00 | $300.00"
+}
+
+test "an overdue bill stays set aside" {
+  tab = days_later(start_with_rent(), 7)
+  expect shown(tab, "#set-aside small") == "Was due Fri, Mar 5"
+  expect receipt(tab) == "$100.00 | $200.00 | $500.00 | $800.00"
+}
+
+test "what the next pay can't cover is set aside now" {
+  tab = start()
+  add_bill(tab, "Rent", "1100", "2027-03-15")
+  expect shown(tab, "#set-aside :is(strong, .money)") == "Toward Rent | $100.00"
+  expect receipt(tab) == "$20.00 | $180.00 | $100.00 | $300.00"
+}
+
+test "on payday, the pay counts once it's confirmed" {
+  tab = days_later(start(balance: "280"), 10)
+  expect tab.is_visible("Has your pay come in?")
+  expect receipt(tab) == "$20.00 | $260.00 | $0.00 | $280.00"
+  tab.click("Got it: Paycheck due today")
+  tab.type("Amount", "980")
+  tab.click("Save")
+  expect not tab.is_visible("Has your pay come in?")
+  expect receipt(tab) == "$90.00 | $1,170.00 | $0.00 | $1,260.00"
+}

@@ -1,0 +1,107 @@
+// The dialog that marks a bill as paid, or pay as received.
+import time { Date }
+import ../rules/diary { Diary, Side }
+import ../rules/entry { Entry, Kind, Payment }
+import ../rules/matching { possible_payments }
+import ../rules/money { Amount, plain, read_amount }
+import ../rules/regular { Due }
+import ../state
+import ./inputs { Complaint, FormDialog, InBalanceBox, MoneyField }
+import ./say
+
+pub view SettleButton(diary: Diary, side: Side, due: Due) {
+  var is_open = false
+  live verb = if side == :bill { "Paid" } else { "Got it" }
+
+  <button
+    class="small"
+    aria-label="{@verb}: {due.name} due {say.when(due.day)}"
+    on.click={@is_open = true}
+  >
+    {@verb}
+  </button>
+  if @is_open {
+    <Settle diary={diary} side={side} due={due} on.close={@is_open = false}/>
+  }
+}
+
+view Settle(diary: Diary, side: Side, due: Due, on.close) {
+  var amount = plain(due.amount)
+  var day: Date? = state.today
+  var is_all = false
+  var chosen_in_balance: Bool? = none
+  var complaint = ""
+
+  live rest = due.amount - (read_amount(@amount) else due.amount)
+  live paid_on = @day else state.today
+  live may_be_in_balance = @paid_on <= diary.balance_day or due.day <= diary.balance_day
+  live is_in_balance =
+    @may_be_in_balance and (@chosen_in_balance else (@paid_on < diary.balance_day))
+
+  fn entry(cents: Amount, on_day: Date, settles: Bool) -> Entry {
+    kind: Kind = if side == :bill {
+      :bill(Payment { turn: due.turn, settles })
+    } else {
+      :pay(due.turn)
+    }
+
+    Entry { day: on_day, note: due.name, amount: cents, kind, is_in_balance: @is_in_balance }
+  }
+
+  fn save() {
+    cents = inputs.amount_from(@amount, "the amount")
+    paid = entry(cents, inputs.past_day_from(@day), @rest <= 0 or @is_all)
+    state.apply([:record(paid)], "Added {due.name}, {say.money(cents)}.")
+    on.close()
+  }
+
+  <FormDialog
+    title="{due.name}, due {say.when(due.day)}"
+    on.close={on.close()}
+    on.submit={save() catch mistake { @complaint = mistake.message }}
+  >
+    <div class="pair">
+      <MoneyField label="Amount" text={edit @amount}/>
+      <label>"Paid on" <input type="date" value={edit @day}/></label>
+    </div>
+    if side == :bill and @rest > 0 {
+      <label>
+        <input type="checkbox" checked={edit @is_all}/>
+        "That was all of it, so free the other {say.money(@rest)}"
+      </label>
+    }
+    if @may_be_in_balance {
+      <InBalanceBox diary={diary} is_on={@is_in_balance} on.toggle={@chosen_in_balance = value}/>
+    }
+    <Complaint text={@complaint}/>
+    view extra_button() {
+      <button
+        type="button"
+        class="ghost aside"
+        on.click={state.apply(
+          [:record(entry(0, state.today, true))],
+          "Skipped {due.name} this time.",
+        )}
+      >
+        "Skip this one"
+      </button>
+    }
+  </FormDialog>
+}
+
+// A purchase that was really this bill would otherwise count twice.
+pub view AlreadyJotted(diary: Diary, bill: Due) {
+  fn link(id: Int, entry: Entry) {
+    payment = Entry { ..entry, kind: bill.payment(entry.day).kind }
+    state.apply([:correct(id, payment)], "{entry.note} now counts as your {bill.name} bill.")
+  }
+
+  (id, entry) = possible_payments(bill, diary).last() else return
+
+  <small>
+    "Was it “{entry.note}”, {say.money(entry.amount)} {say.on_day(entry.day)}? "
+    <button class="link" aria-label="Yes, that paid {bill.name}" on.click={link(id, entry)}>
+      "Yes, that paid it"
+    </button>
+  </small>
+}
