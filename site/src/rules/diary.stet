@@ -19,6 +19,7 @@ pub type Change =
   | revise(side: Side, id: Int, terms: Terms)
   | remove(side: Side, id: Int)
   | recount(balance: Balance, day: Date)
+  | stop_suggesting(name_key: Text)
   | set_currency(Currency)
 
 pub table Refusal | message: Str {
@@ -34,6 +35,7 @@ pub type Diary {
   pub readonly entries: Map<Int, Entry> = Map(),
   pub readonly bills: Map<Int, Regular> = Map(),
   pub readonly paydays: Map<Int, Regular> = Map(),
+  pub readonly not_to_suggest: List<Text> = [],
   next_id: Int = 0,
 }
   claim every id, _ in @entries { id < @next_id }
@@ -98,6 +100,7 @@ pub fn Diary.apply(edit self, change: Change) fails Refusal {
     :remove(:bill, id) => @bills.retain((other, _) => other != id)
     :remove(:payday, id) => @paydays.retain((other, _) => other != id)
     :recount(balance, day) => @recount(balance, day)
+    :stop_suggesting(name_key) => @not_to_suggest.push(name_key)
     :set_currency(currency) => @currency = currency
   }
 }

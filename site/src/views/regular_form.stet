@@ -8,13 +8,13 @@ import ../rules/schedule { Rhythm, Schedule }
 import ../state
 import ./inputs { Complaint, FormDialog, Mistake, MoneyField, RhythmField }
 
-pub view NewRegular(side: Side, draft: Terms? = none, on.close) {
+pub view NewRegular(side: Side, on.close) {
   fn save(terms: Terms) {
     state.apply([:add(side, terms)], "Added {terms.name} as a {side.name}.")
     on.close()
   }
 
-  <TermsForm title="New {side.name}" initial={draft} on.save={save(value)} on.close={on.close()}/>
+  <TermsForm title="New {side.name}" on.save={save(value)} on.close={on.close()}/>
 }
 
 pub view EditRegular(side: Side, regular: Regular, due: Due, on.close) {
@@ -43,7 +43,7 @@ pub view EditRegular(side: Side, regular: Regular, due: Due, on.close) {
   </TermsForm>
 }
 
-view TermsForm(title: Str, initial: Terms?, on.save: Terms, on.close, children: view()) {
+view TermsForm(title: Str, initial: Terms? = none, on.save: Terms, on.close, children: view()) {
   var name: Text = initial?.name else ""
   var amount = initial.map(terms => plain(terms.amount)) else ""
   var start: Date? = initial?.schedule.start

@@ -6,6 +6,7 @@ import ./headline { Headline }
 import ./jot { Jot }
 import ./receipt { Receipt }
 import ./set_aside { AwaitedPay, SetAside }
+import ./suggestions { Suggestions }
 
 pub view Today(diary: Diary) {
   live plan = Plan(diary, state.today)
@@ -19,6 +20,7 @@ pub view Today(diary: Diary) {
     <div class="column">
       <Receipt plan={@plan}/>
       <SetAside diary={diary} plan={@plan}/>
+      <Suggestions diary={diary}/>
     </div>
   </div>
 }

@@ -1,0 +1,58 @@
+import ./helpers { march, purchase, simple_diary, terms }
+import ./money { Amount }
+import ./plan { Plan }
+
+// Each payment is a day of March and an amount. Day 0 is February 28.
+fn with_gym(payments: [(Int, Amount)]) -> Diary {
+  var diary = simple_diary()
+  for payment in payments {
+    diary.apply(:record(purchase("Gym", payment.1, march(payment.0))))
+  }
+
+  diary
+}
+
+fn found(diary: Diary, today: Date = march(1)) -> Text {
+  all = find_patterns(diary, today).map(pattern => pattern.terms)
+  all.map(it => "{it.amount} {it.schedule.rhythm.name} {it.schedule.start}").join(", ")
+}
+
+test "three steady payments are a pattern, in whatever order they were jotted" {
+  expect found(with_gym([(-3, 1000), (-17, 1000), (-11, 1100)])) == "1000 weekly 2027-03-04"
+  expect found(with_gym([(-28, 900), (-14, 900), (0, 1000)])) == "1000 fortnightly 2027-03-14"
+  expect found(with_gym([(-85, 900), (-53, 950), (-23, 1000)])) == "1000 monthly 2027-03-05"
+}
+
+test "two are enough if they're equal and a month apart" {
+  expect found(with_gym([(-54, 999), (-23, 999)])) == "999 monthly 2027-03-05"
+  expect found(with_gym([(-54, 998), (-23, 999)])) == ""
+  expect found(with_gym([(-7, 999), (0, 999)])) == ""
+}
+
+test "habits, uneven gaps and uneven amounts aren't patterns" {
+  expect found(with_gym([(-2, 400), (-1, 400), (0, 400)])) == ""
+  expect found(with_gym([(0, 400), (0, 400), (0, 400)])) == ""
+  expect found(with_gym([(-16, 400), (-7, 400), (0, 400)])) == ""
+  expect found(with_gym([(-14, 481), (-7, 400), (0, 400)])) == ""
+}
+
+test "a pattern that has lapsed isn't offered" {
+  diary = with_gym([(-54, 999), (-23, 999)])
+  expect found(diary, today: march(12)) != "" and found(diary, today: march(13)) == ""
+}
+
+test "nor is one that's a bill already" {
+  var diary = with_gym([(-54, 999), (-23, 999)])
+  diary.apply(:add(:bill, terms("The GYM", 999, march(5))))
+  expect found(diary) == ""
+}
+
+test "a pattern is reserved only once it's accepted, and only from its next payment" {
+  var diary = with_gym([(-54, 999), (-23, 999)])
+  expect Plan(diary, march(1)).reserved() == 500_00
+  pattern = find_patterns(diary, march(1))[0]
+  accepts = each(true, false)
+  for change in (if accepts { pattern.accept() } else { pattern.decline() }) { diary.apply(change) }
+  expect Plan(diary, march(1)).reserved() == (if accepts { 509_99 } else { 500_00 })
+  expect found(diary) == ""
+}
