@@ -1,6 +1,7 @@
 import icons { Icon }
 import widgets/tabs
 import widgets/toasts
+import widgets/tooltips
 import ./state
 import ./views/regulars { Regulars }
 import ./views/today { Today }
@@ -37,7 +38,7 @@ view Page() {
           <button
             class="ghost icon"
             aria-label="Undo the last change"
-            title="Undo the last change"
+            data-tip="Undo the last change"
             on.click={state.undo_last()}
           >
             <Icon name={icons.undo_2}/>
@@ -58,5 +59,6 @@ view Page() {
       }
     </main>
     <toasts.ToastList/>
+    <tooltips.Tooltips/>
   </div>
 }

@@ -2,6 +2,7 @@
 import ../rules/diary { Diary }
 import ../rules/plan { Plan }
 import ../state
+import ./days { Days }
 import ./headline { Headline }
 import ./jot { Jot }
 import ./receipt { Receipt }
@@ -16,6 +17,7 @@ pub view Today(diary: Diary) {
       <AwaitedPay diary={diary}/>
       <Headline plan={@plan}/>
       <Jot diary={diary}/>
+      <Days plan={@plan}/>
     </div>
     <div class="column">
       <Receipt plan={@plan}/>
