@@ -8,6 +8,8 @@ header { display: flex; flex-wrap: wrap; align-items: center; gap: 0.5rem 2rem; 
 
 main { display: grid; grid-template-columns: minmax(0, 1fr); gap: 1rem }
 
+.sample { color: var(--muted-foreground) }
+
 @media (max-width: 44rem) {
   header { gap: 0 0.5rem; padding-block: 0.5rem }
   nav { order: 1; width: 100% }

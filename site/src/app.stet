@@ -47,6 +47,12 @@ view Page() {
       </div>
     </header>
     <main>
+      if state.is_sample {
+        <p class="sample">
+          "This is a sample, so try anything. "
+          <button class="link" on.click={state.begin(none)}>"Discard it and start my own"</button>
+        </p>
+      }
       if state.diary is some(diary) {
         <tabs.Panel id="screens">
           match @screen {

@@ -48,3 +48,15 @@ test "today is the person's own day, and not that of UTC" {
   tab = start(zone: "Pacific/Honolulu")
   expect shown(tab, "#to-go") == "11 days"
 }
+
+// $212.40 + $1,180 + $25 came in, $650 + $259.05 went out, and $38 + $64.20 is reserved. With the
+// groceries' five days at $10.90 and today's coffee, the ten days share $464.90.
+test "the sample shows a diary in use, and leaves nothing behind" {
+  tab = open_tab("/")
+  tab.click("Look around a sample diary")
+  expect receipt(tab) == "$31.34 | $374.81 | $102.20 | $508.35"
+  expect tab.is_visible("Is Climbing gym a bill?")
+  tab.click("Discard it and start my own")
+  tab.reload()
+  expect tab.is_visible("Find your number")
+}

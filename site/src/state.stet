@@ -7,13 +7,14 @@ import extra/undo
 import widgets/toasts
 import ./rules/diary { Change, Diary, Refusal }
 
-data Saved { diary: Diary? = none }
+data Saved { diary: Diary? = none, is_sample: Bool = false }
 Saved is Json
 
 live saved = storage.slot("diary", Saved {}, area: :unsent, on.outside_change: forget_history())
 var history = undo.History<Saved>.new(max_steps: 50)
 
 pub live diary = @saved.value.diary
+pub live is_sample = @saved.value.is_sample
 pub live can_undo = @history.can_undo()
 pub var today = local_today()
 
@@ -32,7 +33,11 @@ task notice_coming_back {
   }
 }
 
-pub fn begin(first: Diary) { @saved.set(Saved { diary: first }) }
+// With none, the page goes back to its welcome.
+pub fn begin(fresh: Diary?, as_sample: Bool = false) {
+  forget_history()
+  @saved.set(Saved { diary: fresh, is_sample: as_sample })
+}
 
 // Makes all of the changes as one step, or none of them. Returns false if they were refused.
 pub fn apply(changes: [Change], notice: Str) -> ignorable Bool {

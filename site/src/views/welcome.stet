@@ -3,6 +3,7 @@ import icons { Icon }
 import time { Date }
 import ../rules/diary { Diary, Terms }
 import ../rules/money { Currency }
+import ../rules/sample { sample_diary }
 import ../rules/schedule { Rhythm, Schedule }
 import ../state
 import ./inputs { Complaint, Mistake, MoneyField, RhythmField }
@@ -21,6 +22,9 @@ pub view Welcome() {
           <Icon name={icons.sun}/>"The rest is shared over the days that are left, to the cent."
         </li>
       </ul>
+      <button on.click={state.begin(sample_diary(state.today), as_sample: true)}>
+        "Look around a sample diary"<Icon name={icons.arrow_right}/>
+      </button>
     </section>
     <Setup/>
   </div>
