@@ -13,9 +13,13 @@
   --spread: light-dark(#efc15a, #c99d3d);
   --spent: light-dark(#c9c0ac, #5d6157);
   --bill: light-dark(#b0502c, #f0a07e);
+  --secondary: light-dark(#ebe3cf, #31362f);
 }
 
-body { background: var(--paper) }
+html, body { background: var(--paper) }
+
+/* Everything is spaced by the gaps of its grid. */
+:where(main) :where(h1, h2, p) { margin: 0 }
 
 h1, h2 { font-family: var(--font-heading); font-weight: 600; letter-spacing: -0.01em }
 h2 { font-size: 1.35rem }

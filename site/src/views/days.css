@@ -1,10 +1,11 @@
+/* A row holds a week, unless its amounts are too long for that. */
 ol {
   display: grid;
-  grid-template-columns: repeat(auto-fill, minmax(3.5rem, 1fr));
+  grid-template-columns: repeat(auto-fill, minmax(max(100% / 7 - 0.25rem, var(--amount-width)), 1fr));
   gap: 1rem 0.25rem;
   margin: 0;
   padding: 0;
-  font-size: 0.8125rem;
+  font-size: clamp(0.72rem, 2.6vw, 0.875rem);
 }
 
 li { display: flex; flex-direction: column; align-items: center; gap: 0.3rem; min-width: 0 }
@@ -17,8 +18,8 @@ li { display: flex; flex-direction: column; align-items: center; gap: 0.3rem; mi
   flex-direction: column;
   justify-content: end;
   overflow: hidden;
-  width: 2.875rem;
-  height: 5.25rem;
+  width: min(3.5rem, 88%);
+  height: clamp(3.75rem, 12vw, 4.75rem);
   border: 2px solid var(--rule);
   border-top-width: 6px;
   border-radius: 7px 7px 15px 15px;
@@ -35,11 +36,11 @@ li { display: flex; flex-direction: column; align-items: center; gap: 0.3rem; mi
 small {
   overflow: hidden;
   max-width: 100%;
-  padding: 0 0.3rem;
+  padding: 0 0.3em;
   border-radius: 5px;
   background: color-mix(in oklab, var(--bill) 12%, var(--sheet));
   color: var(--bill);
-  font-size: 0.75rem;
+  font-size: 0.9em;
   text-overflow: ellipsis;
   white-space: nowrap;
 }

@@ -15,6 +15,7 @@ pub view Days(plan: Plan) {
       )
       .max()
     else 0
+  live longest = say.money(plan.allowances.max() else 0).char_count()
 
   <section class="panel">
     <header>
@@ -23,7 +24,7 @@ pub view Days(plan: Plan) {
         <span><i class="free"></i>"To spend"</span><span><i class="used"></i>"Already used"</span>
       </p>
     </header>
-    <ol id="days">
+    <ol id="days" style.--amount-width="{@longest}ch">
       for i, allowance in plan.allowances key i {
         day = shifted(plan.today, i)
         used = plan.used[i]

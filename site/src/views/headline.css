@@ -34,7 +34,7 @@
 
 h1 { color: inherit; font-size: 1.35rem; font-style: italic; font-weight: 400 }
 
-#left-today { font: 600 16cqi / 1.05 var(--font-heading); letter-spacing: -0.03em; overflow-wrap: anywhere }
+#left-today { font: 600 min(19cqi, 7rem, 130cqi / var(--length)) / 1.1 var(--font-heading); letter-spacing: -0.03em; overflow-wrap: anywhere }
 #explanation { max-width: 68cqi; margin-top: 0.25rem }
 
 dl { display: flex; flex-wrap: wrap; gap: 0.5rem 8cqi; margin: 0; padding: 0.875rem 5cqi }

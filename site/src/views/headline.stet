@@ -3,6 +3,7 @@ import ../rules/plan { Plan }
 import ./say
 
 pub view Headline(plan: Plan) {
+  live figure = say.money(plan.left_today())
   live whole_day = plan.left_today() + plan.used[0]
   live percent_left = if @whole_day == 0 { 0 } else { plan.left_today() * 100 / @whole_day }
 
@@ -11,7 +12,7 @@ pub view Headline(plan: Plan) {
     <div class="sky">
       <div class="sun" style.translate="0 {(100 - @percent_left) * 9 / 10}%"></div>
       <h1>"Left today"</h1>
-      <p id="left-today" aria-live="polite">{say.money(plan.left_today())}</p>
+      <p id="left-today" aria-live="polite" style.--length={@figure.char_count()}>{@figure}</p>
       <p id="explanation">{explain(plan)}</p>
     </div>
     <dl>

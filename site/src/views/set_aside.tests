@@ -3,7 +3,7 @@ import ../steps { add_bill, days_later, jot, receipt, shown, start, start_with_r
 
 with test_tabs
 
-const pay_rent = "Paid: Rent due Fri, Mar 5"
+const pay_rent = "Mark paid: Rent due Fri, Mar 5"
 
 test "paying a reserved bill leaves the allowances as they were" {
   tab = start_with_rent()

@@ -11,7 +11,7 @@ import ./say
 
 pub view SettleButton(diary: Diary, side: Side, due: Due) {
   var is_open = false
-  live verb = if side == :bill { "Paid" } else { "Got it" }
+  live verb = if side == :bill { "Mark paid" } else { "Got it" }
 
   <button
     class="small"

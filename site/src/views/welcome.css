@@ -7,6 +7,7 @@
 }
 
 .pitch { display: grid; justify-items: start; gap: 1.75rem }
+.pitch button { min-height: 2.75rem; padding-inline: 1.125rem }
 
 h1 { font-size: clamp(2.5rem, 6vw, 4.25rem); line-height: 1.02 }
 em { color: var(--primary-text) }
