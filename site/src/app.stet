@@ -3,12 +3,14 @@ import widgets/tabs
 import widgets/toasts
 import widgets/tooltips
 import ./state
+import ./views/entries { Entries }
 import ./views/regulars { Regulars }
 import ./views/today { Today }
 import ./views/welcome { Welcome }
 
 table Screen | label: Str {
   today      | "Today"
+  entries    | "Diary"
   regulars   | "Bills & pay"
 }
 
@@ -57,6 +59,7 @@ view Page() {
         <tabs.Panel id="screens">
           match @screen {
             :today => <Today diary={diary}/>
+            :entries => <Entries diary={diary}/>
             :regulars => <Regulars diary={diary}/>
           }
         </tabs.Panel>

@@ -1,5 +1,6 @@
 // The fields that several forms share, and the checks on what's typed in them.
 import time { Date }
+import unicode
 import widgets/dialog
 import ../rules/diary { Diary }
 import ../rules/money { Amount, Balance, read_amount, read_balance }
@@ -8,6 +9,12 @@ import ../state
 import ./say
 
 pub data Mistake { message: Text }
+
+pub fn name_from(text: Str) -> Text {
+  name = unicode.trim(text)
+  if name.is_empty() { fail Mistake { message: "Give it a name." } }
+  name
+}
 
 pub fn amount_from(text: Str, what: Str) -> Amount {
   read_amount(text) else fail Mistake { message: "Enter {what} as a number, such as 45.50." }

@@ -1,12 +1,11 @@
 // The dialogs that add and edit a bill or a payday.
 import time { Date }
-import unicode
 import ../rules/diary { Side, Terms }
 import ../rules/money { plain }
 import ../rules/regular { Due, Regular }
 import ../rules/schedule { Rhythm, Schedule }
 import ../state
-import ./inputs { Complaint, FormDialog, Mistake, MoneyField, RhythmField }
+import ./inputs { Complaint, FormDialog, MoneyField, RhythmField }
 
 pub view NewRegular(side: Side, on.close) {
   fn save(terms: Terms) {
@@ -51,8 +50,7 @@ view TermsForm(title: Str, initial: Terms? = none, on.save: Terms, on.close, chi
   var complaint = ""
 
   fn save() {
-    trimmed = unicode.trim(@name)
-    if trimmed.is_empty() { fail Mistake { message: "Give it a name." } }
+    trimmed = inputs.name_from(@name)
     cents = inputs.amount_from(@amount, "the amount")
     schedule = Schedule {
       start: inputs.nearby_day_from(@start, "when it's next due"),

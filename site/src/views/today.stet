@@ -8,6 +8,7 @@ import ./jot { Jot }
 import ./receipt { Receipt }
 import ./set_aside { AwaitedPay, SetAside }
 import ./suggestions { Suggestions }
+import ./used_today { UsedToday }
 
 pub view Today(diary: Diary) {
   live plan = Plan(diary, state.today)
@@ -23,6 +24,7 @@ pub view Today(diary: Diary) {
       <Receipt plan={@plan}/>
       <SetAside diary={diary} plan={@plan}/>
       <Suggestions diary={diary}/>
+      <UsedToday diary={diary}/>
     </div>
   </div>
 }

@@ -1,0 +1,66 @@
+import test_tabs { role }
+import ../steps { days_later, jot, left_today, receipt, shown, start, start_with_rent }
+
+with test_tabs
+
+test "the diary lists every entry, newest first, and can be searched" {
+  tab = start_with_rent()
+  for line in ["rent", "food 70 over a week", "taxi 9 yesterday", "+20 gift"] { jot(tab, line) }
+  tab.click("Diary")
+  expect shown(tab, "tbody strong") == "Gift | Food | Rent | Taxi"
+  expect shown(tab, "tbody time") == "Mon, Mar 1 | Mon, Mar 1 | Mon, Mar 1 | Sun, Feb 28"
+  expect shown(tab, "tbody .muted") == "Money in | Across 7 days | Bill | Purchase"
+  expect shown(tab, "tbody .money") == "$20.00 | -$70.00 | -$500.00 | -$9.00"
+  tab.type("Search the diary", "tax")
+  tab.press("enter")
+  expect shown(tab, "tbody strong") == "Taxi"
+}
+
+test "an empty diary says what it's for" {
+  tab = start()
+  tab.click("Diary")
+  expect tab.is_visible("What you jot will be listed here.")
+}
+
+test "today's list has today's purchases, and today's part of those that were spread" {
+  first = start_with_rent()
+  for line in ["food 70 over a week", "taxi 9"] { jot(first, line) }
+  tab = days_later(first, 2)
+  for line in ["rent", "tea 2"] { jot(tab, line) }
+  expect shown(tab, "#used-today :is(strong, small, .money)")
+    == "Tea | $2.00 | Food | Day 3 of 7, $70.00 in all | $10.00"
+}
+
+test "an entry can be corrected, and spread afterward" {
+  tab = start()
+  jot(tab, "food 500")
+  tab.click("Edit Food, today")
+  tab.type("Amount", "50")
+  tab.type("Days it counts across", "")
+  tab.click("Save")
+  expect tab.texts(role(:alert)).has("Choose from 1 to 366 days.")
+  tab.type("Days it counts across", "5")
+  tab.click("Save")
+  expect receipt(tab) == "$20.00 | $230.00 | $0.00 | $250.00"
+}
+
+test "deleting a bill's payment sets the bill aside again" {
+  tab = start_with_rent()
+  jot(tab, "rent")
+  tab.click("Diary")
+  tab.click("Edit Rent, today")
+  tab.click("Delete")
+  tab.click("Today")
+  expect receipt(tab) == "$30.00 | $270.00 | $500.00 | $800.00"
+}
+
+test "a correction that's canceled changes nothing" {
+  tab = start()
+  jot(tab, "tea 2")
+  tab.click("Edit Tea, today")
+  tab.type("Amount", "20")
+  tab.click("Cancel")
+  expect left_today(tab) == "$28.00"
+  tab.click("Edit Tea, today")
+  expect tab.value("Amount") == "2.00"
+}
