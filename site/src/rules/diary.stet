@@ -58,6 +58,15 @@ pub fn Diary.regulars(self, side: Side) -> read Map<Int, Regular> {
   if side == :bill { @bills } else { @paydays }
 }
 
+// Whether it's worth asking if the last balance reflects a new entry. It may if the entry is older,
+// or if it's for a bill or a payday that was due by then.
+pub fn Diary.may_reflect(self, entry: Entry) -> Bool {
+  if entry.day < @balance_day { return true }
+  turn = entry.turn() else return false
+  regular = @bills.get(turn.id) else @paydays.get(turn.id) else return false
+  regular.due(turn) is some(due) and due.day <= @balance_day
+}
+
 // Lists the oldest open turn of each bill or each payday, soonest first.
 pub fn Diary.next_dues(self, side: Side) -> List<Due> {
   entries = @entries.values()

@@ -19,6 +19,11 @@ pub fn Due.payment(self, day: Date) -> Entry {
   Entry { day, note: @name, amount: @amount, kind: :bill(Payment { turn: @turn }) }
 }
 
+// Returns the entry that receives this pay in full.
+pub fn Due.arrival(self, day: Date) -> Entry {
+  Entry { day, note: @name, amount: @amount, kind: :pay(@turn) }
+}
+
 pub fn Regular.due(self, turn: Turn) -> Due? {
   claim if result is some(due) { due.turn == turn }
 

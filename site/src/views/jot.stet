@@ -89,7 +89,7 @@ pub view Jot(diary: Diary) {
               </button>
             }
           </div>
-          if @entry is some(entry) and entry.day < diary.balance_day {
+          if @entry is some(entry) and diary.may_reflect(entry) {
             <InBalanceBox
               diary={diary}
               is_on={entry.is_in_balance}

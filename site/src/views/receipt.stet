@@ -2,7 +2,7 @@
 import ../rules/plan { Plan }
 import ./say
 
-pub view Receipt(plan: Plan) {
+pub view Receipt(plan: Plan, children: view()) {
   <section class="panel receipt">
     <h2>"To the cent"</h2>
     <dl id="receipt">
@@ -19,6 +19,7 @@ pub view Receipt(plan: Plan) {
       }
       <Sum class="total" label="Money left" cents={plan.money_left}/>
     </dl>
+    children()
   </section>
 }
 

@@ -6,6 +6,7 @@ import ./days { Days }
 import ./headline { Headline }
 import ./jot { Jot }
 import ./receipt { Receipt }
+import ./recount { RecountButton }
 import ./set_aside { AwaitedPay, SetAside }
 import ./suggestions { Suggestions }
 import ./used_today { UsedToday }
@@ -21,7 +22,7 @@ pub view Today(diary: Diary) {
       <Days plan={@plan}/>
     </div>
     <div class="column">
-      <Receipt plan={@plan}/>
+      <Receipt plan={@plan}><RecountButton diary={diary} plan={@plan}/></Receipt>
       <SetAside diary={diary} plan={@plan}/>
       <Suggestions diary={diary}/>
       <UsedToday diary={diary}/>

@@ -1,0 +1,38 @@
+import test_tabs
+import ../steps { days_later, jot, receipt, start_with_rent }
+
+with test_tabs
+
+test "a new balance is shared over the days, and today's purchases still count today" {
+  tab = start_with_rent()
+  jot(tab, "tea 2")
+  tab.click("My bank says otherwise")
+  tab.type("Money you have now", "778")
+  expect tab.is_visible("That's $20.00 less than your diary says.")
+  tab.click("Rent, $500.00, due Fri, Mar 5")
+  tab.click("Rent, $500.00, due Fri, Mar 5")
+  tab.click("Save")
+  expect receipt(tab) == "$26.00 | $252.00 | $500.00 | $778.00"
+}
+
+test "a bill and pay that the bank has already counted aren't counted again" {
+  tab = days_later(start_with_rent(), 14)
+  tab.click("My bank says otherwise")
+  tab.type("Money you have now", "1100")
+  tab.click("Rent, $500.00, due Fri, Mar 5")
+  tab.click("Paycheck, $1,000.00, due Thu, Mar 11")
+  tab.click("Save")
+  expect receipt(tab) == "$110.00 | $990.00 | $0.00 | $1,100.00"
+  expect not tab.is_visible("Has your pay come in?")
+}
+
+test "a bill that was left unticked can still be jotted without coming out again" {
+  tab = days_later(start_with_rent(), 5)
+  tab.click("My bank says otherwise")
+  tab.type("Money you have now", "300")
+  tab.click("Save")
+  tab.type("What did you spend?", "rent")
+  tab.click("The balance I gave today already reflects this")
+  tab.click("Add")
+  expect receipt(tab) == "$60.00 | $240.00 | $0.00 | $300.00"
+}
