@@ -1,8 +1,10 @@
 import icons { Icon }
+import widgets/dialog
 import widgets/tabs
 import widgets/toasts
 import widgets/tooltips
 import ./state
+import ./views/backup { DiaryMenu }
 import ./views/entries { Entries }
 import ./views/regulars { Regulars }
 import ./views/today { Today }
@@ -16,6 +18,12 @@ table Screen | label: Str {
 
 view Page() {
   var screen = Screen.today
+
+  task open_a_new_diary_on_today {
+    run while state.diary is none
+
+    @screen = :today
+  }
 
   <div class="page">
     <header>
@@ -46,6 +54,7 @@ view Page() {
             <Icon name={icons.undo_2}/>
           </button>
         }
+        if state.diary is some(diary) { <DiaryMenu diary={diary}/> }
       </div>
     </header>
     <main>
@@ -67,6 +76,7 @@ view Page() {
         <Welcome/>
       }
     </main>
+    <dialog.ConfirmDialog/>
     <toasts.ToastList/>
     <tooltips.Tooltips/>
   </div>

@@ -15,6 +15,7 @@ var history = undo.History<Saved>.new(max_steps: 50)
 
 pub live diary = @saved.value.diary
 pub live is_sample = @saved.value.is_sample
+pub live is_unreadable = @saved.is_unreadable
 pub live can_undo = @history.can_undo()
 pub var today = local_today()
 

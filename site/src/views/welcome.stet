@@ -6,9 +6,13 @@ import ../rules/money { Currency }
 import ../rules/sample { sample_diary }
 import ../rules/schedule { Rhythm, Schedule }
 import ../state
+import ./backup { RestoreButton }
 import ./inputs { Complaint, Mistake, MoneyField, RhythmField }
 
 pub view Welcome() {
+  if state.is_unreadable {
+    <Complaint text="The diary that's saved here can't be read. Restore a backup, or begin again."/>
+  }
   <div class="welcome">
     <section class="pitch">
       <h1>"One number to trust " <em>"until payday."</em></h1>
@@ -77,6 +81,8 @@ view Setup() {
     <MoneyField label="Usual take-home pay" text={edit @pay} hint="If it varies, guess low."/>
     <Complaint text={@complaint}/>
     <button class="primary">"Show what's left today"</button>
-    <small class="muted">"There's no account. Your diary stays in this browser."</small>
+    <small class="muted">
+      "There's no account. Your diary stays in this browser. " <RestoreButton/>
+    </small>
   </form>
 }

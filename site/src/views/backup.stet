@@ -1,0 +1,73 @@
+// The menu for the diary as a whole: backups, its currency, and starting over.
+import browser
+import icons { Icon }
+import json
+import uploads
+import widgets/dialog
+import widgets/menus
+import widgets/toasts
+import ../rules/diary { Diary }
+import ../rules/money { Currency }
+import ../state
+
+pub view DiaryMenu(diary: Diary) {
+  <menus.Menu class="ghost icon" aria-label="More">
+    view label() { <Icon name={icons.ellipsis}/> }
+    <menus.MenuItem on.click={download(diary)}>"Download a backup"</menus.MenuItem>
+    <menus.Submenu>
+      view label() { "Currency" }
+      for currency in Currency.all {
+        <menus.RadioItem
+          checked={currency == diary.currency}
+          on.click={state.apply(
+            [:set_currency(currency)],
+            "Amounts are now shown in {currency.code}.",
+          )}
+        >
+          {currency.label}
+        </menus.RadioItem>
+      }
+    </menus.Submenu>
+    <menus.MenuItem on.click={start_over()}>"Start over or restore…"</menus.MenuItem>
+  </menus.Menu>
+}
+
+// This is only drawn while there's no diary, so it can't replace one.
+pub view RestoreButton() {
+  <uploads.FileButton
+    class="link"
+    accept=".json"
+    multiple={false}
+    on.files={for file in value { restore(file) }}
+  >
+    "Restore a backup"
+  </uploads.FileButton>
+}
+
+fn download(diary: Diary) {
+  Files.download(File([json.encode(diary)], "what-is-left-{state.today}.json"))
+}
+
+action restore(file: File) {
+  skip if running
+
+  if await Files.read_text(file) is some(text) and json.try_decode<Diary>(text) is some(diary) {
+    state.begin(diary)
+  } else {
+    toasts.show("That file isn't a backup from this page.", kind: :error)
+  }
+}
+
+action start_over() {
+  skip if running
+
+  detail = "This can't be undone. You can then begin a new one, or restore a backup."
+  if await dialog.confirm(
+    "Erase this diary?",
+    detail: detail,
+    accept: "Erase",
+    is_destructive: true,
+  ) {
+    state.begin(none)
+  }
+}

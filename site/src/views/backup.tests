@@ -1,0 +1,55 @@
+import test_tabs { BrowserTab, css, open_tab }
+import ../steps { jot, left_today, receipt, start, start_with_rent }
+
+with test_tabs
+
+fn pick(tab: BrowserTab, item: Str) {
+  tab.click("More")
+  tab.click(item)
+}
+
+fn restore_from(tab: BrowserTab, contents: [u8]) {
+  tab.add_file("backup.json", "application/json", contents)
+  tab.type(css("input[type=file]"), "backup.json")
+}
+
+test "a backup brings back a diary that was erased" {
+  tab = start_with_rent()
+  jot(tab, "food 70 over a week")
+  tab.click("Diary")
+  pick(tab, "Download a backup")
+  pick(tab, "Start over or restore…")
+  tab.click("Erase")
+  expect tab.is_visible("Find your number")
+  restore_from(tab, tab.downloads()[0].body)
+  expect receipt(tab) == "$20.00 | $210.00 | $500.00 | $730.00"
+}
+
+test "nothing is erased without a yes" {
+  tab = start()
+  pick(tab, "Start over or restore…")
+  tab.press("escape")
+  expect left_today(tab) == "$30.00"
+}
+
+test "a file that isn't a backup is refused" {
+  tab = open_tab("/")
+  restore_from(tab, `{"birds":[]}`)
+  expect tab.is_visible("That file isn't a backup from this page.")
+}
+
+test "a saved diary that can't be read is reported" {
+  tab = start()
+  tab.store(:unsent, "diary", "damaged")
+  tab.reload()
+  expect tab.is_visible(
+    "The diary that's saved here can't be read. Restore a backup, or begin again."
+  )
+}
+
+test "the currency can be changed" {
+  tab = start()
+  pick(tab, "Currency")
+  tab.click("British pound")
+  expect left_today(tab) == "£30.00"
+}
