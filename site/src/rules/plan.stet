@@ -9,7 +9,7 @@ import ./sharing { share_out }
 part paying
 
 const days_without_payday = 30
-pub const days_to_find_payday = 400
+const days_to_find_payday = 400
 
 // Looking a month past payday takes in every monthly bill.
 const days_past_payday = 31
@@ -107,7 +107,7 @@ fn divide(facts: Facts) -> Plan {
 
 fn first_day(dues: [Due]) -> Date? { dues.map(due => due.day).min() }
 
-fn expected_pay(diary: Diary, today: Date) -> List<Due> {
+pub fn expected_pay(diary: Diary, today: Date) -> List<Due> {
   unreceived_pay(diary, shifted(today, days_to_find_payday)).filter(due => due.day > today)
 }
 
@@ -117,7 +117,7 @@ fn unreceived_pay(diary: Diary, end: Date) -> List<Due> {
   still_open(calendar(diary.paydays, end), diary.entries.values())
 }
 
-fn unpaid_bills(diary: Diary, end: Date) -> List<Due> {
+pub fn unpaid_bills(diary: Diary, end: Date) -> List<Due> {
   claim result == open_part(calendar(diary.bills, end), diary.entries.values())
   claim has_no_repeats(result)
 

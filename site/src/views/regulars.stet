@@ -6,6 +6,7 @@ import ../state
 import ./regular_form { EditRegular, NewRegular }
 import ./say
 import ./settle { SettleButton }
+import ./stretches { Stretches }
 
 pub view Regulars(diary: Diary) {
   <div class="columns" style.--column-width="20rem" style.--gap="1rem">
@@ -22,6 +23,7 @@ pub view Regulars(diary: Diary) {
       empty="With no payday, your money is planned over the next 30 days."
     />
   </div>
+  <Stretches diary={diary}/>
 }
 
 pub view AddButton(side: Side) {
@@ -54,9 +56,8 @@ view Row(diary: Diary, side: Side, regular: Regular, due: Due) {
   <li>
     <div>
       <strong>{regular.name}</strong>
-      <small class.late={due.day < state.today}>
-        "{regular.schedule.rhythm.label} · due {say.when(due.day)}"
-      </small>
+      <small>{regular.schedule.rhythm.label}</small>
+      <small class.late={due.day < state.today}>"Due {say.when(due.day)}"</small>
     </div>
     <span class="money">{say.money(regular.amount)}</span>
     <SettleButton diary={diary} side={side} due={due}/>

@@ -10,7 +10,7 @@ test "bills are listed by date, and only those before payday are set aside" {
   expect receipt(tab) == "$30.00 | $270.00 | $500.00 | $800.00"
   tab.click("Bills & pay")
   expect shown(tab, "#all-bills strong, #all-bills .money") == "Rent | $500.00 | Phone | $40.00"
-  expect shown(tab, "#all-paydays small") == "Every two weeks · due Thu, Mar 11"
+  expect shown(tab, "#all-paydays small") == "Every two weeks | Due Thu, Mar 11"
 }
 
 test "a bill that can't be met shows the shortfall" {
