@@ -35,13 +35,15 @@ pub fn matches(line: Line, diary: Diary) -> List<Match> {
   found.sorted_by(it => (Int(it.likeness), it.due?.day else line.day))
 }
 
-// Lists the purchases that may really have been this bill, as when it was listed only afterward.
+// Lists the entries that may really have paid this bill, as when it was listed only afterward, or
+// was deleted and listed again.
 pub fn possible_payments(bill: Due, diary: Diary) -> List<(Int, Entry)> {
   rhythm = diary.bills.get(bill.turn.id)?.schedule.rhythm else return []
   var found = List<(Int, Entry)>()
   for id, entry in diary.entries {
     is_nearest_turn = days_between(entry.day, bill.day).abs() * 2 < rhythm.days
-    if entry.kind is not :purchase(_) or not is_nearest_turn { continue }
+    is_orphan = entry.kind is :bill(payment) and not diary.bills.has(payment.turn.id)
+    if not (is_nearest_turn and (entry.kind is :purchase(_) or is_orphan)) { continue }
     if entry.amount == bill.amount or names.key(entry.note) == names.key(bill.name) {
       found.push((id, entry))
     }

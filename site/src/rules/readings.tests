@@ -72,3 +72,11 @@ test "a purchase near a bill's day, with its name or its amount, may have been t
   diary.apply(:record(purchase("Tea", 2_00, march(1))))
   expect possible_payments(Plan(diary, march(1)).bills[0], diary).map(it => it.0) == [3]
 }
+
+test "so may the payment of a bill that was deleted and then listed again" {
+  var diary = simple_diary()
+  diary.apply(:record(rent_payment(500_00)))
+  diary.apply(:remove(:bill, 1))
+  diary.apply(:add(:bill, terms("Rent", 500_00, march(5))))
+  expect possible_payments(Plan(diary, march(1)).bills[0], diary).map(it => it.0) == [2]
+}
