@@ -1,5 +1,5 @@
-import test_tabs { open_tab, wait }
-import ./steps { left_today, receipt, shown, start }
+import test_tabs { css, open_tab, wait }
+import ./steps { add_bill, jot, left_today, receipt, shown, start }
 
 with test_tabs
 
@@ -59,4 +59,22 @@ test "the sample shows a diary in use, and leaves nothing behind" {
   tab.click("Discard it and start my own")
   tab.reload()
   expect tab.is_visible("Find your number")
+}
+
+test "every screen fits a small phone, even with long names and large sums" {
+  tab = start(balance: "9,876,543.21")
+  tab.resize(340, 700)
+  add_bill(tab, "Donaudampfschifffahrtsgesellschaft", "123456.78", "2027-03-05")
+  jot(tab, "Supercalifragilisticexpialidociousness 12345.67 over a week")
+  for screen in ["Today", "Diary", "Bills & pay"] {
+    tab.click(screen)
+    expect not tab.overflows_horizontally(css("html"))
+  }
+}
+
+test "no run of clicks and keys breaks the page" {
+  set_time_limit(120s)
+  tab = open_tab("/")
+  tab.click("Look around a sample diary")
+  tab.run_random_steps(300)
 }

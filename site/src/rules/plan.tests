@@ -1,4 +1,5 @@
 import ./helpers { first_pay, march, purchase, rent_payment, simple_diary, terms }
+import ./schedule { Rhythm }
 
 fn listed(dues: [Due]) -> List<Text> { dues.map(due => "{due.name} {due.amount} {due.day}") }
 
@@ -84,4 +85,56 @@ test "pay that comes early has to last until the payday after" {
 test "with no payday, the money is spread over 30 days" {
   plan = Plan(Diary(300_00, march(1)), march(1))
   expect plan.payday is none and plan.allowances == List.filled(30, 10_00)
+}
+
+test "paying a later bill early charges only the part that wasn't reserved" {
+  var diary = simple_diary()
+  diary.apply(:add(:payday, terms("Tips", 50_00, march(3), rhythm: :once)))
+  diary.apply(:record(rent_payment(450_00, settles: false)))
+  expect Plan(diary, march(1)).allowances == [175_00, 175_00]
+  diary.apply(:record(rent_payment(50_00)))
+  expect Plan(diary, march(1)).allowances == [150_00, 150_00]
+}
+
+type DayOfMarch = Int where -10 <= it <= 30
+data Item { is_pay: Bool, dollars: u8, first_day: DayOfMarch, is_weekly: Bool }
+
+fn Item.falls_on(self, day: Int) -> Bool {
+  day >= @first_day and (day - @first_day) % (if @is_weekly { 7 } else { 14 }) == 0
+}
+
+// This lives through the days one by one, and shares no code with the plan.
+fn lowest_balance(start: Int, items: [Item], last_day: Int) -> Int {
+  var balance = start, lowest = start
+  for day in -10..=last_day {
+    for item in items {
+      if not item.falls_on(day) { continue }
+      if not item.is_pay { balance -= Int(item.dollars) * 100 }
+      if item.is_pay and day > 1 { balance += Int(item.dollars) * 100 }
+    }
+
+    lowest = min(lowest, balance)
+  }
+
+  lowest
+}
+
+test "the allowances are the most that can be spent with no bill bouncing" (
+  balance: u16,
+  items: List<Item>,
+) {
+  var diary = Diary(Int(balance), march(1))
+  for item in items {
+    rhythm: Rhythm = if item.is_weekly { :weekly } else { :fortnightly }
+    agreed = terms("Item", Int(item.dollars) * 100, march(item.first_day), rhythm: rhythm)
+    diary.apply(:add(if item.is_pay { :payday } else { :bill }, agreed))
+  }
+
+  plan = Plan(diary, march(1))
+  payday = List
+      .filled_by(29, i => i + 2)
+      .first_where(day => items.any(item => item.is_pay and item.falls_on(day)))
+    else 31
+  expect plan.days() == payday - 1
+  expect plan.allowances.sum() - plan.shortfall == lowest_balance(balance, items, payday + 30)
 }

@@ -76,3 +76,16 @@ test "with no payday, the page says how it plans" {
   tab.click("Today")
   expect left_today(tab) == "$10.00" and shown(tab, "#to-go") == "Planned over 30 days"
 }
+
+test "changing the amount of a bill in a short month keeps its day of the month" {
+  tab = start()
+  add_bill(tab, "Loan", "20", "2027-01-31")
+  jot(tab, "loan")
+  tab.click("Bills & pay")
+  tab.click("Edit Loan")
+  tab.type("Amount", "25")
+  tab.click("Save")
+  tab.click("Mark paid: Loan due yesterday")
+  tab.click("Save")
+  expect shown(tab, "#all-bills small") == "Every month | Due Wed, Mar 31"
+}
