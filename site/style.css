@@ -13,7 +13,7 @@
   --spread: light-dark(#efc15a, #c99d3d);
   --spent: light-dark(#c9c0ac, #5d6157);
   --bill: light-dark(#b0502c, #f0a07e);
-  --secondary: light-dark(#efe8d6, #31362f);
+  --secondary: light-dark(#efe8d6, #2a2e28);
 }
 
 html, body { background: var(--paper) }
