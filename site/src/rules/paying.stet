@@ -30,13 +30,12 @@ fn with_bill_paid(diary: Diary, today: Date, bill: Due, paid_on: Date) -> Diary 
   spec entries = diary.entries.values()
   spec payment = bill.payment(paid_on)
   proof open_turns_are_listed(calendar(diary.bills, bills_end), entries)
-  prove diary.bills.has(bill.turn.id)
-  prove every entry in entries { not entry.settles(bill.turn) }
 
   var paid = diary
   paid.apply(:record(bill.payment(paid_on)))
+
+  // The diary gains one entry, and each lemma says what that does to one of the plan's facts.
   prove paid.entries.values() == entries + [payment]
-  prove identical(paid.bills, diary.bills) and identical(paid.paydays, diary.paydays)
   proof others_stay_open(calendar(diary.paydays, pay_end), entries, payment)
   proof paying_closes_its_turn(calendar(diary.bills, bills_end), entries, bill, payment)
   proof no_day_is_charged(entries, payment, today.through(shifted(end, -1)))

@@ -50,7 +50,6 @@ pub fn calendar(regulars: Map<Int, Regular>, end: Date) -> List<Due> {
 
   var dues = List<Due>()
   for id, regular in regulars {
-    invariant has_no_repeats(dues)
     invariant every listed in dues {
       regulars.has(listed.turn.id) and not _rest.has(listed.turn.id)
     }
@@ -58,7 +57,6 @@ pub fn calendar(regulars: Map<Int, Regular>, end: Date) -> List<Due> {
     var number: Int = regular.first_turn
     while regular.due(Turn { id, number }) is some(due) and due.day < end {
       invariant has_no_repeats(dues)
-      invariant every listed in dues { regulars.has(listed.turn.id) }
       invariant every listed in dues {
         if listed.turn.id == id {
           listed.turn.number < number

@@ -61,6 +61,7 @@ fn highest_level(money: Int, used: [Int]) -> Int {
 
   var low = 0, high = used[0] + money + 1
   while high - low > 1 {
+    // The money always reaches the low level, and never the high one.
     invariant low < high and volume(used, low) <= money < volume(used, high)
 
     middle = low + (high - low) / 2
