@@ -77,7 +77,10 @@ pub fn calendar(regulars: Map<Int, Regular>, end: Date) -> List<Due> {
 pub fn still_open(dues: [Due], entries: [Entry]) -> List<Due> {
   claim result == open_part(dues, entries)
 
-  dues.filter_map(due => rest_of(due, entries))
+  // Most entries are purchases, and going through them for every turn is slow in an old diary.
+  payments = entries.filter(entry => entry.turn() is not none)
+  proof only_payments_matter(dues, entries)
+  dues.filter_map(due => rest_of(due, payments))
 }
 
 pub fn total(dues: [Due]) -> Int { dues.sum(due => due.amount) }
@@ -101,10 +104,21 @@ pub spec fn open_part(dues: [Due], entries: [Entry]) -> [Due] {
   dues.filter(due => is_open(due, entries)).map(due => reduced(due, entries))
 }
 
-pub spec fn is_open(due: Due, entries: [Entry]) -> Bool {
+spec fn is_open(due: Due, entries: [Entry]) -> Bool {
   every entry in entries { not entry.settles(due.turn) }
 }
 
-pub spec fn reduced(due: Due, entries: [Entry]) -> Due {
+spec fn reduced(due: Due, entries: [Entry]) -> Due {
   Due { ..due, amount: max(0, due.amount - entries.sum(entry => entry.paid_toward(due.turn))) }
+}
+
+proof fn only_payments_matter(dues: [Due], entries: [Entry]) {
+  spec payments = entries.filter(entry => entry.turn() is not none)
+  claim open_part(dues, payments) == open_part(dues, entries)
+
+  if dues.last() is some(last) {
+    only_payments_matter(dues[..dues.size - 1], entries)
+    prove is_open(last, payments) == is_open(last, entries)
+    prove reduced(last, payments) == reduced(last, entries)
+  }
 }
