@@ -64,3 +64,29 @@ test "a correction that's canceled changes nothing" {
   tab.click("Edit Tea, today")
   expect tab.value("Amount") == "2.00"
 }
+
+test "a payment that's corrected to a part leaves the rest set aside" {
+  tab = start_with_rent()
+  jot(tab, "rent")
+  tab.click("Diary")
+  tab.click("Edit Rent, today")
+  tab.type("Amount", "200")
+  tab.click("This settles the bill")
+  tab.click("Save")
+  tab.click("Bills & pay")
+  expect shown(tab, "#all-bills .money") == "$500.00"
+  tab.click("Today")
+  expect receipt(tab) == "$30.00 | $270.00 | $300.00 | $600.00"
+}
+
+test "correcting an entry that the balance reflects doesn't charge it again" {
+  tab = start()
+  jot(tab, "taxi 20 yesterday")
+  tab.click("Diary")
+  tab.click("Edit Taxi, yesterday")
+  tab.type("Name", "Cab")
+  tab.click("Save")
+  expect shown(tab, "tbody strong") == "Cab"
+  tab.click("Today")
+  expect left_today(tab) == "$30.00"
+}

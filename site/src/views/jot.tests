@@ -1,4 +1,4 @@
-import test_tabs { open_tab, wait }
+import test_tabs { css, open_tab, wait }
 import ../steps { jot, left_today, receipt, shown, start }
 
 with test_tabs
@@ -87,4 +87,16 @@ test "two tabs keep one diary, and neither can undo the other's work" {
   second.click("Add")
   expect left_today(first) == "$16.00" and left_today(second) == "$16.00"
   expect not first.is_visible("Undo") and not first.is_visible("Undo the last change")
+}
+
+test "a line that can't be afforded says so before it's added" {
+  tab = start()
+  tab.type("What did you spend?", "phone 420")
+  expect shown(tab, "#effect") == "Leaves you $120.00 short"
+}
+
+test "the sun sinks as the day's money goes" {
+  tab = start()
+  jot(tab, "lunch 6")
+  expect (tab.attribute(css(".sun"), "style") else "").ends_with(" 18%;")
 }

@@ -79,10 +79,17 @@ test "what the next pay can't cover is set aside now" {
 test "on payday, the pay counts once it's confirmed" {
   tab = days_later(start(balance: "280"), 10)
   expect tab.is_visible("Has your pay come in?")
+  expect shown(tab, "#awaited .money") == "$1,000.00"
   expect receipt(tab) == "$20.00 | $260.00 | $0.00 | $280.00"
   tab.click("Got it: Paycheck due today")
   tab.type("Amount", "980")
   tab.click("Save")
   expect not tab.is_visible("Has your pay come in?")
   expect receipt(tab) == "$90.00 | $1,170.00 | $0.00 | $1,260.00"
+}
+
+test "the soonest bill comes first" {
+  tab = start_with_rent()
+  add_bill(tab, "Phone", "40", "2027-03-02")
+  expect shown(tab, "#set-aside :is(strong, .money)") == "Phone | $40.00 | Rent | $500.00"
 }
