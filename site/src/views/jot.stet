@@ -33,6 +33,11 @@ pub view Jot(diary: Diary) {
     Window.focus("line")
   }
 
+  fn choose(kind: Kind) {
+    @chosen_kind = kind
+    Window.focus("line")
+  }
+
   fn add() {
     @was_refused = true
     added = copy @entry else return
@@ -56,39 +61,15 @@ pub view Jot(diary: Diary) {
     </div>
     <div id="reading" class.refused={@was_refused}>
       match @understood {
-        :blank => <div class="chips">
-          <span class="muted">"Try"</span>
-          for example in examples {
-            <button type="button" class="plain chip" on.click={write(example)}>{example}</button>
-          }
-        </div>
+        :blank => <Examples on.pick={write(value)}/>
         :problem(problem) => <p class="question" role="status">{problem.message}</p>
         :readings(readings) => {
           if @entry is some(entry) {
-            <p class="preview">
-              <span id="understood">
-                <strong>{entry.note}</strong> ", {say.money(entry.amount)}, {say.when(entry.day)}"
-              </span>
-              <span id="effect">{effect(entry, diary)}</span>
-            </p>
+            <Preview diary={diary} entry={entry}/>
           } else if readings.doubt is some(doubt) {
             <p class="question" role="status">{question(doubt)}</p>
           }
-          <div class="chips" role="group" aria-label="How to count it">
-            for i, option in readings.options key i {
-              <button
-                type="button"
-                class="plain chip"
-                aria-pressed={@entry?.kind == option.entry.kind}
-                on.click={
-                  @chosen_kind = option.entry.kind
-                  Window.focus("line")
-                }
-              >
-                {label(option)}
-              </button>
-            }
-          </div>
+          <Choices options={readings.options} chosen={@entry?.kind} on.pick={choose(value)}/>
           if @entry is some(entry) and diary.may_reflect(entry) {
             <InBalanceBox
               diary={diary}
@@ -100,6 +81,40 @@ pub view Jot(diary: Diary) {
       }
     </div>
   </form>
+}
+
+view Examples(on.pick: Text) {
+  <div class="chips">
+    <span class="muted">"Try"</span>
+    for example in examples {
+      <button type="button" class="plain chip" on.click={on.pick(example)}>{example}</button>
+    }
+  </div>
+}
+
+view Preview(diary: Diary, entry: Entry) {
+  <p class="preview">
+    <span id="understood">
+      <strong>{entry.note}</strong> ", {say.money(entry.amount)}, {say.when(entry.day)}"
+    </span>
+    <span id="effect">{effect(entry, diary)}</span>
+  </p>
+}
+
+view Choices(options: [Reading], chosen: Kind?, on.pick: Kind) {
+  <div class="chips" role="group" aria-label="How to count it">
+    for i, option in options key i {
+      kind = option.entry.kind
+      <button
+        type="button"
+        class="plain chip"
+        aria-pressed={chosen == kind}
+        on.click={on.pick(kind)}
+      >
+        {label(option)}
+      </button>
+    }
+  </div>
 }
 
 fn understand(text: Str, diary: Diary) -> Understood {
