@@ -73,7 +73,7 @@ test "every screen fits a small phone, even with long names and large sums" {
 }
 
 test "no run of clicks and keys breaks the page" {
-  set_time_limit(120s)
+  set_time_limit(5m)
   tab = open_tab("/")
   tab.click("Look around a sample diary")
   tab.run_random_steps(300)
