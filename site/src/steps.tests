@@ -2,13 +2,20 @@
 import test_tabs { BrowserTab, css, open_blank_tab, open_tab, wait }
 
 // Payday is ten days off, so $300 makes $30 a day.
-pub fn start(balance: Str = "300", zone: Str = "UTC") -> BrowserTab {
+pub fn start(
+  balance: Str = "300",
+  zone: Str = "UTC",
+  payday: Str = "2027-03-11",
+  rhythm: Str = "Every two weeks",
+  pay: Str = "1000",
+) -> BrowserTab {
   tab = open_blank_tab()
   tab.set_time_zone(zone)
   tab.visit("/")
   tab.type("Money you have now", balance)
-  tab.type("Next payday", "2027-03-11")
-  tab.type("Usual take-home pay", "1000")
+  tab.type("Next payday", payday)
+  tab.type("How often", rhythm)
+  tab.type("Usual take-home pay", pay)
   tab.click("Show what's left today")
   tab
 }

@@ -1,5 +1,5 @@
 import test_tabs { css, open_tab, wait }
-import ../steps { jot, left_today, receipt, shown, start }
+import ../steps { add_bill, jot, left_today, receipt, shown, start, start_with_rent }
 
 with test_tabs
 
@@ -99,4 +99,52 @@ test "the sun sinks as the day's money goes" {
   tab = start()
   jot(tab, "lunch 6")
   expect (tab.attribute(css(".sun"), "style") else "").ends_with(" 18%;")
+}
+
+test "part of a reserved bill is asked about, and nothing changes until the answer" {
+  tab = start_with_rent()
+  jot(tab, "paid half of rent 250")
+  tab.click("Add")
+  expect tab.is_visible("This looks like Rent. Choose how to count it.")
+  expect receipt(tab) == "$30.00 | $270.00 | $500.00 | $800.00"
+  tab.click("Part of Rent due Fri, Mar 5")
+  tab.click("Add")
+  expect receipt(tab) == "$30.00 | $270.00 | $250.00 | $550.00"
+}
+
+test "a reserved bill that came to more is asked about" {
+  tab = start_with_rent()
+  add_bill(tab, "Electric", "60", "2027-03-08")
+  jot(tab, "electric company 80")
+  expect receipt(tab) == "$24.00 | $216.00 | $560.00 | $800.00"
+  tab.click("Settles Electric due Mon, Mar 8")
+  tab.click("Add")
+  expect receipt(tab) == "$22.00 | $198.00 | $500.00 | $720.00"
+}
+
+test "a reserved bill's amount is asked about, however far off the bill is" {
+  tab = start(balance: "2000", payday: "2027-03-31", rhythm: "Every month", pay: "2000")
+  add_bill(tab, "Rent", "500", "2027-03-25")
+  jot(tab, "landlord 500")
+  expect receipt(tab) == "$50.00 | $1,450.00 | $500.00 | $2,000.00"
+  tab.click("Settles Rent due Thu, Mar 25")
+  tab.click("Add")
+  expect receipt(tab) == "$50.00 | $1,450.00 | $0.00 | $1,500.00"
+}
+
+test "a line with a reserved bill's name is a purchase once that's chosen" {
+  tab = start_with_rent()
+  add_bill(tab, "Phone", "40", "2027-03-08")
+  jot(tab, "phone case 15")
+  expect receipt(tab) == "$26.00 | $234.00 | $540.00 | $800.00"
+  tab.click("All on that day")
+  tab.click("Add")
+  expect receipt(tab) == "$11.00 | $234.00 | $540.00 | $785.00"
+}
+
+test "a line with only some of a bill's name is added at once" {
+  tab = start_with_rent()
+  add_bill(tab, "Car insurance", "90", "2027-03-08")
+  jot(tab, "car wash 8")
+  expect receipt(tab) == "$13.00 | $189.00 | $590.00 | $792.00"
 }
