@@ -8,6 +8,30 @@ pub fn share_a_word(a: Str, b: Str) -> Bool {
   telling_words(a).any(word => others.has(word))
 }
 
+// Little words and signs such as "&" needn't be there, unless they're all of the name, as in
+// "Bill".
+pub fn has_every_word(text: Str, name: Str) -> Bool {
+  written = bare_words(text)
+  whole = bare_words(name)
+  telling = telling_words(whole.join(" ")).filter(word => without_marks(word) != "")
+  wanted = if telling.is_empty() { whole } else { telling }
+  wanted.all(word => written.has(word))
+}
+
+fn bare_words(text: Str) -> List<Text> {
+  var words = List<Text>()
+  for word in unicode.name_key(text).words() {
+    bare = without_marks(word)
+    words.push(if bare == "" { word } else { bare })
+  }
+
+  words
+}
+
+fn without_marks(word: Str) -> Str {
+  unicode.trim_where(word, char => not unicode.is_word_char(char))
+}
+
 fn telling_words(name: Str) -> List<Text> {
   var words = List<Text>()
   for word in unicode.name_key(name).words() {

@@ -74,6 +74,17 @@ pub fn awaited_pay(diary: Diary, today: Date) -> List<Due> {
   unreceived_pay(diary, shifted(today, 1)).sorted_by(due => due.day)
 }
 
+// Lists the bills that have any money set aside, each with all that's still owed on it. A bill is
+// listed for each of its open turns, oldest first, up to the last that has money.
+pub fn reserved_bills(diary: Diary, today: Date) -> List<Due> {
+  facts = gather(diary, today)
+  plan = divide(facts)
+  parts = (plan.bills + plan.later_bills).filter(part => part.amount > 0)
+  facts.unpaid.filter(
+    due => due.amount > 0 and parts.any(part => part.turn.id == due.turn.id and part.day >= due.day)
+  )
+}
+
 fn gather(diary: Diary, today: Date) -> Facts {
   claim has_no_repeats(result.unpaid)
 

@@ -6,6 +6,7 @@ import ./line { Line, Problem, read_line }
 import ./matching { Match, matches }
 import ./money { Amount }
 import ./names
+import ./plan { reserved_bills }
 import ./regular { Due }
 
 pub data Reading { entry: Entry, due: Due? = none }
@@ -14,6 +15,14 @@ pub data Reading { entry: Entry, due: Due? = none }
 pub data Readings { options: List<Reading>, doubt: Match? }
 
 pub fn Readings.new(text: Str, diary: Diary, today: Date) -> Readings fails Problem {
+  // A line with a reserved bill's whole name, or just what's owed on it, is never a purchase unless
+  // that's chosen.
+  claim if succeeds and result.chosen(none) is some(entry) and entry.kind is :purchase(_) {
+    every bill in reserved_bills(diary, today) {
+      not names.has_every_word(text, bill.name) and entry.amount != bill.amount
+    }
+  }
+
   line = read_line(text, today)
   found = matches(line, diary)
   strong = found.filter(it => it.likeness != :faint)

@@ -1,6 +1,8 @@
-import ./helpers { march, purchase, rent_payment, simple_diary, terms }
+import ./helpers { march, march_rent, purchase, rent_payment, simple_diary, terms }
 import ./matching { possible_payments }
+import ./money { plain }
 import ./plan { Plan }
+import ./schedule { Rhythm }
 
 // Lists a line's readings, with a question mark in front if the person has to choose.
 fn meanings(text: Str, diary: Diary = simple_diary(), today: Date = march(1)) -> Text {
@@ -79,4 +81,71 @@ test "so may the payment of a bill that was deleted and then listed again" {
   diary.apply(:remove(:bill, 1))
   diary.apply(:add(:bill, terms("Rent", 500_00, march(5))))
   expect possible_payments(Plan(diary, march(1)).bills[0], diary).map(it => it.0) == [2]
+}
+
+// Some of these names have words that a line loses as it's read, such as a day or a full stop.
+table Wording  | bill: Str        | note: Str                   | is_named: Bool {
+  among_others | "Rent"           | "paid half of RENT"         | true
+  reordered    | "Car insurance"  | "insurance, for my old car" | true
+  little_words | "The phone bill" | "phone top-up"              | true
+  day_word     | "USA Today"      | "renewed usa today"         | true
+  filler_word  | "At home care"   | "at home care visit"        | true
+  full_stop    | "Dr. Lee"        | "saw dr. lee"               | true
+  symbol       | "Gas & water"    | "gas and water company"     | true
+  only_little  | "Bill"           | "gave bill"                 | true
+  only_sign    | "🏠"             | "half of 🏠"                | true
+  unnamed      | "Rent"           | "landlord"                  | false
+  inside_word  | "Rent"           | "parent gift"               | false
+  none_telling | "Bill"           | "lunch"                     | false
+}
+
+type Dollars = Int where 1 <= it <= 600
+type DueDay = Int where -10 <= it <= 45
+type Price = owed | other(Dollars)
+
+data Situation { pay: Dollars, owed: Dollars, paid: Dollars?, due: DueDay, rhythm: Rhythm }
+
+// This has one bill, which may be overdue, partly paid, partly reserved or not reserved at all.
+fn Situation.diary(self, name: Str) -> Diary {
+  var diary = Diary(800_00, march(-20))
+  diary.apply(:add(:payday, terms("Paycheck", @pay * 100, march(21))))
+  diary.apply(
+    :add(:bill, terms(name, (@owed + (@paid else 0)) * 100, march(@due), rhythm: @rhythm))
+  )
+  if @paid is some(paid) {
+    diary.apply(:record(rent_payment(paid * 100, settles: false)))
+  }
+
+  diary
+}
+
+test "a line with a reserved bill's name or amount is a purchase only by choice" (
+  situation: Situation,
+  price: Price,
+  is_last_price: Bool,
+) {
+  cents = match price {
+    :owed => situation.owed * 100
+    :other(dollars) => dollars * 100 + 37
+  }
+
+  for wording in Wording.all {
+    var diary = situation.diary(wording.bill)
+    diary.apply(:record(purchase(read_line(wording.note, march(1)).note, cents, march(-15))))
+    plan = Plan(diary, march(1))
+    for ending in ["", "over 3 days"] {
+      text = "{wording.note} {if is_last_price { "" } else { plain(cents) }} {ending}"
+      readings = Readings(text, diary, march(1))
+      kinds = readings.options.map(option => option.entry.kind)
+      is_purchase = readings.chosen(none)?.kind is some(:purchase(_))
+      if not wording.is_named and price != :owed {
+        expect is_purchase
+      } else if plan.reserved() > 0 {
+        expect not is_purchase
+        expect readings.options[0].entry.turn() == march_rent
+        expect kinds.any(kind => kind is :purchase(_))
+        expect kinds.all(kind => readings.chosen(kind)?.amount == cents)
+      }
+    }
+  }
 }
