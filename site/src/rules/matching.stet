@@ -4,7 +4,9 @@ import time { Date, days_between }
 import ./diary { Diary, Side }
 import ./entry { Entry }
 import ./line { Line }
+import ./money { Amount }
 import ./names
+import ./plan { Plan }
 import ./regular { Due, Regular }
 
 // A sure match is used without asking, a likely one is asked about, and a faint one is only
@@ -12,6 +14,7 @@ import ./regular { Due, Regular }
 pub type Likeness = sure | likely | faint
 
 pub data Match { side: Side, name: Text, due: Due?, last_settled: Date?, likeness: Likeness }
+  where likeness != :sure or due is not none
 
 // Lists the best match first.
 pub fn matches(line: Line, diary: Diary) -> List<Match> {
@@ -33,6 +36,26 @@ pub fn matches(line: Line, diary: Diary) -> List<Match> {
   }
 
   found.sorted_by(it => (Int(it.likeness), it.due?.day else line.day))
+}
+
+// Lists the reserved bills that would be charged twice if this line paid them as a purchase. Each
+// comes with the oldest turn that the line fits.
+pub fn bills_at_risk(text: Str, price: Amount, diary: Diary, plan: Plan) -> List<Match> {
+  claim result.is_empty() == every due in plan.reserved_bills() {
+    due.amount != price and not names.has_every_word(text, due.name)
+  }
+
+  claim every it in result { it.likeness == :likely }
+
+  var found = List<Match>()
+  for due in plan.reserved_bills() {
+    if due.amount != price and not names.has_every_word(text, due.name) { continue }
+    if found.any(it => it.due?.turn.id == due.turn.id) { continue }
+    last_settled = last_settled_on(due.turn.id, diary.entries.values())
+    found.push(Match { side: :bill, name: due.name, due, last_settled, likeness: :likely })
+  }
+
+  found
 }
 
 // Lists the entries that may really have paid this bill, as when it was listed only afterward, or

@@ -22,6 +22,8 @@ pub type Plan {
   pub readonly bills: List<Due>,
   // These are the parts of later bills that the expected pay won't cover.
   pub readonly later_bills: List<Due>,
+  // These are all the bills that were weighed, whether they're reserved or not.
+  unpaid: List<Due>,
   // These two have an item for each day before payday, beginning with today.
   pub readonly used: List<Int>,
   pub readonly allowances: List<Int>,
@@ -60,6 +62,15 @@ pub fn Plan.left_after_today(self) -> Int { @allowances[1..].sum() }
 
 pub fn Plan.reserved(self) -> Int { total(@bills) + total(@later_bills) }
 
+// Lists the bills that have any money set aside, each with all that's still owed on it. A bill is
+// listed for each of its open turns, oldest first, up to the last that has money.
+pub fn Plan.reserved_bills(self) -> List<Due> {
+  parts = (@bills + @later_bills).filter(part => part.amount > 0)
+  @unpaid.filter(
+    due => due.amount > 0 and parts.any(part => part.turn.id == due.turn.id and part.day >= due.day)
+  )
+}
+
 pub fn Plan.days(self) -> Int { @allowances.size }
 
 // Returns how far today's spending has gone past the share that it would have had.
@@ -72,17 +83,6 @@ pub fn Plan.overspent(self) -> Int {
 // Lists the pay that should have come by now. It isn't money until it has been confirmed.
 pub fn awaited_pay(diary: Diary, today: Date) -> List<Due> {
   unreceived_pay(diary, shifted(today, 1)).sorted_by(due => due.day)
-}
-
-// Lists the bills that have any money set aside, each with all that's still owed on it. A bill is
-// listed for each of its open turns, oldest first, up to the last that has money.
-pub fn reserved_bills(diary: Diary, today: Date) -> List<Due> {
-  facts = gather(diary, today)
-  plan = divide(facts)
-  parts = (plan.bills + plan.later_bills).filter(part => part.amount > 0)
-  facts.unpaid.filter(
-    due => due.amount > 0 and parts.any(part => part.turn.id == due.turn.id and part.day >= due.day)
-  )
 }
 
 fn gather(diary: Diary, today: Date) -> Facts {
@@ -110,6 +110,7 @@ fn divide(facts: Facts) -> Plan {
     money_left: facts.money_left,
     bills,
     later_bills,
+    unpaid: facts.unpaid,
     used: facts.used,
     allowances: share_out(max(0, free), facts.used),
     shortfall: max(0, 0 - free),

@@ -1,12 +1,11 @@
 // Turns a jotted line into the entries that it could stand for.
-import time { Date }
 import ./diary { Diary }
 import ./entry { Entry, Kind, Payment }
 import ./line { Line, Problem, read_line }
-import ./matching { Match, matches }
+import ./matching { Match, bills_at_risk, matches }
 import ./money { Amount }
 import ./names
-import ./plan { reserved_bills }
+import ./plan { Plan }
 import ./regular { Due }
 
 pub data Reading { entry: Entry, due: Due? = none }
@@ -14,33 +13,39 @@ pub data Reading { entry: Entry, due: Due? = none }
 // With no doubt, the first reading is the one that was meant. Otherwise the person has to choose.
 pub data Readings { options: List<Reading>, doubt: Match? }
 
-pub fn Readings.new(text: Str, diary: Diary, today: Date) -> Readings fails Problem {
+pub fn Readings.new(text: Str, diary: Diary, plan: Plan) -> Readings fails Problem {
   // A line with a reserved bill's whole name, or just what's owed on it, is never a purchase unless
   // that's chosen.
   claim if succeeds and result.chosen(none) is some(entry) and entry.kind is :purchase(_) {
-    every bill in reserved_bills(diary, today) {
+    every bill in plan.reserved_bills() {
       not names.has_every_word(text, bill.name) and entry.amount != bill.amount
     }
   }
 
-  line = read_line(text, today)
+  line = read_line(text, plan.today)
   found = matches(line, diary)
   strong = found.filter(it => it.likeness != :faint)
-  faint = found.filter(it => it.likeness == :faint)
   price = if line.amount is none and strong.is_empty() {
     last_price(line, diary)
   } else {
     line.amount
   }
 
-  var options = strong.flat_map(it => as_regular(line, it))
+  at_risk: List<Match> = match price {
+    some(cents) if not line.is_income => bills_at_risk(text, cents, diary, plan)
+    else => []
+  }
+
+  leading = strong + apart_from(at_risk, strong)
+  faint = apart_from(found.filter(it => it.likeness == :faint), at_risk)
+  var options = leading.flat_map(it => as_regular(line, price, it))
     + as_written(line, price)
-    + faint.flat_map(it => as_regular(line, it))
+    + faint.flat_map(it => as_regular(line, price, it))
   if options.is_empty() { fail Problem.no_amount }
 
   for edit option in options { option.entry.is_in_balance = line.day < diary.balance_day }
-  is_sure = strong.any(it => it.likeness == :sure)
-  Readings { options, doubt: if is_sure { none } else { strong.first() } }
+  best = leading.first()
+  Readings { options, doubt: if best?.likeness == :sure { none } else { best } }
 }
 
 pub fn Readings.chosen(self, kind: Kind?) -> Entry? {
@@ -49,6 +54,10 @@ pub fn Readings.chosen(self, kind: Kind?) -> Entry? {
   }
 
   if @doubt is none { @options.first()?.entry } else { none }
+}
+
+fn apart_from(found: [Match], others: [Match]) -> List<Match> {
+  found.filter(it => others.all(other => other.due != it.due))
 }
 
 // "A coffee yesterday" needs no amount if there has been a coffee before.
@@ -60,6 +69,11 @@ fn last_price(line: Line, diary: Diary) -> Amount? {
 }
 
 fn as_written(line: Line, price: Amount?) -> List<Reading> {
+  claim every option in result { option.entry.amount == price }
+  claim if line.is_income {
+    every option in result { option.entry.kind == :income }
+  }
+
   amount = price else return []
   kinds: List<Kind> = match line.spread {
     _ if line.is_income => [:income]
@@ -72,9 +86,12 @@ fn as_written(line: Line, price: Amount?) -> List<Reading> {
   kinds.map(kind => Reading { entry: Entry { day: line.day, note, amount, kind } })
 }
 
-fn as_regular(line: Line, found: Match) -> List<Reading> {
+fn as_regular(line: Line, price: Amount?, found: Match) -> List<Reading> {
+  claim result.is_empty() == (found.due is none)
+  claim every option in result { option.entry.kind is not :purchase(_) }
+
   due = found.due else return []
-  amount = line.amount else due.amount
+  amount = price else due.amount
   whole = Kind.bill(Payment { turn: due.turn })
   kinds: List<Kind> = match found.side {
     :payday => [:pay(due.turn)]

@@ -1,12 +1,17 @@
+import time { Date }
 import ./helpers { march, march_rent, purchase, rent_payment, simple_diary, terms }
 import ./matching { possible_payments }
 import ./money { plain }
 import ./plan { Plan }
 import ./schedule { Rhythm }
 
+fn readings_of(text: Str, diary: Diary, today: Date) -> Readings {
+  Readings(text, diary, Plan(diary, today))
+}
+
 // Lists a line's readings, with a question mark in front if the person has to choose.
 fn meanings(text: Str, diary: Diary = simple_diary(), today: Date = march(1)) -> Text {
-  readings = Readings(text, diary, today)
+  readings = readings_of(text, diary, today)
   labels = readings.options.map(option => match option.entry.kind {
     :purchase(days) => "{days}d"
     :bill(payment) => "{if payment.settles { "all" } else { "part" }} {option.entry.note}"
@@ -35,9 +40,49 @@ test "a line that only looks like a bill is asked about" {
   expect meanings("rent 500 feb 5") == "? all Rent, 1d, 7d"
 }
 
-test "a passing likeness doesn't get in the way" {
-  expect meanings("rent bike 12") == "1d, 7d, all Rent, part Rent"
+test "a passing likeness gets in the way only while the bill has money set aside" {
+  var diary = simple_diary()
+  expect meanings("rent bike 12") == "? all Rent, part Rent, 1d, 7d"
   expect meanings("+500 rent") == "in 50000"
+  diary.apply(:record(rent_payment(500_00)))
+  expect meanings("rent bike 12", diary: diary) == "1d, 7d, all Rent, part Rent"
+  expect meanings("sofa 500", diary: diary) == "1d, 7d, all Rent"
+}
+
+test "a reserved bill is asked about whichever day the line gives" {
+  expect meanings(each("landlord 500 jan 2", "flat rent 900 yesterday")) == "? all Rent, 1d, 7d"
+}
+
+test "a line with a bill's name among other words still needs an amount" {
+  expect meanings("paid half of rent") fails Problem.no_amount
+}
+
+test "the amount that's asked about is what's owed, and not what's listed or set aside" {
+  var diary = simple_diary()
+  diary.apply(:record(rent_payment(200_00, settles: false)))
+  diary.apply(:add(:bill, terms("Tuition", 1100_00, march(20), rhythm: :once)))
+  diary.apply(:add(:bill, terms("Water", 30_00, march(28))))
+  expect meanings("landlord 300", diary: diary) == "? all Rent, 1d, 7d"
+  expect meanings("college 1100", diary: diary) == "? all Tuition, 1d, 7d"
+  expect meanings(each("sofa 500", "shoes 100"), diary: diary) == "1d, 7d"
+  expect meanings("shirt 30", diary: diary) == "1d, 7d, all Water"
+}
+
+test "a bill that's reserved twice is asked about for what's owed on either turn" {
+  var diary = simple_diary()
+  diary.apply(:revise(:bill, march_rent.id, terms("Rent", 100_00, march(2), rhythm: :weekly)))
+  diary.apply(:record(rent_payment(30_00, settles: false)))
+  expect readings_of("landlord 70", diary, march(1)).doubt?.due?.day == march(2)
+  expect readings_of("landlord 100", diary, march(1)).doubt?.due?.day == march(9)
+  expect meanings("some rent 20", diary: diary) == "? all Rent, part Rent, 1d, 7d"
+}
+
+test "a line that fits two reserved bills offers both, unless it surely means one" {
+  var diary = simple_diary()
+  diary.apply(:add(:bill, terms("Phone", 40_00, march(8))))
+  diary.apply(:add(:bill, terms("Water", 40_00, march(2))))
+  expect meanings("new phone 500", diary: diary) == "? all Rent, all Phone, 1d, 7d"
+  expect meanings("phone 40", diary: diary) == "all Phone, all Water, 1d, 7d"
 }
 
 test "a bill that has just been paid isn't paid again without asking" {
@@ -50,7 +95,7 @@ test "a bill that has just been paid isn't paid again without asking" {
 test "nor is a one-off bill" {
   var diary = simple_diary()
   diary.apply(:add(:bill, terms("Dentist", 80_00, march(2), rhythm: :once)))
-  diary.apply(:record(Readings("dentist", diary, march(1)).options[0].entry))
+  diary.apply(:record(readings_of("dentist", diary, march(1)).options[0].entry))
   expect meanings("dentist 80", diary: diary) == "? 1d, 7d"
   expect meanings("dentist 80", diary: diary, today: march(20)) == "1d, 7d"
 }
@@ -63,8 +108,8 @@ test "pay is recognized, so that it isn't still expected" {
 }
 
 test "a purchase from before the balance was given is taken to be in it" {
-  expect Readings("tea 2 yesterday", simple_diary(), march(1)).options[0].entry.is_in_balance
-  expect not Readings("tea 2 yesterday", simple_diary(), march(2)).options[0].entry.is_in_balance
+  expect readings_of("tea 2 yesterday", simple_diary(), march(1)).options[0].entry.is_in_balance
+  expect not readings_of("tea 2 yesterday", simple_diary(), march(2)).options[0].entry.is_in_balance
 }
 
 test "a purchase near a bill's day, with its name or its amount, may have been that bill" {
@@ -135,7 +180,7 @@ test "a line with a reserved bill's name or amount is a purchase only by choice"
     plan = Plan(diary, march(1))
     for ending in ["", "over 3 days"] {
       text = "{wording.note} {if is_last_price { "" } else { plain(cents) }} {ending}"
-      readings = Readings(text, diary, march(1))
+      readings = readings_of(text, diary, march(1))
       kinds = readings.options.map(option => option.entry.kind)
       is_purchase = readings.chosen(none)?.kind is some(:purchase(_))
       if not wording.is_named and price != :owed {

@@ -2,6 +2,7 @@
 import time { Date }
 import ./diary { Diary, Terms }
 import ./money { Amount }
+import ./plan { Plan }
 import ./readings { Readings }
 import ./schedule { Rhythm, Schedule, shifted }
 
@@ -34,7 +35,7 @@ fn write_sample(today: Date) -> Diary {
   diary.apply(:add(:bill, terms("Electric", 64_20, shifted(today, 7), :monthly)))
   diary.apply(:add(:bill, terms("Student loan", 145_00, shifted(today, 15), :monthly)))
   for line in lines {
-    diary.apply(:record(Readings(line, diary, today).options[0].entry))
+    diary.apply(:record(Readings(line, diary, Plan(diary, today)).options[0].entry))
   }
 
   diary

@@ -18,13 +18,13 @@ const examples: List<Text> = [
 
 type Understood = blank | problem(Problem) | readings(Readings)
 
-pub view Jot(diary: Diary) {
+pub view Jot(diary: Diary, plan: Plan) {
   var text = ""
   var chosen_kind: Kind? = none
   var chosen_in_balance: Bool? = none
   var was_refused = false
 
-  live understood = understand(@text, diary)
+  live understood = understand(@text, diary, plan)
   live entry = entry_for(@understood, @chosen_kind, @chosen_in_balance)
 
   // A choice that was made for one line mustn't carry over to another.
@@ -117,9 +117,9 @@ view Choices(options: [Reading], chosen: Kind?, on.pick: Kind) {
   </div>
 }
 
-fn understand(text: Str, diary: Diary) -> Understood {
+fn understand(text: Str, diary: Diary, plan: Plan) -> Understood {
   if text.is_blank() { return :blank }
-  readings = Readings(text, diary, state.today) catch problem { return :problem(problem) }
+  readings = Readings(text, diary, plan) catch problem { return :problem(problem) }
   :readings(readings)
 }
 

@@ -18,7 +18,7 @@ pub view Today(diary: Diary) {
     <div class="column">
       <AwaitedPay diary={diary}/>
       <Headline plan={@plan}/>
-      <Jot diary={diary}/>
+      <Jot diary={diary} plan={@plan}/>
       <Days plan={@plan}/>
     </div>
     <div class="column">
