@@ -57,6 +57,14 @@ test "the amount isn't guessed at" {
   ) fails Problem.unclear_amount
 }
 
+test "a comma or an “and” needn't mean a second purchase" {
+  expect jot("fish and chips 9.50").amount == 9_50
+  expect jot("2 coffees and 3 muffins 14.50").amount == 14_50
+  expect jot("bus 42 2.75").amount == 2_75
+  expect jot("dinner for 2, 45.50").amount == 45_50
+  expect jot("laptop 1,200").amount == 1200_00
+}
+
 test "money can come in" {
   expect jot(each("+20 gift", "gift +$20", "+ 20 gift", "refund 20", "got paid 20")).is_income
   expect not jot(each("fish + chips 9", "solder 5", "disney+ 9")).is_income
