@@ -79,3 +79,63 @@ test "no line gives a day in the future" (text: Text) {
   line = jot(text) catch _ { return }
   expect line.day <= march(10)
 }
+
+table Thing | words: Str {
+  plain     | "coffee"
+  two_words | "Train ticket"
+  counted   | "2 muffins"
+  joined    | "fish and chips"
+  listed    | "eggs, milk"
+}
+
+table Price     | words: Str | cents: Int {
+  whole         | "12"       | 12_00
+  with_cents    | "4.50"     | 4_50
+  signed        | "$7"       | 7_00
+  decimal_comma | "3,25€"    | 3_25
+  grouped       | "1,200"    | 1200_00
+}
+
+table Timing | words: Str {
+  unsaid     | ""
+  yesterday  | " yesterday"
+  weekday    | " on Friday"
+  dated      | " mar 3"
+  ago        | " 2 days ago"
+  spread     | " over 3 days"
+  both       | " last night for a week"
+}
+
+table Joint      | words: Str {
+  comma          | ", "
+  tight_comma    | ","
+  loose_comma    | " , "
+  word           | " and "
+  comma_and_word | ", AND "
+}
+
+data Bought { thing: Thing, price: Price, timing: Timing }
+
+fn Bought.words(self) -> Text { "{@thing.words} {@price.words}{@timing.words}" }
+
+test "a line is read at its price if it has one purchase, and refused if it has more" (
+  first: Bought,
+  others: List<(Joint, Bought)>,
+) {
+  var text = first.words()
+  expect jot(text).amount == first.price.cents
+  for (joint, other) in others {
+    // With no space, the comma in "12,2 muffins" is inside an amount.
+    if joint == :tight_comma and other.thing == :counted { continue }
+    text += joint.words + other.words()
+    expect jot(text) fails _
+  }
+}
+
+test "a day or a spread that's set off by a comma isn't a purchase" (bought: Bought) {
+  (thing, price, timing) = (bought.thing.words, bought.price.words, bought.timing.words)
+  expect jot("{thing} {price},{timing}").amount == bought.price.cents
+  if timing != "" {
+    expect jot("{timing}, {thing} {price}").amount == bought.price.cents
+  }
+}
