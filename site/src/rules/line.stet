@@ -8,15 +8,18 @@ const income_openings: List<Text> = ["got paid", "received", "refund", "earned",
 
 pub data Line { note: Text, amount: Amount?, day: Date, spread: Spread?, is_income: Bool }
 
-pub table Problem | message: Str {
-  no_amount       | "Add how much it was, as in “coffee 4.50”."
-  unclear_amount  | "Which number is the amount? Jot one purchase a line, with its cents, as in 9.00."
-  not_yet         | "That day hasn't come yet. To set money aside for it, add it as a bill."
-  bad_spread      | "A purchase can count across 1 to 366 days."
-  bad_day         | "That day isn't in the calendar."
+pub table Problem   | message: Str {
+  no_amount         | "Add how much it was, as in “coffee 4.50”."
+  unclear_amount    | "Which number is the amount? Jot one purchase a line, with its cents, as in 9.00."
+  several_purchases | "That looks like more than one purchase. Jot one purchase a line."
+  not_yet           | "That day hasn't come yet. To set money aside for it, add it as a bill."
+  bad_spread        | "A purchase can count across 1 to 366 days."
+  bad_day           | "That day isn't in the calendar."
 }
 
 pub fn read_line(text: Str, today: Date) -> Line fails Problem {
+  if count_purchases(text, today) > 1 { fail Problem.several_purchases }
+
   var words = text.words().list().map(word => without_punctuation(word))
   spread = take_spread(edit words)
   day = take_day(edit words, today)
@@ -28,17 +31,69 @@ pub fn read_line(text: Str, today: Date) -> Line fails Problem {
   Line { note, amount, day, spread, is_income }
 }
 
+// Counts the pieces of a line that are a name followed by a number.
+fn count_purchases(text: Str, today: Date) -> Int {
+  var count = 0
+  for index, piece in pieces(text.lower_ascii()) {
+    from = if index == 0 { first_place_for_day(piece) } else { 0 }
+    words = without_phrases(piece, from, today).filter(word => not is_filler(word))
+    last = words.last() else continue
+    if is_number(last) and words.any(word => not is_number(word)) { count += 1 }
+  }
+
+  count
+}
+
+// Parts a line's words at each "and", and at each comma that isn't inside an amount.
+fn pieces(text: Str) -> List<List<Text>> {
+  var found: List<List<Text>> = [[]]
+  for word in text.words() {
+    for index, part in split_at_commas(word) {
+      bare = without_punctuation(part)
+      if index > 0 or bare == "and" { found.push([]) }
+      if bare is not "and" | "" { found[found.size - 1].push(bare) }
+    }
+  }
+
+  found
+}
+
+fn split_at_commas(word: Str) -> List<Str> {
+  if not is_number(without_punctuation(word)) { return word.split(',').list() }
+  if word.strip_suffix(",") is some(amount) { [amount, ""] } else { [word] }
+}
+
+// Leaves out the words for every day and spread.
+fn without_phrases(words: [Text], from: Int, today: Date) -> List<Text> {
+  line = words.join(" ")
+  keys = line.words().list()
+  var kept: List<Text> = words[..from], at = from
+  while at < keys.size {
+    phrase = phrases.spread(keys[at..]) else phrases.days_ago(keys[at..], today)
+    if phrase is none { kept.push(keys[at]) }
+    at += phrase?.size else 1
+  }
+
+  kept
+}
+
+fn is_number(word: Str) -> Bool { read_amount(word.trim_prefix("+")) is not none }
+
 fn take_spread(edit words: List<Text>) -> Spread? {
   days = take_phrase(edit words, 0, rest => phrases.spread(rest)) else return none
   Spread.of(days) else fail Problem.bad_spread
 }
 
 fn take_day(edit words: List<Text>, today: Date) -> Date {
-  // A line that opens with "sun" or "sat" is likelier to be about sun cream or a sat nav.
-  from = if words.first()?.lower_ascii() is some("sun" | "sat") { 1 } else { 0 }
+  from = first_place_for_day(words)
   days_ago = take_phrase(edit words, from, rest => phrases.days_ago(rest, today)) else 0
   if days_ago < 0 { fail Problem.not_yet }
   today.plus_days(0 - days_ago) else fail Problem.bad_day
+}
+
+// A line that opens with "sun" or "sat" is likelier to be about sun cream or a sat nav.
+fn first_place_for_day(words: [Text]) -> Int {
+  if words.first()?.lower_ascii() is some("sun" | "sat") { 1 } else { 0 }
 }
 
 // Removes the first phrase that `find` knows, and returns its number of days.

@@ -63,6 +63,20 @@ test "a comma or an “and” needn't mean a second purchase" {
   expect jot("bus 42 2.75").amount == 2_75
   expect jot("dinner for 2, 45.50").amount == 45_50
   expect jot("laptop 1,200").amount == 1200_00
+  expect jot(each("dinner for 2, spent 45.50", "dinner for 2, sat 45.50")).amount == 45_50
+  expect jot("size 10 shoes and socks 45.50").amount == 45_50
+}
+
+test "a second purchase isn't hidden by a sign, or by a name that looks like a day" {
+  expect jot(
+    each(
+      "tea 4.50 €, lunch 12 €",
+      "tea 4.50, lunch 12.",
+      "tea 4.50 and gift +20",
+      "sun 2, tea 4.50",
+      "lunch 2, march pass 30.50",
+    )
+  ) fails Problem.several_purchases
 }
 
 test "money can come in" {
@@ -128,7 +142,7 @@ test "a line is read at its price if it has one purchase, and refused if it has 
     // With no space, the comma in "12,2 muffins" is inside an amount.
     if joint == :tight_comma and other.thing == :counted { continue }
     text += joint.words + other.words()
-    expect jot(text) fails _
+    expect jot(text) fails Problem.several_purchases
   }
 }
 
