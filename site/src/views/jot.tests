@@ -158,3 +158,15 @@ test "a line with two purchases is refused, and stays in the field" {
   expect tab.value("What did you spend?") == line
   expect tab.is_visible("That looks like more than one purchase. Jot one purchase a line.")
 }
+
+test "money that came back is added, and money that was paid out is taken off" {
+  tab = start_with_rent()
+  (line, expected) = each(
+    ("amazon refund 25", "$32.50 | $292.50 | $500.00 | $825.00"),
+    ("sam paid me back 20", "$32.00 | $288.00 | $500.00 | $820.00"),
+    ("paid mechanic 20", "$10.00 | $270.00 | $500.00 | $780.00"),
+    ("rent refund 500", "$80.00 | $720.00 | $500.00 | $1,300.00"),
+  )
+  jot(tab, line)
+  expect receipt(tab) == expected
+}
