@@ -153,3 +153,37 @@ test "a day or a spread that's set off by a comma isn't a purchase" (bought: Bou
     expect jot("{timing}, {thing} {price}").amount == bought.price.cents
   }
 }
+
+table Saying    | words: Str      | is_money_in: Bool {
+  refund        | "refund"        | true
+  refunded      | "Refunded"      | true
+  paid_me       | "paid me"       | true
+  spaced        | "PAID  me back" | true
+  refundable    | "refundable"    | false
+  unrefunded    | "unrefunded"    | false
+  paid_mechanic | "paid mechanic" | false
+  accented      | "paid Meñique"  | false
+  unpaid        | "unpaid me"     | false
+  apart         | "paid for me"   | false
+}
+
+test "“refund”, “refunded” and “paid me” mean money in wherever they stand" (
+  thing: Thing,
+  timing: Timing,
+  saying: Saying,
+) {
+  for said in [
+    "{saying.words}",
+    "{saying.words},",
+    "{saying.words}!",
+    "({saying.words})",
+    "“{saying.words}”",
+  ] {
+    for place in 0..=3 {
+      var parts: List<Text> = [thing.words, "25.50", timing.words]
+      parts.insert(place, said)
+      line = jot(parts.join(" "))
+      expect line.is_income == saying.is_money_in and line.amount == 25_50
+    }
+  }
+}
