@@ -1,10 +1,12 @@
 // Takes apart a short line such as "groceries 84.20 yesterday over a week".
 import time { Date }
+import unicode
 import ./entry { Spread }
 import ./money { Amount, read_amount }
 import ./phrases { Phrase }
 
-const income_openings: List<Text> = ["got paid", "received", "refund", "earned", "sold"]
+const income_openings: List<Text> = ["got paid", "received", "earned", "sold"]
+const income_anywhere: List<Text> = ["refund", "refunded", "paid me"]
 
 pub data Line { note: Text, amount: Amount?, day: Date, spread: Spread?, is_income: Bool }
 
@@ -26,8 +28,9 @@ pub fn read_line(text: Str, today: Date) -> Line fails Problem {
   has_plus = take_plus(edit words)
   amount = take_amount(edit words)
   note = tidy_note(words)
-  is_income =
-    has_plus or income_openings.any(opening => "{note.lower_ascii()} ".starts_with("{opening} "))
+  is_income = has_plus
+    or income_openings.any(opening => "{note.lower_ascii()} ".starts_with("{opening} "))
+    or says_money_came_back(text)
   Line { note, amount, day, spread, is_income }
 }
 
@@ -120,6 +123,17 @@ fn take_plus(edit words: List<Text>) -> Bool {
   }
 
   false
+}
+
+// Each mark is made a word of its own, so "(refund)" counts and "paid, me" doesn't.
+fn says_money_came_back(text: Str) -> Bool {
+  var spaced = ""
+  for char in text.chars {
+    spaced.add(if unicode.is_word_char(char) { "{char.lower_ascii()}" } else { " {char} " })
+  }
+
+  line = spaced.words().list().join(" ")
+  income_anywhere.any(saying => " {line} ".contains(" {saying} "))
 }
 
 fn take_amount(edit words: List<Text>) -> Amount? {

@@ -154,17 +154,18 @@ test "a day or a spread that's set off by a comma isn't a purchase" (bought: Bou
   }
 }
 
-table Saying    | words: Str      | is_money_in: Bool {
-  refund        | "refund"        | true
-  refunded      | "Refunded"      | true
-  paid_me       | "paid me"       | true
-  spaced        | "PAID  me back" | true
-  refundable    | "refundable"    | false
-  unrefunded    | "unrefunded"    | false
-  paid_mechanic | "paid mechanic" | false
-  accented      | "paid Meñique"  | false
-  unpaid        | "unpaid me"     | false
-  apart         | "paid for me"   | false
+table Saying    | words: Str         | is_money_in: Bool {
+  refund        | "refund"           | true
+  refunded      | "Refunded"         | true
+  paid_me       | "paid me"          | true
+  spaced        | "PAID  me back"    | true
+  refundable    | "refundable"       | false
+  unrefunded    | "unrefunded"       | false
+  paid_mechanic | "paid mechanic"    | false
+  accented      | "paid Meñique"     | false
+  unpaid        | "unpaid me"        | false
+  parted        | "paid, me and Sam" | false
+  apart         | "paid for me"      | false
 }
 
 test "“refund”, “refunded” and “paid me” mean money in wherever they stand" (
