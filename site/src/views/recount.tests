@@ -1,7 +1,15 @@
-import test_tabs
+import test_tabs { BrowserTab }
 import ../steps { days_later, jot, receipt, start_with_rent }
 
 with test_tabs
+
+const already_reflected = "The balance I gave today already reflects this"
+
+fn match_bank(tab: BrowserTab, balance: Str) {
+  tab.click("My bank says otherwise")
+  tab.type("Money you have now", balance)
+  tab.click("Save")
+}
 
 test "a new balance is shared over the days, and today's purchases still count today" {
   tab = start_with_rent()
@@ -35,4 +43,26 @@ test "a bill that was left unticked can still be jotted without coming out again
   tab.click("The balance I gave today already reflects this")
   tab.click("Add")
   expect receipt(tab) == "$60.00 | $240.00 | $0.00 | $300.00"
+}
+
+test "so can a bill that went early, on the day of the balance" {
+  tab = days_later(start_with_rent(), 3)
+  match_bank(tab, "300")
+  tab.type("What did you spend?", "paid rent")
+  expect not tab.is_checked(already_reflected)
+  tab.click(already_reflected)
+  tab.click("Add")
+  expect receipt(tab) == "$42.86 | $257.14 | $0.00 | $300.00"
+}
+
+test "a tick that was made for a bill doesn't hide a purchase" {
+  tab = days_later(start_with_rent(), 5)
+  match_bank(tab, "800")
+  tab.type("What did you spend?", "rent bike 12")
+  tab.click("Part of Rent due yesterday")
+  tab.click(already_reflected)
+  tab.click("All on that day")
+  expect not tab.is_visible(already_reflected)
+  tab.click("Add")
+  expect receipt(tab) == "$48.00 | $240.00 | $500.00 | $788.00"
 }
