@@ -194,3 +194,23 @@ test "a line with a reserved bill's name or amount is a purchase only by choice"
     }
   }
 }
+
+type Days = Int where 0 <= it <= 15
+
+test "a bill or pay that the bank had counted can be jotted without counting again" (
+  went: Days,
+  until_matched: Days,
+  until_jotted: Days,
+) {
+  balance_day = 1 + went + until_matched
+  var diary = simple_diary()
+  diary.apply(:recount(300_00, march(balance_day)))
+  for line in ["paid rent", "half of rent 250", "got paid", "paycheck 980"] {
+    readings = readings_of("{line} {march(1 + went)}", diary, march(balance_day + until_jotted))
+    expect readings.options[0].due is not none
+    for option in readings.options.filter(it => it.due is not none) {
+      expect diary.may_reflect(option.entry)
+      expect option.entry.is_in_balance == (until_matched > 0)
+    }
+  }
+}

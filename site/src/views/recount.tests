@@ -66,3 +66,22 @@ test "a tick that was made for a bill doesn't hide a purchase" {
   tab.click("Add")
   expect receipt(tab) == "$48.00 | $240.00 | $500.00 | $788.00"
 }
+
+test "a line leaves the money alone just when a tick shows, whatever was chosen before" {
+  tab = days_later(start_with_rent(), 4)
+  match_bank(tab, "800")
+  line = each("rent bike 12", "rent bike 12 yesterday")
+  choices = ["Part of Rent due today", "All on that day"]
+  for first in choices {
+    for second in choices {
+      tab.type("What did you spend?", line)
+      tab.click(first)
+      if tab.is_visible(already_reflected) { tab.click(already_reflected) }
+      tab.click(second)
+      is_ticked = tab.is_visible(already_reflected) and tab.is_checked(already_reflected)
+      tab.click("Add")
+      expect receipt(tab).ends_with(if is_ticked { "| $800.00" } else { "| $788.00" })
+      tab.click("Undo the last change")
+    }
+  }
+}
