@@ -58,13 +58,17 @@ pub fn Diary.regulars(self, side: Side) -> read Map<Int, Regular> {
   if side == :bill { @bills } else { @paydays }
 }
 
-// Whether it's worth asking if the last balance reflects a new entry. It may if the entry is older,
-// or if it's for a bill or a payday that was due by then.
+// Whether it's worth asking if the last balance reflects a new entry. It may if the entry is older.
 pub fn Diary.may_reflect(self, entry: Entry) -> Bool {
   if entry.day < @balance_day { return true }
   turn = entry.turn() else return false
   regular = @bills.get(turn.id) else @paydays.get(turn.id) else return false
-  regular.due(turn) is some(due) and due.day <= @balance_day
+  regular.due(turn) is some(due) and @may_reflect_payment(due, entry.day)
+}
+
+// The last balance may reflect a bill or pay that was paid by its day, or was due by then.
+pub fn Diary.may_reflect_payment(self, due: Due, paid_on: Date) -> Bool {
+  paid_on <= @balance_day or due.day <= @balance_day
 }
 
 // Lists the oldest open turn of each bill or each payday, soonest first.

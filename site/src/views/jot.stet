@@ -25,7 +25,7 @@ pub view Jot(diary: Diary, plan: Plan) {
   var was_refused = false
 
   live understood = understand(@text, diary, plan)
-  live entry = entry_for(@understood, @chosen_kind, @chosen_in_balance)
+  live entry = entry_for(@understood, diary, @chosen_kind, @chosen_in_balance)
 
   // A choice that was made for one line mustn't carry over to another.
   fn write(line: Str) {
@@ -123,9 +123,12 @@ fn understand(text: Str, diary: Diary, plan: Plan) -> Understood {
   :readings(readings)
 }
 
-fn entry_for(understood: Understood, kind: Kind?, is_in_balance: Bool?) -> Entry? {
+fn entry_for(understood: Understood, diary: Diary, kind: Kind?, is_in_balance: Bool?) -> Entry? {
   :readings(readings) = understood else return none
   entry = try readings.chosen(kind)
+
+  // A tick counts only while its checkbox shows.
+  if not diary.may_reflect(entry) { return entry }
   Entry { ..entry, is_in_balance: is_in_balance else entry.is_in_balance }
 }
 

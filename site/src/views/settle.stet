@@ -34,7 +34,7 @@ view Settle(diary: Diary, side: Side, due: Due, on.close) {
 
   live rest = due.amount - (read_amount(@amount) else due.amount)
   live paid_on = @day else state.today
-  live may_be_in_balance = @paid_on <= diary.balance_day or due.day <= diary.balance_day
+  live may_be_in_balance = diary.may_reflect_payment(due, @paid_on)
   live is_in_balance =
     @may_be_in_balance and (@chosen_in_balance else (@paid_on < diary.balance_day))
 
