@@ -170,3 +170,19 @@ test "money that came back is added, and money that was paid out is taken off" {
   jot(tab, line)
   expect receipt(tab) == expected
 }
+
+test "“over the next week” is a spread, and “next week” is a day that hasn't come" {
+  tab = start_with_rent()
+  jot(tab, "concert 40 next week")
+  expect tab.is_visible("That day hasn't come yet. To set money aside for it, add it as a bill.")
+  expect receipt(tab) == "$30.00 | $270.00 | $500.00 | $800.00"
+  jot(tab, "groceries 84 over the next week")
+  expect receipt(tab) == "$18.00 | $198.00 | $500.00 | $716.00"
+}
+
+test "“across the next 4 days” counts on four days" {
+  tab = start_with_rent()
+  jot(tab, "groceries 84 across the next 4 days")
+  expect tab.texts(css("#days .money"))
+    == List<Text>.filled(4, "$9.00") + List<Text>.filled(6, "$30.00")
+}
