@@ -117,6 +117,7 @@ table Timing | words: Str {
   dated      | " mar 3"
   ago        | " 2 days ago"
   spread     | " over 3 days"
+  coming     | " across the next 5 days"
   both       | " last night for a week"
 }
 
@@ -187,4 +188,39 @@ test "“refund”, “refunded” and “paid me” mean money in wherever they
       expect line.is_income == saying.is_money_in and line.amount == 25_50
     }
   }
+}
+
+test "every length means the same with “the next” before it" (days: Spread) {
+  lengths: List<(Text, Int)> = [
+    ("{days} days", days),
+    ("five days", 5),
+    ("day", 1),
+    ("week", 7),
+    ("2 weeks", 14),
+    ("fortnight", 14),
+    ("month", 30),
+    ("three months", 90),
+  ]
+  for (length, expected) in lengths {
+    for opening in ["over the next", "Across the Next"] {
+      for text in ["food 84 {opening} {length}.", "food {opening} {length} 84"] {
+        expect jot(text) == Line {
+          note: "Food",
+          amount: 84_00,
+          day: march(10),
+          spread: Spread.of(expected),
+          is_income: false,
+        }
+      }
+    }
+  }
+}
+
+test "“the next” is a spread only after “over” or “across”, and within a spread's limits" {
+  expect jot(
+    each("gig 40 next week", "gig 40 for the next week", "gig 40 over a week next week")
+  ) fails Problem.not_yet
+  expect jot(
+    each("food 84 over the next 0 days", "food 84 over the next 367 days")
+  ) fails Problem.bad_spread
 }
