@@ -13,10 +13,23 @@ const number_names: List<Text> = [
 // A phrase of `size` words, which stands for a number of days.
 pub data Phrase { size: Int, days: Int }
 
-// Reads a phrase such as "over a week" or "across 3 days".
+// Reads a phrase such as "over a week", "across 3 days" or "over the next month".
 pub fn spread(words: [Str]) -> Phrase? {
-  ["over" | "across" | "for", count, unit, ..] = words else return none
-  Phrase { size: 3, days: try days_in(count, unit) }
+  match words {
+    ["over" | "across", "the", "next", unit, ..] if unit_days(unit) is some(days) => Phrase {
+      size: 4,
+      days,
+    }
+    ["over" | "across", "the", "next", count, unit, ..] => Phrase {
+      size: 5,
+      days: try days_in(count, unit),
+    }
+    ["over" | "across" | "for", count, unit, ..] => Phrase {
+      size: 3,
+      days: try days_in(count, unit),
+    }
+    else => none
+  }
 }
 
 // Reads a phrase such as "yesterday" or "on March 3", as a number of days before today.
