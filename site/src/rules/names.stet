@@ -1,6 +1,9 @@
 // Compares the names that people give to things, so that "paid the Phone bill" is "phone".
 import unicode
 
+// A line's words lose these as it's read, so a name such as "Dr. Lee" has to lose them too.
+const closing_marks = ascii_set(",.:!")
+
 pub fn key(name: Str) -> Text { telling_words(name).join(" ") }
 
 pub fn share_a_word(a: Str, b: Str) -> Bool {
@@ -13,23 +16,16 @@ pub fn share_a_word(a: Str, b: Str) -> Bool {
 pub fn has_every_word(text: Str, name: Str) -> Bool {
   written = bare_words(text)
   whole = bare_words(name)
-  telling = telling_words(whole.join(" ")).filter(word => without_marks(word) != "")
+  telling =
+    telling_words(whole.join(" ")).filter(word => word.char_list().any(unicode.is_word_char))
   wanted = if telling.is_empty() { whole } else { telling }
   wanted.all(word => written.has(word))
 }
 
 fn bare_words(text: Str) -> List<Text> {
   var words = List<Text>()
-  for word in unicode.name_key(text).words() {
-    bare = without_marks(word)
-    words.push(if bare == "" { word } else { bare })
-  }
-
+  for word in unicode.name_key(text).words() { words.push(word.trim_end_chars(closing_marks)) }
   words
-}
-
-fn without_marks(word: Str) -> Str {
-  unicode.trim_where(word, char => not unicode.is_word_char(char))
 }
 
 fn telling_words(name: Str) -> List<Text> {

@@ -140,6 +140,7 @@ table Wording  | bill: Str        | note: Str                   | is_named: Bool
   only_little  | "Bill"           | "gave bill"                 | true
   only_sign    | "🏠"             | "half of 🏠"                | true
   unnamed      | "Rent"           | "landlord"                  | false
+  other_word   | "Disney+"        | "disney store"              | false
   inside_word  | "Rent"           | "parent gift"               | false
   none_telling | "Bill"           | "lunch"                     | false
 }
