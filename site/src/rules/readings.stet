@@ -38,9 +38,8 @@ pub fn Readings.new(text: Str, diary: Diary, plan: Plan) -> Readings fails Probl
 
   leading = strong + apart_from(at_risk, strong)
   faint = apart_from(found.filter(it => it.likeness == :faint), at_risk)
-  var options = leading.flat_map(it => as_regular(line, price, it))
-    + as_written(line, price)
-    + faint.flat_map(it => as_regular(line, price, it))
+  var options =
+    as_regulars(line, price, leading) + as_written(line, price) + as_regulars(line, price, faint)
   if options.is_empty() { fail Problem.no_amount }
 
   for edit option in options { option.entry.is_in_balance = line.day < diary.balance_day }
@@ -86,10 +85,14 @@ fn as_written(line: Line, price: Amount?) -> List<Reading> {
   kinds.map(kind => Reading { entry: Entry { day: line.day, note, amount, kind } })
 }
 
-fn as_regular(line: Line, price: Amount?, found: Match) -> List<Reading> {
-  claim result.is_empty() == (found.due is none)
+fn as_regulars(line: Line, price: Amount?, found: [Match]) -> List<Reading> {
+  claim if found.first()?.due is not none { not result.is_empty() }
   claim every option in result { option.entry.kind is not :purchase(_) }
 
+  found.flat_map(it => as_regular(line, price, it))
+}
+
+fn as_regular(line: Line, price: Amount?, found: Match) -> List<Reading> {
   due = found.due else return []
   amount = price else due.amount
   whole = Kind.bill(Payment { turn: due.turn })
