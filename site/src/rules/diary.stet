@@ -46,11 +46,14 @@ pub Diary is Json
 
 pub fn Diary.new(balance: Balance, day: Date, currency: Currency = :usd) -> Diary {
   claim result.bills.is_empty()
+  claim money_in(result) == balance
 
   Diary { balance, balance_day: day, currency }
 }
 
 pub fn Diary.money_left(self) -> Int {
+  claim result == money_in(self)
+
   @balance + @entries.values().sum(entry => entry.effect_on_balance())
 }
 
@@ -94,6 +97,24 @@ pub fn Diary.apply(edit self, change: Change) fails Refusal {
   claim if succeeds and change is :correct(id, entry) and entry.turn() is some(turn) {
     (old @entries).get(id)?.turn() == turn
       or every _, other in old @entries { not other.settles(turn) }
+  }
+
+  // An entry moves the money left once, by its own amount, and a recount replaces it. Nothing else
+  // moves it, so listing a bill or a payday neither spends money nor brings any.
+  claim if succeeds {
+    before = money_in(old self)
+    money_in(self) == match change {
+      :record(entry) => before + moved_by(entry)
+      :correct(id, entry) => before - moved_by((old @entries)[id]) + moved_by(entry)
+      :erase(id) if (old @entries).get(id) is some(entry) => before - moved_by(entry)
+      :recount(balance, _) => balance
+      else => before
+    }
+  }
+
+  // A recount takes in every entry so far, so deleting one of those later moves nothing.
+  claim if change is :recount(_, day) {
+    succeeds and @balance_day == day and every _, entry in @entries { entry.is_in_balance }
   }
 
   match change {
@@ -143,4 +164,14 @@ fn Diary.revise(edit self, side: Side, id: Int, terms: Terms) {
 fn Diary.recount(edit self, balance: Balance, day: Date) {
   (@balance, @balance_day) = (balance, day)
   for _, edit entry in @entries { entry.is_in_balance = true }
+}
+
+spec fn money_in(diary: Diary) -> Int {
+  diary.balance + diary.entries.values().sum(entry => moved_by(entry))
+}
+
+// A purchase leaves all at once, however many days it counts across.
+spec fn moved_by(entry: Entry) -> Int {
+  if entry.is_in_balance { return 0 }
+  if entry.kind is :pay(_) | :income { entry.amount } else { 0 - entry.amount }
 }
