@@ -99,6 +99,17 @@ pub fn Diary.apply(edit self, change: Change) fails Refusal {
       or every _, other in old @entries { not other.settles(turn) }
   }
 
+  // Within its own turn, a correction is refused just when it would settle that a second time.
+  claim if change is :correct(id, entry)
+      and (old @entries).get(id) is some(before)
+      and before.turn() == entry.turn() {
+    fails
+      == (entry.turn() is some(turn)
+        and entry.settles(turn)
+        and not before.settles(turn)
+        and any _, other in old @entries { other.settles(turn) })
+  }
+
   // An entry moves the money left once, by its own amount, and a recount replaces it. Nothing else
   // moves it, so listing a bill or a payday neither spends money nor brings any.
   claim if succeeds {
@@ -125,7 +136,10 @@ pub fn Diary.apply(edit self, change: Change) fails Refusal {
     }
     :correct(id, entry) => {
       before = @entries.get(id) else fail Refusal.gone
-      if entry.turn() != before.turn() and @is_repeat(entry) { fail Refusal.already_settled }
+      starts_to_settle =
+        entry.turn() is some(turn) and entry.settles(turn) and not before.settles(turn)
+      is_new_payment = entry.turn() != before.turn() or starts_to_settle
+      if is_new_payment and @is_repeat(entry) { fail Refusal.already_settled }
       @entries[id] = entry
     }
     :erase(id) => @entries.retain((other, _) => other != id)

@@ -55,6 +55,17 @@ test "a part payment can still be corrected once its bill is settled" {
   expect diary.money_left() == 290_00
 }
 
+test "a part payment can be made to settle its bill, unless another payment does" {
+  var diary = simple_diary()
+  diary.apply(:record(rent_payment(200_00, settles: false)))
+  diary.apply(:record(rent_payment(300_00)))
+  expect diary.apply(:correct(2, rent_payment(200_00))) fails Refusal.already_settled
+  diary.apply(:correct(3, rent_payment(310_00)))
+  diary.apply(:erase(3))
+  diary.apply(:correct(2, rent_payment(200_00)))
+  expect next_rent(diary) == "50000 on 2027-04-05"
+}
+
 test "a paid bill stays paid when its date or its amount is changed" {
   var diary = simple_diary()
   diary.apply(:record(rent_payment(500_00)))

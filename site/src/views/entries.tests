@@ -79,6 +79,26 @@ test "a payment that's corrected to a part leaves the rest set aside" {
   expect receipt(tab) == "$30.00 | $270.00 | $300.00 | $600.00"
 }
 
+test "a part payment can't be corrected into a second whole one" {
+  tab = start_with_rent()
+  jot(tab, "rent 200")
+  tab.click("Part of Rent due Fri, Mar 5")
+  tab.click("Add")
+  later = days_later(tab, 1)
+  jot(later, "rent")
+  later.click("Diary")
+  later.click("Edit Rent, yesterday")
+  later.type("Amount", "500")
+  later.click("This settles the bill")
+  later.click("Save")
+  expect later.is_visible("That one is already in your diary, so it wasn't counted again.")
+  expect later.value("Amount") == "500"
+  later.click("Cancel")
+  expect shown(later, "tbody .muted") == "Bill | Part of a bill"
+  later.click("Today")
+  expect receipt(later) == "$33.34 | $266.66 | $0.00 | $300.00"
+}
+
 test "correcting an entry that the balance reflects doesn't charge it again" {
   tab = start()
   jot(tab, "taxi 20 yesterday")

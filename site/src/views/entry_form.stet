@@ -52,8 +52,7 @@ view EditEntry(diary: Diary, id: Int, entry: Entry, on.close) {
       is_in_balance: @is_in_balance,
     }
 
-    state.apply([:correct(id, corrected)], "Saved {corrected.note}.")
-    on.close()
+    if state.apply([:correct(id, corrected)], "Saved {corrected.note}.") { on.close() }
   }
 
   <FormDialog
