@@ -1,10 +1,11 @@
 // All that the page keeps. Diary.apply is the only way to change one.
-import json { Json }
 import time { Date }
-import ./entry { Entry, Turn }
+import ./entry { Entry, Payment, Turn }
 import ./money { Amount, Balance, Currency }
 import ./regular { Due, Regular }
 import ./schedule { Schedule }
+
+part stored
 
 pub type Side = bill | payday
 
@@ -41,8 +42,8 @@ pub type Diary {
   claim every id, _ in @entries { id < @next_id }
   claim every id, _ in @bills { id < @next_id }
   claim every id, _ in @paydays { id < @next_id and not @bills.has(id) }
-
-pub Diary is Json
+  // No turn is settled twice, in any diary, even one that was read from a backup.
+  claim settles_once(@entries)
 
 pub fn Diary.new(balance: Balance, day: Date, currency: Currency = :usd) -> Diary {
   claim result.bills.is_empty()
@@ -136,8 +137,7 @@ pub fn Diary.apply(edit self, change: Change) fails Refusal {
     }
     :correct(id, entry) => {
       before = @entries.get(id) else fail Refusal.gone
-      starts_to_settle =
-        entry.turn() is some(turn) and entry.settles(turn) and not before.settles(turn)
+      starts_to_settle = entry.settled_turn() is some(turn) and not before.settles(turn)
       is_new_payment = entry.turn() != before.turn() or starts_to_settle
       if is_new_payment and @is_repeat(entry) { fail Refusal.already_settled }
       @entries[id] = entry
@@ -188,4 +188,12 @@ spec fn money_in(diary: Diary) -> Int {
 spec fn moved_by(entry: Entry) -> Int {
   if entry.is_in_balance { return 0 }
   if entry.kind is :pay(_) | :income { entry.amount } else { 0 - entry.amount }
+}
+
+spec fn settles_once(entries: Map<Int, Entry>) -> Bool {
+  every i, a in entries {
+    every j, b in entries {
+      i == j or a.settled_turn() is none or a.settled_turn() != b.settled_turn()
+    }
+  }
 }

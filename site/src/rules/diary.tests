@@ -1,4 +1,7 @@
-import ./helpers { date, march, march_rent, purchase, rent_payment, simple_diary, terms }
+import ./helpers {
+  date, first_pay, march, march_rent, purchase, rent_payment, rent_settled_twice, simple_diary,
+  terms,
+}
 
 fn next_rent(diary: Diary) -> Text {
   rent = diary.bills.get(march_rent.id) else return "no bill"
@@ -80,4 +83,29 @@ test "what has been deleted can't be changed" {
   diary.apply(:remove(:bill, 1))
   expect diary.apply(:revise(:bill, 1, terms("Rent", 1, march(5)))) fails Refusal.gone
   expect diary.apply(:correct(7, purchase("tea", 1, march(1)))) fails Refusal.gone
+}
+
+test "an old diary that settled a bill twice is read with the first payment as a part" {
+  var diary = simple_diary()
+  diary.apply(:record(rent_payment(200_00, settles: false)))
+  diary.apply(:record(rent_payment(300_00)))
+  expect json.try_decode<Diary>(rent_settled_twice) == diary
+
+  // It's still written as that version wrote it.
+  expect json.encode(diary).replace(`"settles":false`, `"settles":true`) == rent_settled_twice
+}
+
+test "pay that a backup has twice keeps its money, and settles its turn once" {
+  text = rent_settled_twice.replace(
+    `"bill":{"turn":{"id":1,"number":0},"settles":true}`,
+    `"pay":{"id":0,"number":0}`,
+  )
+  diary = json.decode<Diary>(text)
+  expect diary.entries.values().map(entry => entry.kind) == [:income, :pay(first_pay)]
+  expect diary.money_left() == 1300_00
+}
+
+test "a backup is refused if its ids could clash" {
+  (sound, unsound) = each((`[3,`, `[4,`), (`[[1,`, `[[4,`), (`[[0,`, `[[4,`), (`[[0,`, `[[1,`))
+  expect json.try_decode<Diary>(rent_settled_twice.replace(sound, unsound)) is none
 }

@@ -62,6 +62,11 @@ pub fn Entry.settles(self, turn: Turn) -> Bool {
   }
 }
 
+pub fn Entry.settled_turn(self) -> Turn? {
+  turn = try @turn()
+  if @settles(turn) { turn } else { none }
+}
+
 pub fn Entry.paid_toward(self, turn: Turn) -> Int {
   if @turn() == turn { @amount } else { 0 }
 }

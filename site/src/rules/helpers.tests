@@ -31,3 +31,17 @@ pub fn purchase(note: Str, amount: Amount, day: Date, days: Spread = 1) -> Entry
 pub fn rent_payment(amount: Amount, settles: Bool = true) -> Entry {
   Entry { day: march(1), note: "Rent", amount, kind: :bill(Payment { turn: march_rent, settles }) }
 }
+
+// An earlier version of the page wrote this, after a part payment was marked as settling the rent.
+pub const rent_settled_twice: Text = [
+  `{"balance":80000,"balance_day":"2027-03-01","currency":"usd","entries":[`,
+  `[2,{"day":"2027-03-01","note":"Rent","amount":20000,`,
+  `"kind":{"bill":{"turn":{"id":1,"number":0},"settles":true}},"is_in_balance":false}],`,
+  `[3,{"day":"2027-03-01","note":"Rent","amount":30000,`,
+  `"kind":{"bill":{"turn":{"id":1,"number":0},"settles":true}},"is_in_balance":false}]],`,
+  `"bills":[[1,{"name":"Rent","amount":50000,`,
+  `"schedule":{"start":"2027-03-05","rhythm":"monthly"},"first_turn":0}]],`,
+  `"paydays":[[0,{"name":"Paycheck","amount":100000,`,
+  `"schedule":{"start":"2027-03-11","rhythm":"fortnightly"},"first_turn":0}]],`,
+  `"not_to_suggest":[],"next_id":4}`,
+].join("")

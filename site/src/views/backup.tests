@@ -1,5 +1,6 @@
 import test_tabs { BrowserTab, css, open_tab }
-import ../steps { jot, left_today, receipt, start, start_with_rent }
+import ../rules/helpers { rent_settled_twice }
+import ../steps { jot, left_today, receipt, shown, start, start_with_rent }
 
 with test_tabs
 
@@ -23,6 +24,20 @@ test "a backup brings back a diary that was erased" {
   expect tab.is_visible("Find your number")
   restore_from(tab, tab.downloads()[0].body)
   expect receipt(tab) == "$20.00 | $210.00 | $500.00 | $730.00"
+}
+
+test "a diary that settled its rent twice still opens, from a backup or from storage" {
+  tab = open_tab("/")
+  if each(true, false) {
+    restore_from(tab, rent_settled_twice)
+  } else {
+    tab.store(:unsent, "diary", `{"diary":` + rent_settled_twice + `,"is_sample":false}`)
+    tab.reload()
+  }
+
+  expect receipt(tab) == "$30.00 | $270.00 | $0.00 | $300.00"
+  tab.click("Diary")
+  expect shown(tab, "tbody .muted") == "Bill | Part of a bill"
 }
 
 test "nothing is erased without a yes" {
