@@ -1,8 +1,8 @@
 // Works out where all the money that's left goes, from today until payday.
-import time { Date }
+import time { Date, days_between }
 import ./diary { Diary }
 import ./entry { Entry }
-import ./regular { Due, calendar, has_no_repeats, open_part, still_open, total }
+import ./regular { Due, calendar, has_no_repeats, is_owed, open_part, open_turns, total }
 import ./schedule { shifted }
 import ./sharing { share_out }
 
@@ -51,7 +51,34 @@ data Facts {
 }
 
 pub fn Plan.new(diary: Diary, today: Date) -> Plan {
+  spec entries = diary.entries.values()
   claim result.money_left == diary.money_left()
+
+  // Every unpaid bill that's due before payday, however overdue, is reserved for all that's owed.
+  claim every bill: Due {
+    if is_owed(bill, diary.bills, entries) and days_between(today, bill.day) < result.days() {
+      result.bills.has(bill)
+    }
+  }
+
+  // None is there twice, and nothing else is, such as one that has been paid.
+  claim has_no_repeats(result.bills)
+  claim every bill in result.bills {
+    is_owed(bill, diary.bills, entries) and days_between(today, bill.day) < result.days()
+  }
+
+  // The plan runs up to payday, which is the first day after today on which pay is still to come.
+  claim result.today == today
+  claim result.days() == if result.payday is some(day) { days_between(today, day) } else { 30 }
+  claim if result.payday is some(day) {
+    any pay: Due { is_owed(pay, diary.paydays, entries) and pay.day == day }
+  }
+
+  claim every pay: Due {
+    if is_owed(pay, diary.paydays, entries) and 0 < days_between(today, pay.day) < 400 {
+      result.payday is some(day) and day <= pay.day
+    }
+  }
 
   divide(gather(diary, today))
 }
@@ -86,7 +113,18 @@ pub fn awaited_pay(diary: Diary, today: Date) -> List<Due> {
 }
 
 fn gather(diary: Diary, today: Date) -> Facts {
+  spec entries = diary.entries.values()
   claim has_no_repeats(result.unpaid)
+  claim every bill in result.unpaid { is_owed(bill, diary.bills, entries) }
+  claim every bill: Due {
+    if is_owed(bill, diary.bills, entries) and days_between(result.end, bill.day) < 31 {
+      result.unpaid.has(bill)
+    }
+  }
+
+  claim result.pay == expected_pay(diary, today)
+  claim result.used.size == days_between(today, result.end)
+  claim if first_day(result.pay) is some(day) { result.end == day } else { result.used.size == 30 }
 
   pay = expected_pay(diary, today)
   end = first_day(pay) else shifted(today, days_without_payday)
@@ -101,6 +139,10 @@ fn gather(diary: Diary, today: Date) -> Facts {
 }
 
 fn divide(facts: Facts) -> Plan {
+  claim result.bills == facts.unpaid.filter(due => due.is_before(facts.end))
+  claim if has_no_repeats(facts.unpaid) { has_no_repeats(result.bills) }
+  claim result.payday == first_day(facts.pay) and result.days() == facts.used.size
+
   bills = facts.unpaid.filter(due => due.is_before(facts.end))
   later_bills = uncovered(facts.unpaid.filter(due => not due.is_before(facts.end)), facts.pay)
   free = facts.money_left - total(bills) - total(later_bills)
@@ -117,16 +159,31 @@ fn divide(facts: Facts) -> Plan {
   }
 }
 
-fn first_day(dues: [Due]) -> Date? { dues.map(due => due.day).min() }
+fn first_day(dues: [Due]) -> Date? {
+  claim every due in dues { result is some(day) and day <= due.day }
+  claim if result is some(day) {
+    any due in dues { due.day == day }
+  }
+
+  dues.map(due => due.day).min()
+}
 
 pub fn expected_pay(diary: Diary, today: Date) -> List<Due> {
+  spec entries = diary.entries.values()
+  claim every pay in result { is_owed(pay, diary.paydays, entries) and pay.day > today }
+  claim every pay: Due {
+    if is_owed(pay, diary.paydays, entries) and 0 < days_between(today, pay.day) < 400 {
+      result.has(pay)
+    }
+  }
+
   unreceived_pay(diary, shifted(today, days_to_find_payday)).filter(due => due.day > today)
 }
 
 fn unreceived_pay(diary: Diary, end: Date) -> List<Due> {
   claim result == open_part(calendar(diary.paydays, end), diary.entries.values())
 
-  still_open(calendar(diary.paydays, end), diary.entries.values())
+  open_turns(diary.paydays, diary.entries.values(), end)
 }
 
 pub fn unpaid_bills(diary: Diary, end: Date) -> List<Due> {
@@ -134,7 +191,7 @@ pub fn unpaid_bills(diary: Diary, end: Date) -> List<Due> {
   claim has_no_repeats(result)
 
   proof open_turns_are_listed(calendar(diary.bills, end), diary.entries.values())
-  still_open(calendar(diary.bills, end), diary.entries.values())
+  open_turns(diary.bills, diary.entries.values(), end)
 }
 
 // Without this, a small wage on Friday would free the money that's needed for Monday's rent.

@@ -4,7 +4,7 @@ import json { Json }
 import time { Date }
 import ./entry { Entry, Payment, Turn }
 import ./money { Amount }
-import ./schedule { Schedule }
+import ./schedule { Schedule, dates_go_forward }
 
 // A bill or a payday. `first_turn` is the number of the turn that the schedule starts with.
 pub data Regular { name: Text, amount: Amount, schedule: Schedule, first_turn: u32 = 0 }
@@ -43,15 +43,35 @@ pub fn Regular.next_due(self, id: Int, entries: [Entry]) -> Due? {
   rest_of(try @due(@first_open_turn(id, entries)), entries)
 }
 
+// Lists every turn before `end` that isn't settled, with what's left of its amount.
+pub fn open_turns(regulars: Map<Int, Regular>, entries: [Entry], end: Date) -> List<Due> {
+  claim result == open_part(calendar(regulars, end), entries)
+  claim every due in result { is_owed(due, regulars, entries) and due.day < end }
+  claim every due: Due {
+    if is_owed(due, regulars, entries) and due.day < end { result.has(due) }
+  }
+
+  still_open(calendar(regulars, end), entries)
+}
+
 // Lists every turn before `end`, whether it's settled or not.
 pub fn calendar(regulars: Map<Int, Regular>, end: Date) -> List<Due> {
   claim has_no_repeats(result)
   claim every due in result { regulars.has(due.turn.id) }
+  claim every due in result { is_scheduled(due, regulars) and due.day < end }
+  claim every due: Due {
+    if is_scheduled(due, regulars) and due.day < end { result.has(due) }
+  }
 
   var dues = List<Due>()
   for id, regular in regulars {
     invariant every listed in dues {
       regulars.has(listed.turn.id) and not _rest.has(listed.turn.id)
+    }
+
+    invariant every listed in dues { is_scheduled(listed, regulars) and listed.day < end }
+    invariant every it: Due {
+      if is_scheduled(it, regulars) and it.day < end and not _rest.has(it.turn.id) { dues.has(it) }
     }
 
     var number: Int = regular.first_turn
@@ -65,8 +85,32 @@ pub fn calendar(regulars: Map<Int, Regular>, end: Date) -> List<Due> {
         }
       }
 
+      invariant number >= regular.first_turn
+      invariant every listed in dues { is_scheduled(listed, regulars) and listed.day < end }
+      invariant every it: Due {
+        is_passed = if it.turn.id == id {
+          it.turn.number < number
+        } else {
+          not _rest.has(it.turn.id)
+        }
+
+        if is_scheduled(it, regulars) and it.day < end and is_passed { dues.has(it) }
+      }
+
       dues.push(due)
       number += 1
+    }
+
+    prove every it: Due {
+      if is_scheduled(it, regulars) and it.turn.id == id and it.turn.number > number {
+        it.day >= end
+      }
+    } by {
+      dates_go_forward(
+        regular.schedule,
+        number - regular.first_turn,
+        it.turn.number - regular.first_turn,
+      )
     }
   }
 
@@ -74,7 +118,7 @@ pub fn calendar(regulars: Map<Int, Regular>, end: Date) -> List<Due> {
 }
 
 // Leaves out the turns that are settled, and takes part payments off the others.
-pub fn still_open(dues: [Due], entries: [Entry]) -> List<Due> {
+fn still_open(dues: [Due], entries: [Entry]) -> List<Due> {
   claim result == open_part(dues, entries)
 
   // Most entries are purchases, and going through them for every turn is slow in an old diary.
@@ -91,6 +135,21 @@ fn rest_of(due: Due, entries: [Entry]) -> Due? {
   if entries.any(entry => entry.settles(due.turn)) { return none }
   paid = entries.sum(entry => entry.paid_toward(due.turn))
   Due { ..due, amount: max(0, due.amount - paid) }
+}
+
+// Whether this is a turn of one of them that no entry settles, with just what's still owed on it.
+pub spec fn is_owed(due: Due, regulars: Map<Int, Regular>, entries: [Entry]) -> Bool {
+  regular = regulars.get(due.turn.id) else return false
+  in_full = Due { ..due, amount: regular.amount }
+  is_scheduled(in_full, regulars) and is_open(due, entries) and due == reduced(in_full, entries)
+}
+
+spec fn is_scheduled(due: Due, regulars: Map<Int, Regular>) -> Bool {
+  regulars.get(due.turn.id) is some(regular)
+    and due.name == regular.name
+    and due.amount == regular.amount
+    and due.turn.number >= regular.first_turn
+    and regular.schedule.date(due.turn.number - regular.first_turn) == due.day
 }
 
 pub spec fn has_no_repeats(dues: [Due]) -> Bool {

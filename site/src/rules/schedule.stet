@@ -38,6 +38,14 @@ pub fn Schedule.date(self, index: Int) -> Date? {
   }
 }
 
+// A schedule's dates go forward with no gaps, so a search can stop at the first that's too late.
+pub proof fn dates_go_forward(schedule: Schedule, earlier: Int, later: Int) {
+  require 0 <= earlier < later
+  claim if schedule.date(later) returns some(last) {
+    schedule.date(earlier) is some(first) and first < last
+  }
+}
+
 // This is for days near today, which can't run off the end of the calendar.
 pub fn shifted(day: Date, days: Int) -> Date {
   day.plus_days(days) else panic("the calendar ends in the year 9999")
