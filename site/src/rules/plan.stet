@@ -1,5 +1,6 @@
 // Works out where all the money that's left goes, from today until payday.
 import time { Date, days_between }
+import ./cover { is_part_of, just_covers, uncovered }
 import ./diary { Diary }
 import ./entry { Entry }
 import ./regular { Due, calendar, has_no_repeats, is_owed, open_part, open_turns, total }
@@ -39,6 +40,11 @@ pub type Plan {
   claim @shortfall >= 0 and every allowance in @allowances { allowance >= 0 }
   // Nobody is told to spend a cent while the bills can't be met.
   claim @shortfall == 0 or @allowances.sum() == 0
+  // Money is set aside only for a bill that's unpaid.
+  claim every bill in @bills { @unpaid.has(bill) }
+  claim every part in @later_bills {
+    any bill in @unpaid { is_part_of(part, bill) }
+  }
 
 // All that a plan needs to know from a diary. `end` is the first day that it doesn't cover.
 data Facts {
@@ -67,6 +73,19 @@ pub fn Plan.new(diary: Diary, today: Date) -> Plan {
     is_owed(bill, diary.bills, entries) and days_between(today, bill.day) < result.days()
   }
 
+  // Every unpaid bill in the 31 days from payday is weighed too. What's set aside for those is just
+  // enough, with the expected pay, to meet each on its day.
+  claim every bill: Due {
+    result.unpaid.has(bill)
+      == (is_owed(bill, diary.bills, entries)
+        and days_between(today, bill.day) < result.days() + 31)
+  }
+
+  claim if expected_pay(diary, today) returns pay {
+    later = result.unpaid.filter(bill => days_between(today, bill.day) >= result.days())
+    just_covers(result.later_bills, later, pay)
+  }
+
   // The plan runs up to payday, which is the first day after today on which pay is still to come.
   claim result.today == today
   claim result.days() == if result.payday is some(day) { days_between(today, day) } else { 30 }
@@ -80,7 +99,20 @@ pub fn Plan.new(diary: Diary, today: Date) -> Plan {
     }
   }
 
-  divide(gather(diary, today))
+  facts = gather(diary, today)
+  proof filter_same(
+    facts.unpaid,
+    due => not due.is_before(facts.end),
+    due => days_between(today, due.day) >= facts.used.size,
+  )
+  divide(facts)
+}
+
+// These are the figures that the page shows side by side.
+pub proof fn receipt_adds_up(plan: Plan) {
+  claim if plan.left_after_today() returns later and plan.reserved() returns reserved {
+    plan.left_today() + later + reserved - plan.shortfall == plan.money_left
+  }
 }
 
 pub fn Plan.left_today(self) -> Int { @allowances[0] }
@@ -92,6 +124,13 @@ pub fn Plan.reserved(self) -> Int { total(@bills) + total(@later_bills) }
 // Lists the bills that have any money set aside, each with all that's still owed on it. A bill is
 // listed for each of its open turns, oldest first, up to the last that has money.
 pub fn Plan.reserved_bills(self) -> List<Due> {
+  claim every bill in @bills { bill.amount == 0 or result.has(bill) }
+  claim every part in @later_bills {
+    any bill in result { is_part_of(part, bill) }
+  }
+
+  claim every bill in result { @unpaid.has(bill) }
+
   parts = (@bills + @later_bills).filter(part => part.amount > 0)
   @unpaid.filter(
     due => due.amount > 0 and parts.any(part => part.turn.id == due.turn.id and part.day >= due.day)
@@ -115,7 +154,10 @@ pub fn awaited_pay(diary: Diary, today: Date) -> List<Due> {
 fn gather(diary: Diary, today: Date) -> Facts {
   spec entries = diary.entries.values()
   claim has_no_repeats(result.unpaid)
-  claim every bill in result.unpaid { is_owed(bill, diary.bills, entries) }
+  claim every bill in result.unpaid {
+    is_owed(bill, diary.bills, entries) and days_between(result.end, bill.day) < 31
+  }
+
   claim every bill: Due {
     if is_owed(bill, diary.bills, entries) and days_between(result.end, bill.day) < 31 {
       result.unpaid.has(bill)
@@ -140,6 +182,12 @@ fn gather(diary: Diary, today: Date) -> Facts {
 
 fn divide(facts: Facts) -> Plan {
   claim result.bills == facts.unpaid.filter(due => due.is_before(facts.end))
+  claim result.unpaid == facts.unpaid
+  claim just_covers(
+    result.later_bills,
+    facts.unpaid.filter(due => not due.is_before(facts.end)),
+    facts.pay,
+  )
   claim if has_no_repeats(facts.unpaid) { has_no_repeats(result.bills) }
   claim result.payday == first_day(facts.pay) and result.days() == facts.used.size
 
@@ -192,19 +240,6 @@ pub fn unpaid_bills(diary: Diary, end: Date) -> List<Due> {
 
   proof open_turns_are_listed(calendar(diary.bills, end), diary.entries.values())
   open_turns(diary.bills, diary.entries.values(), end)
-}
-
-// Without this, a small wage on Friday would free the money that's needed for Monday's rent.
-fn uncovered(bills: [Due], pay: [Due]) -> List<Due> {
-  var parts = List<Due>(), pay_spent = 0
-  for bill in bills.sorted_by(due => due.day) {
-    pay_left = total(pay.filter(due => due.day <= bill.day)) - pay_spent
-    covered = min(bill.amount, pay_left)
-    pay_spent += covered
-    if covered < bill.amount { parts.push(Due { ..bill, amount: bill.amount - covered }) }
-  }
-
-  parts
 }
 
 fn used_by_day(entries: [Entry], days: [Date]) -> List<Int> {

@@ -1,0 +1,123 @@
+// Finds what the expected pay won't cover. Without this, a small wage on Friday would free the
+// money that's needed for Monday's rent.
+import time { Date }
+import ./regular { Due, total }
+
+// Returns the parts of the bills that have to come from money that's set aside now.
+pub fn uncovered(bills: [Due], pay: [Due]) -> List<Due> {
+  claim every part in result {
+    any bill in bills { is_part_of(part, bill) }
+  }
+
+  claim just_covers(result, bills, pay)
+
+  in_order = bills.sorted_by(due => due.day)
+  prove every day: Date { due_by(in_order, day) == due_by(bills, day) }
+
+  var parts = List<Due>(), pay_spent = 0
+  for at, bill in in_order {
+    invariant parts.sum(part => part.amount) + pay_spent == in_order[..at].sum(due => due.amount)
+    invariant at == in_order.size or pay_spent <= due_by(pay, in_order[at].day)
+    invariant at == in_order.size or every part in parts { part.day <= in_order[at].day }
+    invariant every part in parts {
+      any whole in bills { is_part_of(part, whole) }
+    }
+
+    invariant just_covers(parts, in_order[..at], pay)
+
+    pay_left = total_by(pay, bill.day) - pay_spent
+    covered = min(bill.amount, pay_left)
+    proof covers_one_more(parts, in_order[..at], pay, bill, Due {
+      ..bill,
+      amount: bill.amount - covered,
+    })
+
+    prove in_order[..at + 1] == in_order[..at] + [bill]
+    proof if at + 1 < in_order.size { more_falls_due(pay, bill.day, in_order[at + 1].day) }
+    pay_spent += covered
+    if covered < bill.amount { parts.push(Due { ..bill, amount: bill.amount - covered }) }
+  }
+
+  parts
+}
+
+pub spec fn is_part_of(part: Due, bill: Due) -> Bool {
+  part.turn == bill.turn and part.day == bill.day and 0 < part.amount <= bill.amount
+}
+
+// How far the bills have run ahead of the pay by the end of a day.
+pub spec fn gap(bills: [Due], pay: [Due], day: Date) -> Int {
+  due_by(bills, day) - due_by(pay, day)
+}
+
+pub spec fn due_by(dues: [Due], day: Date) -> Int {
+  dues.sum(due => if due.day <= day { due.amount } else { 0 })
+}
+
+// The parts fill the gap on every day, with nothing to spare on the last one's. No part is needed
+// before its own day.
+pub spec fn just_covers(parts: [Due], bills: [Due], pay: [Due]) -> Bool {
+  opaque
+  set_aside = parts.sum(part => part.amount)
+  is_enough = every day: Date { gap(bills, pay, day) <= set_aside }
+  is_needed = if parts.last() is some(last) {
+    set_aside <= gap(bills, pay, last.day) and every part in parts { part.day <= last.day }
+  } else {
+    true
+  }
+
+  is_enough and is_needed and every part in parts {
+    every day: Date {
+      day >= part.day or gap(bills, pay, day) <= set_aside - part.amount
+    }
+  }
+}
+
+fn total_by(dues: [Due], day: Date) -> Int {
+  claim result == due_by(dues, day)
+
+  total(dues.filter(due => due.day <= day))
+}
+
+proof fn more_falls_due(dues: [Due], earlier: Date, later: Date) {
+  require earlier <= later
+  claim 0 <= due_by(dues, earlier) <= due_by(dues, later)
+}
+
+proof fn covers_one_more(parts: [Due], bills: [Due], pay: [Due], bill: Due, part: Due) {
+  require just_covers(parts, bills, pay)
+  require every due in bills { due.day <= bill.day }
+  require every due in parts { due.day <= bill.day }
+  require part.day == bill.day
+  require part.amount == max(
+    0,
+    bills.sum(due => due.amount)
+      + bill.amount
+      - due_by(pay, bill.day)
+      - parts.sum(due => due.amount),
+  )
+  claim just_covers(if part.amount > 0 { parts + [part] } else { parts }, bills + [bill], pay)
+
+  unfold just_covers(parts, bills, pay)
+  prove every day: Date {
+    if day < bill.day { gap(bills + [bill], pay, day) == gap(bills, pay, day) }
+  }
+
+  prove every day: Date { gap(bills + [bill], pay, day) >= gap(bills, pay, day) }
+  prove every day: Date {
+    if day >= bill.day {
+      due_by(bills + [bill], day) == bills.sum(due => due.amount) + bill.amount
+    }
+  }
+
+  prove every day: Date {
+    if day >= bill.day {
+      gap(bills + [bill], pay, day) <= gap(bills + [bill], pay, bill.day)
+    }
+  } by {
+    more_falls_due(pay, bill.day, day)
+  }
+
+  unfold just_covers(parts, bills + [bill], pay)
+  unfold just_covers(parts + [part], bills + [bill], pay)
+}
