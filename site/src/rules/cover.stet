@@ -73,6 +73,34 @@ pub spec fn just_covers(parts: [Due], bills: [Due], pay: [Due]) -> Bool {
   }
 }
 
+// Paying toward a bill frees its own part first, and never more than was paid.
+pub proof fn paying_frees_its_part(
+  parts: [Due],
+  parts_after: [Due],
+  bills: [Due],
+  bills_after: [Due],
+  pay: [Due],
+  due_on: Date,
+  cleared: Int,
+) {
+  spec freed = parts.sum(part => part.amount) - parts_after.sum(part => part.amount)
+
+  require just_covers(parts, bills, pay) and just_covers(parts_after, bills_after, pay)
+  require cleared >= 0 and is_paid_down(bills, bills_after, due_on, cleared)
+
+  claim 0 <= freed <= cleared
+  claim every part in parts { part.day != due_on or freed >= min(cleared, part.amount) }
+
+  unfold just_covers(parts, bills, pay)
+  unfold just_covers(parts_after, bills_after, pay)
+}
+
+pub spec fn is_paid_down(bills: [Due], bills_after: [Due], due_on: Date, cleared: Int) -> Bool {
+  every day: Date {
+    due_by(bills_after, day) == due_by(bills, day) - (if due_on <= day { cleared } else { 0 })
+  }
+}
+
 fn total_by(dues: [Due], day: Date) -> Int {
   claim result == due_by(dues, day)
 

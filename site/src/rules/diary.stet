@@ -94,7 +94,14 @@ pub fn Diary.apply(edit self, change: Change) fails Refusal {
     fails == (entry.turn() is some(turn) and any _, other in old @entries { other.settles(turn) })
   }
 
-  // Nor can some other entry be corrected into a payment for such a turn.
+  // One that's accepted goes after the others, and leaves the bills and the paydays as they were.
+  claim if succeeds and change is :record(entry) {
+    @entries.values() == (old @entries).values() + [entry]
+      and identical(@bills, old @bills)
+      and identical(@paydays, old @paydays)
+  }
+
+  // No other entry can be corrected into a payment for a settled turn.
   claim if succeeds and change is :correct(id, entry) and entry.turn() is some(turn) {
     (old @entries).get(id)?.turn() == turn
       or every _, other in old @entries { not other.settles(turn) }

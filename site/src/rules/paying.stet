@@ -1,70 +1,126 @@
 // Proves that paying a reserved bill never charges for it a second time.
 part of plan
 
-// This pays any one of the bills that are reserved before payday, and compares the plans from
-// before and after. The page never calls it. It's here for its claim, which covers every diary.
-pub fn paying_costs_nothing_more(diary: Diary, today: Date, index: Int, paid_on: Date) -> Bool {
+import ./cover { is_paid_down, paying_frees_its_part }
+
+// This records any payment toward a bill that the plan has weighed, and compares the plans from
+// before and after. The page never calls it. It's here for its claim, which covers every diary and
+// every entry, whichever form built that.
+pub fn paying_costs_nothing_more(diary: Diary, today: Date, entry: Entry) -> Bool {
   claim succeeds and result
 
+  :bill(payment) = entry.kind else return true
   before = Plan(diary, today)
-  bill = before.bills.get(index) else return true
-  paid = with_bill_paid(diary, today, bill, paid_on)
+  bill = before.unpaid.first_where(due => due.turn == payment.turn) else return true
+  paid = with_bill_paid(diary, today, bill, entry)
   after = Plan(paid, today)
-  proof same_division(gather(diary, today), gather(paid, today), bill)
+  proof same_division(gather(diary, today), gather(paid, today), bill, entry)
 
-  after.money_left == before.money_left - bill.amount
-    and after.reserved() == before.reserved() - bill.amount
-    and after.allowances == before.allowances
-    and after.shortfall == before.shortfall
+  set_aside: Int = before.set_aside_for(bill)
+  cleared: Int = if payment.settles { bill.amount } else { min(entry.amount, bill.amount) }
+  spent: Int = if entry.is_in_balance { 0 } else { entry.amount }
+  released = before.reserved() - after.reserved()
+  gained = after.spare() - before.spare()
+  prove after.money_left == before.money_left - spent
+  prove cleared == cleared_by(entry, bill)
+  prove min(cleared, set_aside) <= released <= cleared
+  prove after.used == before.used
+  prove gained == released - spent
+
+  // The money leaves once, and what was set aside for the bill goes toward it first. The days gain
+  // or lose just the difference, and none counts the payment as its own spending.
+  after.money_left == before.money_left - spent
+    and min(cleared, set_aside) <= released <= cleared
+    and after.used == before.used
+    and gained == released - spent
+    and (not spent == cleared <= set_aside
+      or (after.allowances == before.allowances and after.shortfall == before.shortfall))
 }
 
-fn with_bill_paid(diary: Diary, today: Date, bill: Due, paid_on: Date) -> Diary {
+fn Plan.set_aside_for(self, bill: Due) -> Int {
+  if @bills.has(bill) { return bill.amount }
+  @later_bills.first_where(part => part.turn == bill.turn)?.amount else 0
+}
+
+fn Plan.spare(self) -> Int {
+  claim if @reserved() returns reserved { result == @money_left - reserved }
+
+  @allowances.sum() - @shortfall
+}
+
+fn with_bill_paid(diary: Diary, today: Date, bill: Due, payment: Entry) -> Diary {
   proved require gather(diary, today).unpaid.has(bill)
+  proved require payment.kind is :bill(_) and payment.turn() == bill.turn
   claim succeeds
   claim if succeeds and gather(result, today) returns facts {
-    differ_by(gather(diary, today), facts, bill)
+    differ_by(gather(diary, today), facts, payment)
   }
 
   end = gather(diary, today).end
   (bills_end, pay_end) = (shifted(end, days_past_payday), shifted(today, days_to_find_payday))
   spec entries = diary.entries.values()
-  spec payment = bill.payment(paid_on)
   proof open_turns_are_listed(calendar(diary.bills, bills_end), entries)
 
   var paid = diary
-  paid.apply(:record(bill.payment(paid_on)))
+  paid.apply(:record(payment))
 
   // The diary gains one entry, and each lemma says what that does to one of the plan's facts.
   prove paid.entries.values() == entries + [payment]
   proof others_stay_open(calendar(diary.paydays, pay_end), entries, payment)
-  proof paying_closes_its_turn(calendar(diary.bills, bills_end), entries, bill, payment)
+  proof payments_count_in_turn(calendar(diary.bills, bills_end), entries, payment)
   proof no_day_is_charged(entries, payment, today.through(shifted(end, -1)))
-  proof money_leaves_once(diary, paid, payment)
   paid
 }
 
-spec fn differ_by(before: Facts, after: Facts, bill: Due) -> Bool {
-  after.money_left == before.money_left - bill.amount
-    and after.unpaid == without(before.unpaid, bill)
+spec fn differ_by(before: Facts, after: Facts, payment: Entry) -> Bool {
+  after.money_left == before.money_left + payment.effect_on_balance()
+    and after.unpaid == open_part(before.unpaid, [payment])
     and after.end == before.end
     and after.pay == before.pay
     and after.used == before.used
 }
 
-proof fn same_division(before: Facts, after: Facts, bill: Due) {
-  require has_no_repeats(before.unpaid) and before.unpaid.has(bill) and bill.is_before(before.end)
-  require differ_by(before, after, bill)
-  claim if divide(before) returns a and divide(after) returns b {
-    a.later_bills == b.later_bills
-      and a.bills.sum(due => due.amount) - bill.amount == b.bills.sum(due => due.amount)
-      and a.allowances == b.allowances
-      and a.shortfall == b.shortfall
-  }
-
-  only_the_bill_is_released(before.unpaid, bill, before.end)
+spec fn cleared_by(payment: Entry, bill: Due) -> Int {
+  if payment.settles(bill.turn) { bill.amount } else { min(payment.amount, bill.amount) }
 }
 
-spec fn without(dues: [Due], bill: Due) -> [Due] { dues.filter(due => due.turn != bill.turn) }
+proof fn same_division(before: Facts, after: Facts, bill: Due, payment: Entry) {
+  require has_no_repeats(before.unpaid) and before.unpaid.has(bill) and payment.turn() == bill.turn
+  require differ_by(before, after, payment)
+  claim if divide(before) returns a and divide(after) returns b {
+    released = a.bills.sum(due => due.amount)
+      + a.later_bills.sum(due => due.amount)
+      - b.bills.sum(due => due.amount)
+      - b.later_bills.sum(due => due.amount)
+    min(cleared_by(payment, bill), a.set_aside_for(bill)) <= released <= cleared_by(payment, bill)
+      and if released == before.money_left - after.money_left {
+        a.allowances == b.allowances and a.shortfall == b.shortfall
+      }
+  }
+
+  if bill.is_before(before.end) {
+    only_the_bill_is_released(before.unpaid, bill, payment, before.end)
+  } else {
+    only_a_later_bill_is_paid_down(before.unpaid, bill, payment, before.end)
+    if divide(before) returns a and divide(after) returns b {
+      paying_frees_its_part(
+        a.later_bills,
+        b.later_bills,
+        from_payday(before.unpaid, before.end),
+        from_payday(after.unpaid, before.end),
+        before.pay,
+        bill.day,
+        cleared_by(payment, bill),
+      )
+      prove every part in a.later_bills { part.turn != bill.turn or part.day == bill.day }
+      prove not a.bills.has(bill)
+    }
+  }
+}
+
+spec fn until_payday(dues: [Due], end: Date) -> [Due] { dues.filter(due => due.is_before(end)) }
+
+spec fn from_payday(dues: [Due], end: Date) -> [Due] { dues.filter(due => not due.is_before(end)) }
 
 proof fn open_turns_are_listed(dues: [Due], entries: [Entry]) {
   require has_no_repeats(dues)
@@ -86,15 +142,6 @@ proof fn no_day_is_charged(entries: [Entry], payment: Entry, days: [Date]) {
   claim charges(entries + [payment], days) == charges(entries, days)
 }
 
-proof fn money_leaves_once(diary: Diary, paid: Diary, payment: Entry) {
-  require payment.kind is :bill(_) and not payment.is_in_balance
-  require paid.balance == diary.balance
-    and paid.entries.values() == diary.entries.values() + [payment]
-  claim if diary.money_left() returns before and paid.money_left() returns after {
-    after == before - payment.amount
-  }
-}
-
 proof fn others_stay_open(dues: [Due], entries: [Entry], payment: Entry) {
   require every due in dues { payment.turn() != due.turn }
   claim open_part(dues, entries + [payment]) == open_part(dues, entries)
@@ -102,26 +149,84 @@ proof fn others_stay_open(dues: [Due], entries: [Entry], payment: Entry) {
   if dues.size > 0 { others_stay_open(dues[..dues.size - 1], entries, payment) }
 }
 
-proof fn paying_closes_its_turn(dues: [Due], entries: [Entry], bill: Due, payment: Entry) {
-  require payment.settles(bill.turn)
-  claim open_part(dues, entries + [payment]) == without(open_part(dues, entries), bill)
+proof fn payments_count_in_turn(dues: [Due], entries: [Entry], payment: Entry) {
+  claim open_part(dues, entries + [payment]) == open_part(open_part(dues, entries), [payment])
 
-  if dues.size > 0 {
-    paying_closes_its_turn(dues[..dues.size - 1], entries, bill, payment)
+  if dues.last() is some(last) {
+    earlier = dues[..dues.size - 1]
+    payments_count_in_turn(earlier, entries, payment)
+    prove dues == earlier + [last]
+    open_parts_join(earlier, [last], entries + [payment])
+    open_parts_join(earlier, [last], entries)
+    open_parts_join(open_part(earlier, entries), open_part([last], entries), [payment])
+    one_payment_counts_last(last, entries, payment)
   }
 }
 
-proof fn only_the_bill_is_released(dues: [Due], bill: Due, end: Date) {
-  require has_no_repeats(dues) and dues.has(bill) and bill.is_before(end)
-  claim without(dues, bill).filter(due => not due.is_before(end))
-    == dues.filter(due => not due.is_before(end))
-  claim without(dues, bill).filter(due => due.is_before(end)).sum(due => due.amount)
-    == dues.filter(due => due.is_before(end)).sum(due => due.amount) - bill.amount
+proof fn one_payment_counts_last(due: Due, entries: [Entry], payment: Entry) {
+  claim open_part([due], entries + [payment]) == open_part(open_part([due], entries), [payment])
+}
 
-  earlier = dues[..dues.size - 1]
-  if dues[dues.size - 1] == bill {
-    prove without(earlier, bill) == earlier
-  } else {
-    only_the_bill_is_released(earlier, bill, end)
+proof fn open_parts_join(first: [Due], second: [Due], entries: [Entry]) {
+  claim open_part(first + second, entries) == open_part(first, entries) + open_part(second, entries)
+}
+
+proof fn others_are_untouched(dues: [Due], payment: Entry) {
+  require every due in dues { payment.turn() != due.turn }
+  claim open_part(dues, [payment]) == dues
+
+  if dues.size > 0 { others_are_untouched(dues[..dues.size - 1], payment) }
+}
+
+// What's owed after a payment is the same list, but for the bill that it was for.
+proof fn one_turn_is_touched(dues: [Due], at: Int, payment: Entry) {
+  require has_no_repeats(dues) and 0 <= at < dues.size and payment.turn() == dues[at].turn
+  claim dues == dues[..at] + [dues[at]] + dues[at + 1..]
+  claim open_part(dues, [payment]) == dues[..at] + still_owed(dues[at], payment) + dues[at + 1..]
+
+  others_are_untouched(dues[..at], payment)
+  others_are_untouched(dues[at + 1..], payment)
+  prove dues == dues[..at] + [dues[at]] + dues[at + 1..]
+  prove open_part([dues[at]], [payment]) == still_owed(dues[at], payment)
+  open_parts_join(dues[..at], [dues[at]], [payment])
+  open_parts_join(dues[..at] + [dues[at]], dues[at + 1..], [payment])
+}
+
+spec fn still_owed(bill: Due, payment: Entry) -> [Due] {
+  if payment.settles(bill.turn) { return [] }
+  [Due { ..bill, amount: max(0, bill.amount - payment.amount) }]
+}
+
+proof fn only_the_bill_is_released(dues: [Due], bill: Due, payment: Entry, end: Date) {
+  require has_no_repeats(dues)
+    and dues.has(bill)
+    and payment.turn() == bill.turn
+    and bill.is_before(end)
+  claim from_payday(open_part(dues, [payment]), end) == from_payday(dues, end)
+  claim until_payday(open_part(dues, [payment]), end).sum(due => due.amount)
+    == until_payday(dues, end).sum(due => due.amount) - cleared_by(payment, bill)
+
+  if dues.find(bill) is some(at) {
+    one_turn_is_touched(dues, at, payment)
+    (ahead, behind) = (until_payday(dues[..at], end), until_payday(dues[at + 1..], end))
+    prove until_payday(dues[..at] + [bill] + dues[at + 1..], end) == ahead + [bill] + behind
+    prove until_payday(dues[..at] + still_owed(bill, payment) + dues[at + 1..], end)
+      == ahead + still_owed(bill, payment) + behind
   }
+}
+
+proof fn only_a_later_bill_is_paid_down(dues: [Due], bill: Due, payment: Entry, end: Date) {
+  require has_no_repeats(dues)
+    and dues.has(bill)
+    and payment.turn() == bill.turn
+    and not bill.is_before(end)
+  claim until_payday(open_part(dues, [payment]), end) == until_payday(dues, end)
+  claim is_paid_down(
+    from_payday(dues, end),
+    from_payday(open_part(dues, [payment]), end),
+    bill.day,
+    cleared_by(payment, bill),
+  )
+
+  if dues.find(bill) is some(at) { one_turn_is_touched(dues, at, payment) }
 }
