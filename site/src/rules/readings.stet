@@ -1,6 +1,6 @@
 // Turns a jotted line into the entries that it could stand for.
 import ./diary { Diary }
-import ./entry { Entry, Kind, Payment }
+import ./entry { Entry, Kind }
 import ./line { Line, Problem, read_line }
 import ./matching { Match, bills_at_risk, matches }
 import ./money { Amount }
@@ -20,6 +20,11 @@ pub fn Readings.new(text: Str, diary: Diary, plan: Plan) -> Readings fails Probl
     every bill in plan.reserved_bills() {
       not names.has_every_word(text, bill.name) and entry.amount != bill.amount
     }
+  }
+
+  // A choice that's labeled with a bill or a payday is for that very turn, and no other choice is.
+  claim if succeeds {
+    every option in result.options { option.entry.turn() == option.due?.turn }
   }
 
   line = read_line(text, plan.today)
@@ -69,6 +74,7 @@ fn last_price(line: Line, diary: Diary) -> Amount? {
 
 fn as_written(line: Line, price: Amount?) -> List<Reading> {
   claim every option in result { option.entry.amount == price }
+  claim every option in result { option.entry.turn() is none and option.due is none }
   claim if line.is_income {
     every option in result { option.entry.kind == :income }
   }
@@ -88,6 +94,7 @@ fn as_written(line: Line, price: Amount?) -> List<Reading> {
 fn as_regulars(line: Line, price: Amount?, found: [Match]) -> List<Reading> {
   claim if found.first()?.due is not none { not result.is_empty() }
   claim every option in result { option.entry.kind is not :purchase(_) }
+  claim every option in result { option.entry.turn() == option.due?.turn }
 
   found.flat_map(it => as_regular(line, price, it))
 }
@@ -95,12 +102,12 @@ fn as_regulars(line: Line, price: Amount?, found: [Match]) -> List<Reading> {
 fn as_regular(line: Line, price: Amount?, found: Match) -> List<Reading> {
   due = found.due else return []
   amount = price else due.amount
-  whole = Kind.bill(Payment { turn: due.turn })
-  kinds: List<Kind> = match found.side {
-    :payday => [:pay(due.turn)]
-    :bill if amount < due.amount => [whole, :bill(Payment { turn: due.turn, settles: false })]
+  whole = due.payment(line.day, amount: amount, is_all: true)
+  entries: List<Entry> = match found.side {
+    :payday => [due.arrival(line.day, amount: amount)]
+    :bill if amount < due.amount => [whole, due.payment(line.day, amount: amount)]
     :bill => [whole]
   }
 
-  kinds.map(kind => Reading { entry: Entry { day: line.day, note: due.name, amount, kind }, due })
+  entries.map(entry => Reading { entry, due })
 }

@@ -14,14 +14,21 @@ pub data Due { key turn: Turn, name: Text, day: Date, amount: Amount }
 
 pub fn Due.is_before(self, day: Date) -> Bool { @day < day }
 
-// Returns the entry that pays this bill in full.
-pub fn Due.payment(self, day: Date) -> Entry {
-  Entry { day, note: @name, amount: @amount, kind: :bill(Payment { turn: @turn }) }
+// Returns the entry that pays this bill, in full if there's no amount. Less than what's owed leaves
+// the rest owing, unless that `is_all` of it.
+pub fn Due.payment(self, day: Date, amount: Amount? = none, is_all: Bool = false) -> Entry {
+  claim result.amount == (amount else @amount) and result.day == day and not result.is_in_balance
+  claim result.kind is :bill(_) and result.turn() == @turn
+  claim result.settles(@turn) == (is_all or result.amount >= @amount)
+
+  paid = amount else @amount
+  payment = Payment { turn: @turn, settles: is_all or paid >= @amount }
+  Entry { day, note: @name, amount: paid, kind: :bill(payment) }
 }
 
-// Returns the entry that receives this pay in full.
-pub fn Due.arrival(self, day: Date) -> Entry {
-  Entry { day, note: @name, amount: @amount, kind: :pay(@turn) }
+// Returns the entry that receives this pay, in full if there's no amount.
+pub fn Due.arrival(self, day: Date, amount: Amount? = none) -> Entry {
+  Entry { day, note: @name, amount: amount else @amount, kind: :pay(@turn) }
 }
 
 pub fn Regular.due(self, turn: Turn) -> Due? {

@@ -1,7 +1,7 @@
 // The dialog that marks a bill as paid, or pay as received.
 import time { Date }
 import ../rules/diary { Diary, Side }
-import ../rules/entry { Entry, Kind, Payment }
+import ../rules/entry { Entry }
 import ../rules/matching { possible_payments }
 import ../rules/money { Amount, plain, read_amount }
 import ../rules/regular { Due }
@@ -38,19 +38,22 @@ view Settle(diary: Diary, side: Side, due: Due, on.close) {
   live is_in_balance =
     @may_be_in_balance and (@chosen_in_balance else (@paid_on < diary.balance_day))
 
-  fn entry(cents: Amount, on_day: Date, settles: Bool) -> Entry {
-    kind: Kind = if side == :bill {
-      :bill(Payment { turn: due.turn, settles })
-    } else {
-      :pay(due.turn)
+  fn entry(cents: Amount, on_day: Date, is_whole: Bool) -> Entry {
+    // For a bill, this is a payment toward its turn, so the proof about paying covers it.
+    claim result.turn() == due.turn and result.amount == cents
+    claim (result.kind is :bill(_)) == (side == :bill)
+
+    paid = match side {
+      :bill => due.payment(on_day, amount: cents, is_all: is_whole)
+      :payday => due.arrival(on_day, amount: cents)
     }
 
-    Entry { day: on_day, note: due.name, amount: cents, kind, is_in_balance: @is_in_balance }
+    Entry { ..paid, is_in_balance: @is_in_balance }
   }
 
   fn save() {
     cents = inputs.amount_from(@amount, "the amount")
-    paid = entry(cents, inputs.past_day_from(@day), @rest <= 0 or @is_all)
+    paid = entry(cents, inputs.past_day_from(@day), @is_all)
     state.apply([:record(paid)], "Added {due.name}, {say.money(cents)}.")
     on.close()
   }
