@@ -3,12 +3,35 @@ import widgets/dialog
 import widgets/tabs
 import widgets/toasts
 import widgets/tooltips
+import ./rules/diary { Diary }
+import ./rules/patterns { Pattern, find_patterns }
+import ./rules/sample
 import ./state
 import ./views/backup { DiaryMenu }
 import ./views/entries { Entries }
+import ./views/regular_form
 import ./views/regulars { Regulars }
+import ./views/suggestions
 import ./views/today { Today }
 import ./views/welcome { Welcome }
+
+// Whichever handler or task adds a bill, that's the pattern that it has just accepted, what was
+// typed into the form for a new one, or part of the sample.
+claim before Diary.apply(_, change) {
+  if change is :add(:bill, terms) {
+    (any Pattern.accept(pattern) returned _ { pattern.terms == terms })
+      or (any regular_form.as_typed(_, _) returned typed { typed == change })
+      or (any sample.terms(_, _, _, _) returned made_up { made_up == terms })
+  }
+}
+
+// Each of those can be reached only by way of its own button.
+claim never uses Pattern.accept except [suggestions.AcceptButton]
+claim never uses regular_form.as_typed except [regular_form.NewRegular]
+claim never uses sample.terms except [welcome.SampleButton]
+
+// Nothing else looks for patterns, so none can be slipped into that form.
+claim never uses find_patterns except [suggestions.Suggestions]
 
 table Screen | label: Str {
   today      | "Today"

@@ -89,6 +89,15 @@ pub fn Diary.apply(edit self, change: Change) fails Refusal {
   // A bill appears only when it's added by name. No run of purchases can make one.
   claim change is :add(:bill, _) or every id, _ in @bills { (old @bills).has(id) }
 
+  // Adding gives just the one that was asked for, and only a change to a bill alters the others.
+  claim if change is :add(:bill, terms) {
+    added = Regular { name: terms.name, amount: terms.amount, schedule: terms.schedule }
+    succeeds and @bills.values() == (old @bills).values() + [added]
+  }
+
+  claim change is :add(:bill, _) | :revise(:bill, _, _) | :remove(:bill, _)
+    or identical(@bills, old @bills)
+
   // An entry is refused just when it's for a turn that has been settled.
   claim if change is :record(entry) {
     fails == (entry.turn() is some(turn) and any _, other in old @entries { other.settles(turn) })

@@ -1,8 +1,10 @@
 // Brings the money left into line with the bank, when something has gone unjotted.
+import time { Date }
 import ../rules/diary { Change, Diary }
 import ../rules/entry { Turn }
-import ../rules/money { read_balance }
+import ../rules/money { Balance, read_balance }
 import ../rules/plan { Plan, awaited_pay }
+import ../rules/regular { Due }
 import ../rules/schedule { shifted }
 import ../state
 import ./inputs { Complaint, FormDialog, MoneyField }
@@ -35,16 +37,7 @@ view Recount(diary: Diary, plan: Plan, on.close) {
 
   fn save() {
     balance = inputs.balance_from(@typed)
-    var changes = List<Change>()
-    for due in @bills {
-      if @ticked.has(due.turn) { changes.push(:record(due.payment(min(due.day, plan.today)))) }
-    }
-
-    for due in @pay {
-      if @ticked.has(due.turn) { changes.push(:record(due.arrival(min(due.day, plan.today)))) }
-    }
-
-    changes.push(:recount(balance, plan.today))
+    changes = recounting(balance, plan.today, @bills, @pay, @ticked)
     state.apply(changes, "Your money left is now {say.money(balance)}.")
     on.close()
   }
@@ -77,6 +70,30 @@ view Recount(diary: Diary, plan: Plan, on.close) {
     }
     <Complaint text={@complaint}/>
   </FormDialog>
+}
+
+fn recounting(
+  balance: Balance,
+  today: Date,
+  bills: [Due],
+  pay: [Due],
+  ticked: [Turn],
+) -> List<Change> {
+  // The recount comes last, so nothing that's ticked comes out of the new balance.
+  claim result.last() == Change.recount(balance, today)
+  claim every change in result { change is :record(_) | :recount(_, _) }
+
+  var changes = List<Change>()
+  for due in bills {
+    if ticked.has(due.turn) { changes.push(:record(due.payment(min(due.day, today)))) }
+  }
+
+  for due in pay {
+    if ticked.has(due.turn) { changes.push(:record(due.arrival(min(due.day, today)))) }
+  }
+
+  changes.push(:recount(balance, today))
+  changes
 }
 
 fn compare(typed: Str, money_left: Int) -> Text {

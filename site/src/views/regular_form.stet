@@ -1,6 +1,6 @@
 // The dialogs that add and edit a bill or a payday.
 import time { Date }
-import ../rules/diary { Side, Terms }
+import ../rules/diary { Change, Side, Terms }
 import ../rules/money { plain }
 import ../rules/regular { Due, Regular }
 import ../rules/schedule { Rhythm, Schedule }
@@ -9,12 +9,15 @@ import ./inputs { Complaint, FormDialog, MoneyField, RhythmField }
 
 pub view NewRegular(side: Side, on.close) {
   fn save(terms: Terms) {
-    state.apply([:add(side, terms)], "Added {terms.name} as a {side.name}.")
+    state.apply([as_typed(side, terms)], "Added {terms.name} as a {side.name}.")
     on.close()
   }
 
   <TermsForm title="New {side.name}" on.save={save(value)} on.close={on.close()}/>
 }
+
+// This has a name so that the claims in app.stet can tell a typed bill from any other.
+fn as_typed(side: Side, terms: Terms) -> Change { :add(side, terms) }
 
 pub view EditRegular(side: Side, regular: Regular, due: Due, on.close) {
   live from_next = Schedule { ..regular.schedule, start: due.day }

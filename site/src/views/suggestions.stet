@@ -1,7 +1,7 @@
 // Offers to treat a recurring payment as a bill.
 import locale
 import ../rules/diary { Diary }
-import ../rules/patterns { find_patterns }
+import ../rules/patterns { Pattern, find_patterns }
 import ../state
 import ./say
 
@@ -18,12 +18,7 @@ pub view Suggestions(diary: Diary) {
         " {schedule.rhythm.label.lower_ascii()}, next due {say.when(schedule.start)}?"
       </p>
       <div class="row">
-        <button
-          aria-label="Make it a bill: {name}"
-          on.click={state.apply(pattern.accept(), "{name} is now a bill.")}
-        >
-          "Make it a bill"
-        </button>
+        <AcceptButton pattern={pattern}/>
         <button
           class="ghost"
           aria-label="No, it isn't: {name}"
@@ -34,4 +29,16 @@ pub view Suggestions(diary: Diary) {
       </div>
     </section>
   }
+}
+
+// app.stet lets only this view accept a pattern, so keep it to the one button.
+view AcceptButton(pattern: Pattern) {
+  name = pattern.terms.name
+
+  <button
+    aria-label="Make it a bill: {name}"
+    on.click={state.apply(pattern.accept(), "{name} is now a bill.")}
+  >
+    "Make it a bill"
+  </button>
 }

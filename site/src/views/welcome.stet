@@ -26,12 +26,16 @@ pub view Welcome() {
           <Icon name={icons.sun}/>"The rest is shared over the days that are left, to the cent."
         </li>
       </ul>
-      <button on.click={state.begin(sample_diary(state.today), as_sample: true)}>
-        "Look around a sample diary"<Icon name={icons.arrow_right}/>
-      </button>
+      <SampleButton/>
     </section>
     <Setup/>
   </div>
+}
+
+view SampleButton() {
+  <button on.click={state.begin(sample_diary(state.today), as_sample: true)}>
+    "Look around a sample diary"<Icon name={icons.arrow_right}/>
+  </button>
 }
 
 view Setup() {
