@@ -5,7 +5,7 @@ import ./diary { Diary, Side }
 import ./entry { Entry }
 import ./line { Line }
 import ./money { Amount }
-import ./names
+import ./names { Fit }
 import ./plan { Plan }
 import ./regular { Due, Regular }
 
@@ -13,29 +13,24 @@ import ./regular { Due, Regular }
 // offered.
 pub type Likeness = sure | likely | faint
 
-pub data Match { side: Side, name: Text, due: Due?, last_settled: Date?, likeness: Likeness }
-  where likeness != :sure or due is not none
+pub data Match {
+  side: Side,
+  id: Int,
+  name: Text,
+  due: Due?,
+  last_settled: Date?,
+  fit: Fit,
+  likeness: Likeness,
+} where likeness != :sure or due is not none
 
 // Lists the best match first.
 pub fn matches(line: Line, diary: Diary) -> List<Match> {
   entries = diary.entries.values()
-  var found = List<Match>()
-  for side in Side.all {
-    if side == :bill and line.is_income { continue }
-    for id, regular in diary.regulars(side) {
-      due = regular.next_due(id, entries)
-      last_settled = last_settled_on(id, entries)
-      is_timely = due is some(next) and is_timely_for(line.day, next, regular, last_settled)
-      expected = due?.amount else regular.amount
-      likeness = judge(line, side, regular.name, expected, is_timely) else continue
-
-      // A one-off that was settled long ago no longer raises a question.
-      if due is none and not is_near(last_settled else continue, line.day) { continue }
-      found.push(Match { side, name: regular.name, due, last_settled, likeness })
-    }
-  }
-
-  found.sorted_by(it => (Int(it.likeness), it.due?.day else line.day))
+  found = candidates(line, :bill, diary.bills, entries)
+    + candidates(line, :payday, diary.paydays, entries)
+  found
+    .map(it => it.beside(found))
+    .sorted_by(it => (Int(it.likeness), Int(it.fit), it.due?.day else line.day))
 }
 
 // Lists the reserved bills that would be charged twice if this line paid them as a purchase. Each
@@ -52,7 +47,15 @@ pub fn bills_at_risk(text: Str, price: Amount, diary: Diary, plan: Plan) -> List
     if due.amount != price and not names.has_every_word(text, due.name) { continue }
     if found.any(it => it.due?.turn.id == due.turn.id) { continue }
     last_settled = last_settled_on(due.turn.id, diary.entries.values())
-    found.push(Match { side: :bill, name: due.name, due, last_settled, likeness: :likely })
+    found.push(Match {
+      side: :bill,
+      id: due.turn.id,
+      name: due.name,
+      due,
+      last_settled,
+      fit: names.fit(text, due.name),
+      likeness: :likely,
+    })
   }
 
   found
@@ -75,10 +78,55 @@ pub fn possible_payments(bill: Due, diary: Diary) -> List<(Int, Entry)> {
   found
 }
 
-fn judge(line: Line, side: Side, name: Str, expected: Int, is_timely: Bool) -> Likeness? {
-  note = names.key(line.note)
-  is_named = (note != "" and note == names.key(name)) or (side == :payday and means_pay(note))
-  is_alike = is_named or names.share_a_word(note, name)
+fn candidates(
+  line: Line,
+  side: Side,
+  regulars: Map<Int, Regular>,
+  entries: [Entry],
+) -> List<Match> {
+  var found = List<Match>()
+  for id, regular in regulars {
+    found.push(candidate(line, side, id, regular, entries) else continue)
+  }
+
+  found
+}
+
+// Compares a line with one bill or payday, as if there were no others.
+fn candidate(line: Line, side: Side, id: Int, regular: Regular, entries: [Entry]) -> Match? {
+  if side == :bill and line.is_income { return none }
+  due = regular.next_due(id, entries)
+  last_settled = last_settled_on(id, entries)
+
+  // A one-off that was settled long ago no longer raises a question.
+  if due is none and not is_near(try last_settled, line.day) { return none }
+
+  // A word such as "wages" names every payday, though not as well as its own name does.
+  by_name = names.fit(line.note, regular.name)
+  is_any_pay = side == :payday and means_pay(line.note)
+  fit: Fit = if is_any_pay and by_name != :exact { :whole } else { by_name }
+
+  is_timely = due is some(next) and is_timely_for(line.day, next, regular, last_settled)
+  likeness = try judge(line, side, fit, due?.amount else regular.amount, is_timely)
+  Match { side, id, name: regular.name, due, last_settled, fit, likeness }
+}
+
+// Settling the wrong bill would leave the one that was paid reserved, and so charge it twice.
+fn Match.beside(self, others: [Match]) -> Match {
+  is_in_doubt = @likeness == :sure and others.any(other => other.rivals(self))
+  if is_in_doubt { Match { ..self, likeness: :likely } } else { self }
+}
+
+// Of two paydays that fit equally well, as both do "got paid", the earlier is taken.
+fn Match.rivals(self, other: Match) -> Bool {
+  if @id == other.id { return false }
+  if @fit != other.fit { return Int(@fit) < Int(other.fit) }
+  @likeness == :sure and (@side == :bill or other.side == :bill)
+}
+
+fn judge(line: Line, side: Side, fit: Fit, expected: Int, is_timely: Bool) -> Likeness? {
+  is_named = fit == :exact or (side == :payday and means_pay(line.note))
+  is_alike = fit != :unrelated
   amount = line.amount else expected
   is_exact = line.amount == expected and (side == :bill or line.is_income)
   is_close = (amount - expected).abs() * 4 <= expected
@@ -96,7 +144,7 @@ fn judge(line: Line, side: Side, name: Str, expected: Int, is_timely: Bool) -> L
 }
 
 fn means_pay(note: Str) -> Bool {
-  note is "got" | "pay" | "payday" | "paycheck" | "salary" | "wages"
+  names.key(note) is "got" | "pay" | "payday" | "paycheck" | "salary" | "wages"
 }
 
 // A day is too soon if it's long before the turn, or closer to the last payment than to the turn.

@@ -4,9 +4,18 @@ import unicode
 // A line's words lose these as it's read, so a name such as "Dr. Lee" has to lose them too.
 const closing_marks = ascii_set(",.:!")
 
+// From best to worst, a note is just the name, has all of its words, has some, or has none.
+pub type Fit = exact | whole | partial | unrelated
+
+pub fn fit(note: Str, name: Str) -> Fit {
+  if not share_a_word(note, name) { return :unrelated }
+  if key(note) == key(name) { return :exact }
+  if has_every_word(note, name) { :whole } else { :partial }
+}
+
 pub fn key(name: Str) -> Text { telling_words(name).join(" ") }
 
-pub fn share_a_word(a: Str, b: Str) -> Bool {
+fn share_a_word(a: Str, b: Str) -> Bool {
   others = telling_words(b)
   telling_words(a).any(word => others.has(word))
 }

@@ -1,4 +1,5 @@
 import time { Date }
+import ./entry { Turn }
 import ./helpers { march, march_rent, purchase, rent_payment, simple_diary, terms }
 import ./matching { possible_payments }
 import ./money { plain }
@@ -85,6 +86,38 @@ test "a line that fits two reserved bills offers both, unless it surely means on
   expect meanings("phone 40", diary: diary) == "all Phone, all Water, 1d, 7d"
 }
 
+fn with_like_names() -> Diary {
+  var diary = simple_diary()
+  diary.apply(:add(:bill, terms("Car insurance", 90_00, march(2))))
+  diary.apply(:add(:bill, terms("Home insurance", 90_00, march(6))))
+  diary.apply(:add(:bill, terms("Car loan", 200_00, march(3))))
+  diary
+}
+
+fn settled_at_once(text: Str, diary: Diary = with_like_names()) -> Text? {
+  readings_of(text, diary, march(1)).chosen(none)?.note
+}
+
+test "a line settles the bill that it names, and not an earlier one that shares a word" {
+  expect settled_at_once(each("home insurance 90", "march home insurance 90")) == "Home insurance"
+  expect settled_at_once(each("car insurance 90", "car 90")) == "Car insurance"
+}
+
+test "a line that fits two bills equally well asks which" {
+  expect meanings("insurance 90", diary: with_like_names())
+    == "? all Car insurance, all Home insurance, 1d, 7d"
+}
+
+test "a line with one bill's name and another's amount asks which" {
+  expect settled_at_once(each("car insurance 200", "march car insurance 200")) is none
+}
+
+test "jotting a paid bill again doesn't settle one that shares a word" {
+  var diary = with_like_names()
+  diary.apply(:record(readings_of("car insurance 90", diary, march(1)).options[0].entry))
+  expect settled_at_once("car insurance 90", diary: diary) is none
+}
+
 test "a bill that has just been paid isn't paid again without asking" {
   var diary = simple_diary()
   diary.apply(:record(rent_payment(500_00)))
@@ -105,6 +138,13 @@ test "pay is recognized, so that it isn't still expected" {
   expect meanings("paycheck 980", today: march(11)) == "pay 98000, 1d, 7d"
   expect meanings("+990", today: march(11)) == "? pay 99000, in 99000"
   expect meanings("+20 gift", today: march(11)) == "in 2000"
+}
+
+test "of two paydays, a line takes the one that it names, or else the earlier" {
+  var diary = simple_diary()
+  diary.apply(:add(:payday, terms("Tips", 50_00, march(10), rhythm: :weekly)))
+  expect meanings("paycheck", diary: diary, today: march(11)) == "pay 100000, pay 5000"
+  expect meanings("got paid", diary: diary, today: march(11)) == "pay 5000, pay 100000"
 }
 
 test "a purchase from before the balance was given is taken to be in it" {
@@ -212,6 +252,75 @@ test "a bill or pay that the bank had counted can be jotted without counting aga
     for option in readings.options.filter(it => it.due is not none) {
       expect diary.may_reflect(option.entry)
       expect option.entry.is_in_balance == (until_matched > 0)
+    }
+  }
+}
+
+table Title      | words: Str {
+  car            | "car"
+  insurance      | "insurance"
+  car_insurance  | "car insurance"
+  home_insurance | "home insurance"
+  car_loan       | "car loan"
+}
+
+// $100 is close enough to settle a bill of $90, and $200 isn't.
+table Cost | cents: Int {
+  low      | 90_00
+  near     | 100_00
+  high     | 200_00
+}
+
+type Standing = due(day: Days) | far_off | just_paid
+data Listed { title: Title, cost: Cost, standing: Standing }
+type SeveralBills = List<Listed> where 2 <= it.size <= 4
+
+// This is 3 for just the name, 2 for all of its words and 1 for some.
+fn Listed.score(self, note: Str) -> Int {
+  if note == @title.words { return 3 }
+  words = @title.words.split(' ').list()
+  found = words.count(word => note.contains(word))
+  if found == words.size { 2 } else { min(found, 1) }
+}
+
+fn Listed.could_be_paid_by(self, note: Str, cents: Int) -> Bool {
+  is_a_little_more = @score(note) == 3 and @cost == :low and cents == Cost.near.cents
+  @standing is :due(_) and @score(note) > 0 and (cents == @cost.cents or is_a_little_more)
+}
+
+test "among several bills, a line settles just the one that it plainly means" (
+  bills: SeveralBills,
+) {
+  var diary = Diary(800_00, march(1))
+  for bill in bills {
+    day = match bill.standing {
+      :due(day) => day
+      :far_off => 28
+      :just_paid => 1
+    }
+
+    diary.apply(:add(:bill, terms(bill.title.words, bill.cost.cents, march(day))))
+  }
+
+  for due in diary.next_dues(:bill) {
+    if bills[due.turn.id].standing == :just_paid { diary.apply(:record(due.payment(march(1)))) }
+  }
+
+  plan = Plan(diary, march(1))
+  for note in Title.all.map(title => "{title.words}")
+      + Title.all.map(title => "new {title.words}") {
+    best = bills.map(bill => bill.score(note)).max()
+    for cost in Cost.all {
+      meant = List
+        .filled_by(bills.size, id => id)
+        .filter(
+          id => bills[id].score(note) == best and bills[id].could_be_paid_by(note, cost.cents)
+        )
+      expected: Turn? = if meant is [id] { Turn { id, number: 0 } } else { none }
+      readings = Readings("{note} {plain(cost.cents)}", diary, plan)
+      expect readings.chosen(none)?.turn() == expected
+      expect meant.size < 2 or readings.chosen(none) is none
+      expect meant.all(id => readings.options.any(it => it.entry.settles(Turn { id, number: 0 })))
     }
   }
 }
