@@ -25,12 +25,52 @@ pub data Match {
 
 // Lists the best match first.
 pub fn matches(line: Line, diary: Diary) -> List<Match> {
+  claim every it in result { it.likeness != :faint or line.amount is not none }
+  claim every it in result {
+    if it.likeness == :sure and it.side == :bill and it.due is some(due) {
+      plainly_pays(line, due, diary)
+    }
+  }
+
   entries = diary.entries.values()
   found = candidates(line, :bill, diary.bills, entries)
     + candidates(line, :payday, diary.paydays, entries)
   found
     .map(it => it.beside(found))
     .sorted_by(it => (Int(it.likeness), Int(it.fit), it.due?.day else line.day))
+}
+
+// The line could settle this bill's oldest open turn. No other bill that's still to pay has a name
+// that fits better, and none that fits as well could be settled too.
+pub spec fn plainly_pays(line: Line, due: Due, diary: Diary) -> Bool {
+  entries = diary.entries.values()
+  diary.bills.get(due.turn.id) is some(bill)
+    and bill.next_due(due.turn.id, entries) == due
+    and could_settle(line, due, bill, entries)
+    and every id, other in diary.bills {
+      if id != due.turn.id and other.next_due(id, entries) is some(next) {
+        lead = Int(names.fit(line.note, other.name)) - Int(names.fit(line.note, bill.name))
+        lead > 0 or (lead == 0 and not could_settle(line, next, other, entries))
+      }
+    }
+}
+
+// With just its name, the amount may be left out or be up to a quarter more. Otherwise it's exact.
+spec fn could_settle(line: Line, due: Due, bill: Regular, entries: [Entry]) -> Bool {
+  is_right_amount = match names.fit(line.note, bill.name) {
+    :exact => if line.amount is some(paid) {
+      due.amount <= paid and paid * 4 <= due.amount * 5
+    } else {
+      true
+    }
+    :whole | :partial => line.amount == due.amount
+    :unrelated => false
+  }
+
+  is_right_amount
+    and not line.is_income
+    and line.spread is none
+    and is_timely_for(line.day, due, bill, last_settled_on(due.turn.id, entries))
 }
 
 // Lists the reserved bills that would be charged twice if this line paid them as a purchase. Each
@@ -84,6 +124,18 @@ fn candidates(
   regulars: Map<Int, Regular>,
   entries: [Entry],
 ) -> List<Match> {
+  claim every it in result {
+    it.side == side and (it.likeness != :faint or line.amount is not none)
+  }
+
+  claim side == :payday or every it in result {
+    regulars.get(it.id) is some(bill) and is_judged(it, line, it.id, bill, entries)
+  }
+
+  claim side == :payday or every id, bill in regulars {
+    is_judged(none, line, id, bill, entries) or any it in result { it.id == id }
+  }
+
   var found = List<Match>()
   for id, regular in regulars {
     found.push(candidate(line, side, id, regular, entries) else continue)
@@ -94,6 +146,10 @@ fn candidates(
 
 // Compares a line with one bill or payday, as if there were no others.
 fn candidate(line: Line, side: Side, id: Int, regular: Regular, entries: [Entry]) -> Match? {
+  claim if result is some(it) { it.id == id and it.side == side }
+  claim result?.likeness != :faint or line.amount is not none
+  claim side == :payday or is_judged(result, line, id, regular, entries)
+
   if side == :bill and line.is_income { return none }
   due = regular.next_due(id, entries)
   last_settled = last_settled_on(id, entries)
@@ -160,4 +216,17 @@ fn last_settled_on(id: Int, entries: [Entry]) -> Date? {
   settled =
     entries.filter(entry => entry.turn() is some(turn) and turn.id == id and entry.settles(turn))
   settled.map(entry => entry.day).max()
+}
+
+// A bill is sure just when the line could settle it, and is left out only if it can't be a rival.
+spec fn is_judged(found: Match?, line: Line, id: Int, bill: Regular, entries: [Entry]) -> Bool {
+  opaque
+  (due, fit) = (bill.next_due(id, entries), names.fit(line.note, bill.name))
+  match found {
+    some(it) => it.due == due
+      and it.fit == fit
+      and (it.likeness == :sure) == (due is some(next) and could_settle(line, next, bill, entries))
+    none =>
+      due is none or line.is_income or fit == :unrelated or (line.amount is none and fit != :exact)
+  }
 }

@@ -2,7 +2,7 @@
 import ./diary { Diary }
 import ./entry { Entry, Kind }
 import ./line { Line, Problem, read_line }
-import ./matching { Match, bills_at_risk, matches }
+import ./matching { Match, bills_at_risk, matches, plainly_pays }
 import ./money { Amount }
 import ./names
 import ./plan { Plan }
@@ -20,6 +20,12 @@ pub fn Readings.new(text: Str, diary: Diary, plan: Plan) -> Readings fails Probl
     every bill in plan.reserved_bills() {
       not names.has_every_word(text, bill.name) and entry.amount != bill.amount
     }
+  }
+
+  // Unless it's chosen, a line pays only the one bill that it plainly means, and settles that with
+  // the amount that it gives, or else what's owed.
+  claim if succeeds and read_line(text, plan.today) returns line {
+    pays_only_plainly(result, line, diary)
   }
 
   // A choice that's labeled with a bill or a payday is for that very turn, and no other choice is.
@@ -47,17 +53,40 @@ pub fn Readings.new(text: Str, diary: Diary, plan: Plan) -> Readings fails Probl
     as_regulars(line, price, leading) + as_written(line, price) + as_regulars(line, price, faint)
   if options.is_empty() { fail Problem.no_amount }
 
-  for edit option in options { option.entry.is_in_balance = line.day < diary.balance_day }
   best = leading.first()
+  prove if best is some(it) and it.likeness == :sure {
+    found.has(it) and is_whole_of(options[0], it, line.amount)
+  }
+
+  prove if best is none { options[0].entry.kind is not :bill(_) }
+  spec first = options[0]
+  for edit option in options { option.entry.is_in_balance = line.day < diary.balance_day }
+  prove options[0].due == first.due
+    and options[0].entry.kind == first.entry.kind
+    and options[0].entry.amount == first.entry.amount
   Readings { options, doubt: if best?.likeness == :sure { none } else { best } }
 }
 
 pub fn Readings.chosen(self, kind: Kind?) -> Entry? {
+  claim if result is some(entry) {
+    any option in @options { option.entry == entry }
+  }
+
   if @options.first_where(option => option.entry.kind == kind) is some(option) {
     return option.entry
   }
 
   if @doubt is none { @options.first()?.entry } else { none }
+}
+
+spec fn pays_only_plainly(readings: Readings, line: Line, diary: Diary) -> Bool {
+  opaque
+  entry = readings.chosen(none) else return true
+  if entry.kind is not :bill(_) { return true }
+  readings.options.first()?.due is some(due)
+    and plainly_pays(line, due, diary)
+    and entry.settles(due.turn)
+    and entry.amount == (line.amount else due.amount)
 }
 
 fn apart_from(found: [Match], others: [Match]) -> List<Match> {
@@ -73,6 +102,7 @@ fn last_price(line: Line, diary: Diary) -> Amount? {
 }
 
 fn as_written(line: Line, price: Amount?) -> List<Reading> {
+  claim result.is_empty() == (price is none)
   claim every option in result { option.entry.amount == price }
   claim every option in result { option.entry.turn() is none and option.due is none }
   claim if line.is_income {
@@ -93,6 +123,10 @@ fn as_written(line: Line, price: Amount?) -> List<Reading> {
 
 fn as_regulars(line: Line, price: Amount?, found: [Match]) -> List<Reading> {
   claim if found.first()?.due is not none { not result.is_empty() }
+  claim if found.first() is some(best) and best.due is not none {
+    is_whole_of(result[0], best, price)
+  }
+
   claim every option in result { option.entry.kind is not :purchase(_) }
   claim every option in result { option.entry.turn() == option.due?.turn }
 
@@ -110,4 +144,12 @@ fn as_regular(line: Line, price: Amount?, found: Match) -> List<Reading> {
   }
 
   entries.map(entry => Reading { entry, due })
+}
+
+spec fn is_whole_of(option: Reading, found: Match, price: Amount?) -> Bool {
+  found.due is some(due)
+    and option.due == due
+    and option.entry.settles(due.turn)
+    and option.entry.amount == (price else due.amount)
+    and (option.entry.kind is :bill(_)) == (found.side == :bill)
 }

@@ -39,6 +39,12 @@ pub fn Regular.due(self, turn: Turn) -> Due? {
 }
 
 pub fn Regular.first_open_turn(self, id: Int, entries: [Entry]) -> Turn {
+  claim result.id == id and result.number >= @first_turn
+  claim every entry in entries { not entry.settles(result) }
+  claim every number in Int(@first_turn)..result.number {
+    any entry in entries { entry.settles(Turn { id, number }) }
+  }
+
   own = entries.filter(entry => entry.turn()?.id == id)
   var turn = Turn { id, number: @first_turn }
   while own.any(entry => entry.settles(turn)) { turn.number += 1 }
@@ -47,6 +53,14 @@ pub fn Regular.first_open_turn(self, id: Int, entries: [Entry]) -> Turn {
 
 // Returns the oldest turn that isn't settled, with what's left of its amount.
 pub fn Regular.next_due(self, id: Int, entries: [Entry]) -> Due? {
+  claim if result is some(due) {
+    due.turn == @first_open_turn(id, entries) and due.turn.id == id
+  }
+
+  claim if result is some(due) {
+    @due(due.turn) is some(in_full) and due == reduced(in_full, entries)
+  }
+
   rest_of(try @due(@first_open_turn(id, entries)), entries)
 }
 
