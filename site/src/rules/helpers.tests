@@ -1,4 +1,4 @@
-import time { Date }
+import time { Date, days_between }
 import ./diary { Diary, Terms }
 import ./entry { Entry, Payment, Spread, Turn }
 import ./money { Amount, Balance }
@@ -30,6 +30,27 @@ pub fn purchase(note: Str, amount: Amount, day: Date, days: Spread = 1) -> Entry
 
 pub fn rent_payment(amount: Amount, settles: Bool = true) -> Entry {
   Entry { day: march(1), note: "Rent", amount, kind: :bill(Payment { turn: march_rent, settles }) }
+}
+
+// This looks at one day, as on a wall calendar, and shares no code with Schedule.date.
+pub fn falls_on(schedule: Schedule, day: Date) -> Bool {
+  start = schedule.start
+  days = days_between(start, day)
+  months = (Int(day.year) - start.year) * 12 + day.month - start.month
+  is_last = day.plus_days(1)?.day == 1
+  is_same_date = day.day == start.day or (is_last and day.day < start.day)
+  days >= 0 and match schedule.rhythm {
+    :weekly => days % 7 == 0
+    :fortnightly => days % 14 == 0
+    :four_weekly => days % 28 == 0
+    :first_and_15th => day.day is 1 | 15
+    :mid_and_last => day.day == 15 or is_last
+    :monthly => is_same_date
+    :month_end => is_last
+    :quarterly => is_same_date and months % 3 == 0
+    :yearly => is_same_date and months % 12 == 0
+    :once => days == 0
+  }
 }
 
 // An earlier version of the page wrote this, after a part payment was marked as settling the rent.

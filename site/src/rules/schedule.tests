@@ -1,4 +1,4 @@
-import ./helpers { date }
+import ./helpers { date, falls_on }
 
 fn first_four(start: Str, rhythm: Rhythm) -> Text {
   schedule = Schedule { start: date(start), rhythm }
@@ -27,4 +27,15 @@ test "twice a month begins with the first such day that isn't before the start" 
 test "a schedule can end" {
   expect first_four("2027-02-01", :once) == "2027-02-01"
   expect first_four("9999-12-20", :weekly) == "9999-12-20 9999-12-27"
+}
+
+test "every rhythm agrees with a wall calendar, from each day of a year and a leap day" {
+  rhythm = Rhythm.all[each(0..Rhythm.all.size)]
+  for start in date("2027-02-01").through(date("2028-03-01")) {
+    schedule = Schedule { start, rhythm }
+    last = shifted(start, 400)
+    days = start.through(last).filter(day => falls_on(schedule, day))
+    for index, day in days { expect schedule.date(index) == day }
+    expect (schedule.date(days.size) else shifted(last, 1)) > last
+  }
 }
