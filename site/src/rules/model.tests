@@ -1,0 +1,269 @@
+// Lives through drawn runs of changes in both a diary and a slow model of it. The model follows
+// README.md a day at a time, and shares no code with the diary or the plan.
+import json
+import time { Date, days_between }
+import ./diary { Change, Diary, Side, Terms }
+import ./entry { Entry, Kind, Payment, Turn }
+import ./helpers { date, falls_on, terms }
+import ./plan { Plan, awaited_pay }
+import ./regular { Due }
+import ./schedule { Rhythm }
+
+type Cents = Int where 0 <= it <= 900_00
+type Offset = Int where -40 <= it <= 70
+type Days = Int where 1 <= it <= 40
+
+// A pick counts round whatever there is to choose from, so that few steps are wasted.
+type Pick = u8
+
+data Draft { cents: Cents, starts_in: Offset, rhythm: Rhythm }
+
+type Step =
+  | wait(days: Days)
+  | buy(cents: Cents, days_ago: Pick, across: Days, is_in_balance: Bool)
+  | receive(cents: Cents)
+  | pay_in_full(item: Pick, turn: Pick)
+  | pay(item: Pick, turn: Pick, cents: Cents, settles: Bool, is_in_balance: Bool)
+  | correct(entry: Pick, cents: Cents, settles: Bool)
+  | erase(entry: Pick)
+  | recount(cents: Cents)
+  | add(side: Side, draft: Draft)
+  | reprice(item: Pick, cents: Cents)
+  | reschedule(item: Pick, draft: Draft)
+  | remove(item: Pick)
+  | restore
+
+type Drafts = List<Draft> where it.size <= 3
+type Steps = List<Step> where it.size <= 24
+
+data Item { id: Int, side: Side, terms: Terms, first_turn: Int = 0 }
+data Noted { id: Int, entry: Entry }
+
+// The money is a running total, as a bank keeps it.
+data Model {
+  today: Date,
+  money: Int,
+  items: List<Item> = [],
+  notes: List<Noted> = [],
+  next_id: Int = 0,
+}
+
+test "after every change, the plan agrees with a day-by-day model" (
+  balance: Cents,
+  bills: Drafts,
+  paydays: Drafts,
+  steps: Steps,
+) {
+  set_time_limit(120s)
+
+  // Even short waits from here reach the end of a month, and a leap day.
+  var model = Model { today: date("2028-01-27"), money: balance }
+  var diary = Diary(balance, model.today)
+  listing = bills.map(it => Step.add(:bill, it)) + paydays.map(it => Step.add(:payday, it))
+  expect_same(diary, model)
+  for step in listing + steps {
+    if step is :wait(days) { model.today = model.day(days) }
+    if step is :restore { diary = json.decode<Diary>(json.encode(diary)) }
+    if model.change_for(step) is some(change) {
+      expect is_accepted(edit diary, change) == model.allows(change)
+      if model.allows(change) { model.follow(change) }
+    }
+
+    expect_same(diary, model)
+  }
+}
+
+fn is_accepted(edit diary: Diary, change: Change) -> Bool {
+  diary.apply(change) catch _ { return false }
+  true
+}
+
+fn expect_same(diary: Diary, model: Model) {
+  plan = Plan(diary, model.today)
+  bills = model.open(:bill)
+  pay = model.open(:payday)
+  coming = pay.filter(due => model.today < due.day < model.day(400))
+  payday = coming.map(due => due.day).min()
+  days = days_between(model.today, payday else model.day(30))
+
+  expect plan.money_left == model.money
+  expect plan.payday == payday and plan.days() == days
+  expect plan.bills == bills.filter(due => due.day < model.day(days))
+  expect plan.used == List.filled_by(days, day => model.used_on(model.day(day)))
+  expect awaited_pay(diary, model.today)
+    == pay.filter(due => due.day <= model.today).sorted_by(due => due.day)
+
+  var balance = model.money - bills.filter(due => due.day < model.today).sum(due => due.amount)
+  var lowest = balance
+  for day in model.today.through(model.day(days + 30)) {
+    balance += total_on(day, coming) - total_on(day, bills)
+
+    // A later bill has money set aside just when it would take the balance to a new low.
+    new_low = if day >= model.day(days) { max(0, lowest - balance) } else { 0 }
+    expect total_on(day, plan.later_bills) == new_low
+    lowest = min(lowest, balance)
+  }
+
+  expect plan.allowances.sum() == max(0, lowest) and plan.shortfall == max(0, 0 - lowest)
+}
+
+fn total_on(day: Date, dues: [Due]) -> Int {
+  dues.filter(due => due.day == day).sum(due => due.amount)
+}
+
+fn Model.day(self, offset: Int) -> Date { @today.plus_days(offset) else panic("too far") }
+
+fn Model.open(self, side: Side) -> List<Due> {
+  var dues = List<Due>()
+  for item in @items.filter(item => item.side == side) {
+    schedule = item.terms.schedule
+    for index, day in schedule.start.through(@day(430)).filter(day => falls_on(schedule, day)) {
+      turn = Turn { id: item.id, number: item.first_turn + index }
+      if @is_settled(turn) { continue }
+      part = Kind.bill(Payment { turn, settles: false })
+      paid = @notes.filter(it => it.entry.kind == part).sum(it => it.entry.amount)
+      dues.push(Due { turn, name: item.terms.name, day, amount: max(0, item.terms.amount - paid) })
+    }
+  }
+
+  dues
+}
+
+fn Model.is_settled(self, turn: Turn) -> Bool {
+  @notes.any(it => it.entry.kind == :pay(turn) or it.entry.kind == :bill(Payment { turn }))
+}
+
+// Each day of a spread takes its share of what's left, rounded up.
+fn Model.used_on(self, day: Date) -> Int {
+  var used = 0
+  for noted in @notes {
+    :purchase(days) = noted.entry.kind else continue
+    var rest: Int = noted.entry.amount
+    wanted = days_between(noted.entry.day, day)
+    for index in 0..days {
+      share = rest.ceil_div(days - index)
+      if index == wanted { used += share }
+      rest -= share
+    }
+  }
+
+  used
+}
+
+fn Model.allows(self, change: Change) -> Bool {
+  match change {
+    :record(Entry { kind: :pay(turn), .. }) => not @is_settled(turn)
+    :record(Entry { kind: :bill(payment), .. }) => not @is_settled(payment.turn)
+    :correct(id, Entry { kind: :bill(payment), .. }) if payment.settles =>
+      @notes.all(it => it.id == id or it.entry.kind != :bill(payment))
+    else => true
+  }
+}
+
+fn Model.follow(edit self, change: Change) {
+  match change {
+    :record(entry) => {
+      @money += gain(entry)
+      @notes.push(Noted { id: @next_id, entry })
+      @next_id += 1
+    }
+    :correct(id, entry) => for edit noted in @notes {
+      if noted.id != id { continue }
+      @money += gain(entry) - gain(noted.entry)
+      noted.entry = entry
+    }
+    :erase(id) => {
+      @money -= @notes.filter(it => it.id == id).sum(it => gain(it.entry))
+      @notes.retain(it => it.id != id)
+    }
+    :recount(balance, _) => {
+      @money = balance
+      for edit noted in @notes { noted.entry.is_in_balance = true }
+    }
+    :add(side, agreed) => {
+      @items.push(Item { id: @next_id, side, terms: agreed })
+      @next_id += 1
+    }
+    :revise(_, id, agreed) =>
+      @items = @items.map(it => if it.id == id { @revised(it, agreed) } else { it })
+    :remove(_, id) => @items.retain(it => it.id != id)
+    :stop_suggesting(_) | :set_currency(_) => {}
+  }
+}
+
+fn Model.revised(self, item: Item, agreed: Terms) -> Item {
+  var first_turn = item.first_turn
+  if agreed.schedule != item.terms.schedule {
+    while @is_settled(Turn { id: item.id, number: first_turn }) { first_turn += 1 }
+  }
+
+  Item { ..item, terms: agreed, first_turn }
+}
+
+fn gain(entry: Entry) -> Int {
+  match entry.kind {
+    _ if entry.is_in_balance => 0
+    :pay(_) | :income => entry.amount
+    :purchase(_) | :bill(_) => 0 - entry.amount
+  }
+}
+
+fn Model.change_for(self, step: Step) -> Change? {
+  match step {
+    :wait(_) | :restore => none
+    :buy(cents, days_ago, across, is_in_balance) => :record(Entry {
+      ..@entry(cents, :purchase(across)),
+      day: @day(0 - Int(days_ago % 10)),
+      is_in_balance,
+    })
+    :receive(cents) => :record(@entry(cents, :income))
+    :pay_in_full(which, turn) => {
+      item = try pick(@items, which)
+      :record(@entry(item.terms.amount, item.payment(turn, true)))
+    }
+    :pay(which, turn, cents, settles, is_in_balance) => {
+      item = try pick(@items, which)
+      :record(Entry { ..@entry(cents, item.payment(turn, settles)), is_in_balance })
+    }
+    :correct(which, amount, settles) => {
+      Noted { id, entry } = try pick(@notes, which)
+      kind: Kind = if entry.kind is :bill(it) {
+        :bill(Payment { ..it, settles })
+      } else {
+        entry.kind
+      }
+
+      :correct(id, Entry { ..entry, amount, kind })
+    }
+    :erase(which) => :erase(try pick(@notes, which)?.id)
+    :recount(cents) => :recount(cents, @today)
+    :add(side, draft) => :add(side, @terms_for(draft))
+    :reprice(which, amount) => {
+      item = try pick(@items, which)
+      :revise(item.side, item.id, Terms { ..item.terms, amount })
+    }
+    :reschedule(which, draft) => {
+      item = try pick(@items, which)
+      :revise(item.side, item.id, @terms_for(draft))
+    }
+    :remove(which) => pick(@items, which).map(item => Change.remove(item.side, item.id))
+  }
+}
+
+fn pick<T: Copy>(items: [T], which: Pick) -> T? {
+  if items.is_empty() { none } else { items[which % items.size] }
+}
+
+fn Model.entry(self, amount: Int, kind: Kind) -> Entry {
+  Entry { day: @today, note: "Entry", amount, kind }
+}
+
+fn Model.terms_for(self, draft: Draft) -> Terms {
+  terms("Item", draft.cents, @day(draft.starts_in), rhythm: draft.rhythm)
+}
+
+// With only three turns to pick from, two payments often meet on one.
+fn Item.payment(self, which: Pick, settles: Bool) -> Kind {
+  turn = Turn { id: @id, number: @first_turn + which % 3 }
+  if @side == :bill { :bill(Payment { turn, settles }) } else { :pay(turn) }
+}
