@@ -55,13 +55,32 @@ test "after every change, the plan agrees with a day-by-day model" (
   steps: Steps,
 ) {
   set_time_limit(120s)
+  listing = bills.map(it => Step.add(:bill, it)) + paydays.map(it => Step.add(:payday, it))
+  live_through(balance, listing + steps)
+}
 
+// Drawn steps seldom work on one turn for long, so this tries every short run that does. The bill
+// is reserved in full if it's due before payday, and otherwise in part.
+test "so it does after any four steps on one turn of a bill" {
+  set_time_limit(120s)
+  choices: List<Step> = [
+    :pay(0, 0, 120_00, false, false), :pay_in_full(0, 0), :correct(0, 90_00, true),
+    :correct(1, 700_00, false), :erase(1),
+  ]
+  var steps: List<Step> = [
+    :add(:bill, Draft { cents: 500_00, starts_in: each(2, 9), rhythm: :monthly }),
+    :add(:payday, Draft { cents: 300_00, starts_in: 5, rhythm: :fortnightly }),
+  ]
+  for _ in 0..4 { steps.push(choices[each(0..choices.size)]) }
+  live_through(800_00, steps)
+}
+
+fn live_through(balance: Cents, steps: [Step]) {
   // Even short waits from here reach the end of a month, and a leap day.
   var model = Model { today: date("2028-01-27"), money: balance }
   var diary = Diary(balance, model.today)
-  listing = bills.map(it => Step.add(:bill, it)) + paydays.map(it => Step.add(:payday, it))
   expect_same(diary, model)
-  for step in listing + steps {
+  for step in steps {
     if step is :wait(days) { model.today = model.day(days) }
     if step is :restore { diary = json.decode<Diary>(json.encode(diary)) }
     if model.change_for(step) is some(change) {

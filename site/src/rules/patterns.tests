@@ -36,6 +36,15 @@ test "habits, uneven gaps and uneven amounts aren't patterns" {
   expect found(with_gym([(-14, 481), (-7, 400), (0, 400)])) == ""
 }
 
+test "each rhythm allows a payment just so many days early or late" {
+  // Each pair of days leads to a third payment on February 28.
+  (first, second, slack) = each((-14, -7, 1), (-28, -14, 2), (-62, -31, 3), (-184, -92, 5))
+  for third in -6..=6 {
+    diary = with_gym([(first, 900), (second, 900), (third, 900)])
+    expect (found(diary, today: march(6)) != "") == (third.abs() <= slack)
+  }
+}
+
 test "a pattern that has lapsed isn't offered" {
   diary = with_gym([(-54, 999), (-23, 999)])
   expect found(diary, today: march(12)) != "" and found(diary, today: march(13)) == ""

@@ -1,6 +1,6 @@
 import time { Date }
 import ./entry { Turn }
-import ./helpers { march, march_rent, purchase, rent_payment, simple_diary, terms }
+import ./helpers { date, march, march_rent, purchase, rent_payment, simple_diary, terms }
 import ./matching { possible_payments }
 import ./money { plain }
 import ./plan { Plan }
@@ -133,6 +133,31 @@ test "nor is a one-off bill" {
   expect meanings("dentist 80", diary: diary, today: march(20)) == "1d, 7d"
 }
 
+test "a line settles a bill at once from half its usual gap before its day" {
+  (rhythm, days) = each((Rhythm.weekly, 3), (Rhythm.fortnightly, 7), (Rhythm.monthly, 15))
+  for early in [days, days + 1] {
+    var diary = simple_diary()
+    diary.apply(:add(:bill, terms("Gym", 20_00, march(1 + early), rhythm: rhythm)))
+    expect (settled_at_once("gym", diary: diary) == "Gym") == (early == days)
+  }
+}
+
+test "it has to be nearer to that day than to the last payment that settled the bill" {
+  var diary = Diary(800_00, march(-30))
+  diary.apply(:add(:bill, terms("Rent", 500_00, date("2027-01-05"))))
+  for day in [march(-30), march(1)] { diary.apply(:record(diary.next_dues(:bill)[0].payment(day))) }
+  expect meanings("rent", diary: diary, today: march(3)) == "? all Rent"
+  expect meanings("rent", diary: diary, today: march(4)) == "all Rent"
+  diary.apply(:record(diary.next_dues(:bill)[0].payment(march(4), amount: 100_00)))
+  expect meanings("rent", diary: diary, today: march(4)) == "all Rent"
+}
+
+test "a line that fits a bill and a payday equally well asks which" {
+  var diary = simple_diary()
+  diary.apply(:add(:payday, terms("Rent", 500_00, march(2))))
+  expect meanings("rent", diary: diary) == "? pay 50000, all Rent"
+}
+
 test "pay is recognized, so that it isn't still expected" {
   expect meanings("got paid", today: march(11)) == "pay 100000"
   expect meanings("paycheck 980", today: march(11)) == "pay 98000, 1d, 7d"
@@ -166,6 +191,14 @@ test "so may the payment of a bill that was deleted and then listed again" {
   diary.apply(:remove(:bill, 1))
   diary.apply(:add(:bill, terms("Rent", 500_00, march(5))))
   expect possible_payments(Plan(diary, march(1)).bills[0], diary).map(it => it.0) == [2]
+}
+
+test "its name is enough, but another bill's payment is never offered" {
+  var diary = simple_diary()
+  diary.apply(:add(:bill, terms("Loan", 500_00, march(2))))
+  diary.apply(:record(purchase("the rent", 480_00, march(1))))
+  diary.apply(:record(diary.next_dues(:bill)[0].payment(march(1))))
+  expect possible_payments(Plan(diary, march(1)).bills[0], diary).map(it => it.0) == [3]
 }
 
 // Some of these names have words that a line loses as it's read, such as a day or a full stop.

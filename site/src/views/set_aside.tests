@@ -76,6 +76,21 @@ test "what the next pay can't cover is set aside now" {
   expect receipt(tab) == "$20.00 | $180.00 | $100.00 | $300.00"
 }
 
+test "paying a later bill uses its part first, whether it's marked or jotted" {
+  tab = start()
+  add_bill(tab, "Rent", "1100", "2027-03-15")
+  tab.click("Bills & pay")
+  tab.click("Mark paid: Rent due Mon, Mar 15")
+  tab.type("Amount", "60")
+  tab.click("Save")
+  tab.click("Today")
+  expect receipt(tab) == "$20.00 | $180.00 | $40.00 | $240.00"
+  jot(tab, "rent 90")
+  tab.click("Part of Rent due Mon, Mar 15")
+  tab.click("Add")
+  expect receipt(tab) == "$15.00 | $135.00 | $0.00 | $150.00"
+}
+
 test "on payday, the pay counts once it's confirmed" {
   tab = days_later(start(balance: "280"), 10)
   expect tab.is_visible("Has your pay come in?")
