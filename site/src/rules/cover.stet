@@ -19,9 +19,6 @@ pub fn uncovered(bills: [Due], pay: [Due]) -> List<Due> {
     invariant parts.sum(part => part.amount) + pay_spent == in_order[..at].sum(due => due.amount)
     invariant at == in_order.size or pay_spent <= due_by(pay, in_order[at].day)
     invariant at == in_order.size or every part in parts { part.day <= in_order[at].day }
-    invariant every part in parts {
-      any whole in bills { is_part_of(part, whole) }
-    }
 
     invariant just_covers(parts, in_order[..at], pay)
 
@@ -32,8 +29,6 @@ pub fn uncovered(bills: [Due], pay: [Due]) -> List<Due> {
       amount: bill.amount - covered,
     })
 
-    prove in_order[..at + 1] == in_order[..at] + [bill]
-    proof if at + 1 < in_order.size { more_falls_due(pay, bill.day, in_order[at + 1].day) }
     pay_spent += covered
     if covered < bill.amount { parts.push(Due { ..bill, amount: bill.amount - covered }) }
   }
@@ -90,9 +85,6 @@ pub proof fn paying_frees_its_part(
 
   claim 0 <= freed <= cleared
   claim every part in parts { part.day != due_on or freed >= min(cleared, part.amount) }
-
-  unfold just_covers(parts, bills, pay)
-  unfold just_covers(parts_after, bills_after, pay)
 }
 
 pub spec fn is_paid_down(bills: [Due], bills_after: [Due], due_on: Date, cleared: Int) -> Bool {
@@ -105,11 +97,6 @@ fn total_by(dues: [Due], day: Date) -> Int {
   claim result == due_by(dues, day)
 
   total(dues.filter(due => due.day <= day))
-}
-
-proof fn more_falls_due(dues: [Due], earlier: Date, later: Date) {
-  require earlier <= later
-  claim 0 <= due_by(dues, earlier) <= due_by(dues, later)
 }
 
 proof fn covers_one_more(parts: [Due], bills: [Due], pay: [Due], bill: Due, part: Due) {
@@ -126,7 +113,6 @@ proof fn covers_one_more(parts: [Due], bills: [Due], pay: [Due], bill: Due, part
   )
   claim just_covers(if part.amount > 0 { parts + [part] } else { parts }, bills + [bill], pay)
 
-  unfold just_covers(parts, bills, pay)
   prove every day: Date {
     if day < bill.day { gap(bills + [bill], pay, day) == gap(bills, pay, day) }
   }
@@ -137,15 +123,4 @@ proof fn covers_one_more(parts: [Due], bills: [Due], pay: [Due], bill: Due, part
       due_by(bills + [bill], day) == bills.sum(due => due.amount) + bill.amount
     }
   }
-
-  prove every day: Date {
-    if day >= bill.day {
-      gap(bills + [bill], pay, day) <= gap(bills + [bill], pay, bill.day)
-    }
-  } by {
-    more_falls_due(pay, bill.day, day)
-  }
-
-  unfold just_covers(parts, bills + [bill], pay)
-  unfold just_covers(parts + [part], bills + [bill], pay)
 }

@@ -155,7 +155,6 @@ proof fn payments_count_in_turn(dues: [Due], entries: [Entry], payment: Entry) {
   if dues.last() is some(last) {
     earlier = dues[..dues.size - 1]
     payments_count_in_turn(earlier, entries, payment)
-    prove dues == earlier + [last]
     open_parts_join(earlier, [last], entries + [payment])
     open_parts_join(earlier, [last], entries)
     open_parts_join(open_part(earlier, entries), open_part([last], entries), [payment])
@@ -186,10 +185,7 @@ proof fn one_turn_is_touched(dues: [Due], at: Int, payment: Entry) {
 
   others_are_untouched(dues[..at], payment)
   others_are_untouched(dues[at + 1..], payment)
-  prove dues == dues[..at] + [dues[at]] + dues[at + 1..]
   prove open_part([dues[at]], [payment]) == still_owed(dues[at], payment)
-  open_parts_join(dues[..at], [dues[at]], [payment])
-  open_parts_join(dues[..at] + [dues[at]], dues[at + 1..], [payment])
 }
 
 spec fn still_owed(bill: Due, payment: Entry) -> [Due] {

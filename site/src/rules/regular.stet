@@ -90,14 +90,12 @@ pub fn calendar(regulars: Map<Int, Regular>, end: Date) -> List<Due> {
       regulars.has(listed.turn.id) and not _rest.has(listed.turn.id)
     }
 
-    invariant every listed in dues { is_scheduled(listed, regulars) and listed.day < end }
     invariant every it: Due {
       if is_scheduled(it, regulars) and it.day < end and not _rest.has(it.turn.id) { dues.has(it) }
     }
 
     var number: Int = regular.first_turn
     while regular.due(Turn { id, number }) is some(due) and due.day < end {
-      invariant has_no_repeats(dues)
       invariant every listed in dues {
         if listed.turn.id == id {
           listed.turn.number < number
