@@ -19,7 +19,6 @@ pub fn uncovered(bills: [Due], pay: [Due]) -> List<Due> {
     invariant parts.sum(part => part.amount) + pay_spent == in_order[..at].sum(due => due.amount)
     invariant at == in_order.size or pay_spent <= due_by(pay, in_order[at].day)
     invariant at == in_order.size or every part in parts { part.day <= in_order[at].day }
-
     invariant just_covers(parts, in_order[..at], pay)
 
     pay_left = total_by(pay, bill.day) - pay_spent

@@ -21,6 +21,8 @@ pub fn paying_costs_nothing_more(diary: Diary, today: Date, entry: Entry) -> Boo
   spent: Int = if entry.is_in_balance { 0 } else { entry.amount }
   released = before.reserved() - after.reserved()
   gained = after.spare() - before.spare()
+
+  // The answer is proved a part at a time, which keeps the search short.
   prove after.money_left == before.money_left - spent
   prove cleared == cleared_by(entry, bill)
   prove min(cleared, set_aside) <= released <= cleared
