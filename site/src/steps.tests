@@ -31,12 +31,13 @@ pub fn jot(tab: BrowserTab, line: Str) {
   tab.press_in("What did you spend?", "enter")
 }
 
-pub fn add_bill(tab: BrowserTab, name: Str, amount: Str, due: Str) {
+pub fn add_bill(tab: BrowserTab, name: Str, amount: Str, due: Str, rhythm: Str = "Every month") {
   tab.click("Bills & pay")
   tab.click("Add a bill")
   tab.type("Name", name)
   tab.type("Amount", amount)
   tab.type("Next due", due)
+  tab.type("How often", rhythm)
   tab.click("Save")
   tab.click("Today")
 }

@@ -89,3 +89,26 @@ test "changing the amount of a bill in a short month keeps its day of the month"
   tab.click("Save")
   expect shown(tab, "#all-bills small") == "Every month | Due Wed, Mar 31"
 }
+
+test "a week that was paid ahead doesn't pay for a month of the new schedule" {
+  tab = start(balance: "800")
+  add_bill(tab, "Gym", "50", "2027-03-02", rhythm: "Every week")
+  tab.click("Mark paid: Gym due Tue, Mar 9")
+  tab.click("Save")
+  tab.click("Bills & pay")
+  tab.click("Edit Gym")
+  tab.type("How often", "Every month")
+  tab.click("Save")
+  expect shown(tab, "#all-bills small") == "Every week | Due tomorrow"
+  expect tab.is_visible("A later one is already paid, so settle or skip this one first.")
+  expect tab.value("How often") == "monthly"
+  tab.click("Cancel")
+
+  tab.click("Mark paid: Gym due tomorrow")
+  tab.click("Save")
+  tab.click("Edit Gym")
+  tab.type("Next due", "2027-04-02")
+  tab.type("How often", "Every month")
+  tab.click("Save")
+  expect shown(tab, "#all-bills small") == "Every month | Due Fri, Apr 2"
+}
