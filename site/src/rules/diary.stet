@@ -1,5 +1,5 @@
 // All that the page keeps. Diary.apply is the only way to change one.
-import time { Date }
+import time { Date, days_between }
 import ./entry { Entry, Payment, Turn }
 import ./money { Amount, Balance, Currency }
 import ./regular { Due, Regular }
@@ -97,6 +97,16 @@ pub fn Diary.apply(edit self, change: Change) fails Refusal {
 
   claim change is :add(:bill, _) | :revise(:bill, _, _) | :remove(:bill, _)
     or identical(@bills, old @bills)
+
+  // A new schedule can put the next turn on any day, but can't pass off a later one as paid.
+  claim if succeeds and change is :revise(side, id, _) {
+    (before, after) = ((old self).regulars(side)[id], @regulars(side)[id])
+    every _, entry in @entries {
+      if entry.turn() is some(turn) and turn.id == id and turn.number > after.first_turn {
+        stays_near(turn, before, after)
+      }
+    }
+  }
 
   // An entry is refused just when it's for a turn that has been settled.
   claim if change is :record(entry) {
@@ -204,6 +214,13 @@ spec fn money_in(diary: Diary) -> Int {
 spec fn moved_by(entry: Entry) -> Int {
   if entry.is_in_balance { return 0 }
   if entry.kind is :pay(_) | :income { entry.amount } else { 0 - entry.amount }
+}
+
+// If the turn still comes round, it has moved by less than half of the gap that it had.
+spec fn stays_near(turn: Turn, before: Regular, after: Regular) -> Bool {
+  now = after.due(turn) else return true
+  gap = before.schedule.rhythm.days
+  before.due(turn) is some(was) and 0 - gap < 2 * days_between(was.day, now.day) < gap
 }
 
 spec fn settles_once(entries: Map<Int, Entry>) -> Bool {
