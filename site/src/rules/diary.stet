@@ -26,6 +26,7 @@ pub type Change =
 pub table Refusal | message: Str {
   already_settled | "That one is already in your diary, so it wasn't counted again."
   gone            | "That's no longer in your diary."
+  paid_ahead      | "A later one is already paid, so settle or skip this one first."
 }
 
 pub type Diary {
@@ -192,13 +193,29 @@ fn Diary.add(edit self, side: Side, terms: Terms) {
 
 // A new schedule takes over from the first open turn, so it can't bring back one that was settled.
 fn Diary.revise(edit self, side: Side, id: Int, terms: Terms) {
-  var regular: Regular = @regulars(side).get(id) else fail Refusal.gone
-  if terms.schedule != regular.schedule {
-    regular.first_turn = u32(regular.first_open_turn(id, @entries.values()).number)
+  before = @regulars(side).get(id) else fail Refusal.gone
+  var after = Regular { ..before, name: terms.name, amount: terms.amount, schedule: terms.schedule }
+  if after.schedule != before.schedule {
+    after.first_turn = u32(before.first_open_turn(id, @entries.values()).number)
+    if @entries.any(
+      (_, entry) => entry.turn() is some(turn)
+        and turn.id == id
+        and is_displaced(turn, before, after)
+    ) {
+      fail Refusal.paid_ahead
+    }
   }
 
-  (regular.name, regular.amount, regular.schedule) = (terms.name, terms.amount, terms.schedule)
-  if side == :bill { @bills[id] = regular } else { @paydays[id] = regular }
+  if side == :bill { @bills[id] = after } else { @paydays[id] = after }
+}
+
+// A payment follows its turn's number. That suits a move from Tuesdays to Wednesdays, but a week
+// that was paid ahead mustn't turn into next month.
+fn is_displaced(turn: Turn, before: Regular, after: Regular) -> Bool {
+  if turn.number <= after.first_turn { return false }
+  now = after.due(turn) else return false
+  was = before.due(turn) else return true
+  days_between(was.day, now.day).abs() * 2 >= before.schedule.rhythm.days
 }
 
 fn Diary.recount(edit self, balance: Balance, day: Date) {

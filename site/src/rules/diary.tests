@@ -78,6 +78,23 @@ test "a paid bill stays paid when its date or its amount is changed" {
   expect next_rent(diary) == "55000 on 2027-04-01"
 }
 
+test "a turn that was paid ahead follows a small move of its bill, and stops a large one" {
+  var diary = simple_diary()
+  april = Payment { turn: Turn { id: 1, number: 1 }, settles: each(true, false) }
+  diary.apply(:record(Entry { ..rent_payment(200_00), kind: :bill(april) }))
+  day = each(6, 19, 20, 36)
+  change = Change.revise(:bill, 1, terms("Rent", 500_00, march(day)))
+  if day >= 20 {
+    expect diary.apply(change) fails Refusal.paid_ahead
+    return
+  }
+
+  diary.apply(change)
+  diary.apply(:record(rent_payment(500_00)))
+  owed = if april.settles { "50000 on 2027-05" } else { "30000 on 2027-04" }
+  expect next_rent(diary) == "{owed}-{day.zero_pad(2)}"
+}
+
 test "what has been deleted can't be changed" {
   var diary = simple_diary()
   diary.apply(:remove(:bill, 1))

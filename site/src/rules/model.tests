@@ -175,8 +175,30 @@ fn Model.allows(self, change: Change) -> Bool {
     :record(Entry { kind: :bill(payment), .. }) => not @is_settled(payment.turn)
     :correct(id, Entry { kind: :bill(payment), .. }) if payment.settles =>
       @notes.all(it => it.id == id or it.entry.kind != :bill(payment))
+    :revise(_, id, agreed) =>
+      @items.all(it => it.id != id or @keeps_payments_ahead(it, @revised(it, agreed)))
     else => true
   }
+}
+
+fn Model.keeps_payments_ahead(self, before: Item, after: Item) -> Bool {
+  for noted in @notes {
+    turn = noted.entry.turn() else continue
+    if turn.id != after.id or turn.number <= after.first_turn { continue }
+    now = after.day_of(turn) else continue
+    was = before.day_of(turn) else return false
+    if days_between(was, now).abs() >= before.terms.schedule.rhythm.days.ceil_div(2) {
+      return false
+    }
+  }
+
+  true
+}
+
+fn Item.day_of(self, turn: Turn) -> Date? {
+  (schedule, index) = (@terms.schedule, turn.number - @first_turn)
+  days = schedule.start.through(try schedule.start.plus_days(366 * index))
+  days.filter(day => falls_on(schedule, day)).get(index)
 }
 
 fn Model.follow(edit self, change: Change) {

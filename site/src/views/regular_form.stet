@@ -25,8 +25,8 @@ pub view EditRegular(side: Side, regular: Regular, due: Due, on.close) {
   fn save(terms: Terms) {
     // An untouched schedule keeps its start, or a bill on the 31st would stick on February's 28th.
     schedule = if terms.schedule == @from_next { regular.schedule } else { terms.schedule }
-    state.apply([:revise(side, due.turn.id, Terms { ..terms, schedule })], "Saved {terms.name}.")
-    on.close()
+    revised = Terms { ..terms, schedule }
+    if state.apply([:revise(side, due.turn.id, revised)], "Saved {terms.name}.") { on.close() }
   }
 
   <TermsForm
