@@ -186,3 +186,10 @@ test "“across the next 4 days” counts on four days" {
   expect tab.texts(css("#days .money"))
     == List<Text>.filled(4, "$9.00") + List<Text>.filled(6, "$30.00")
 }
+
+test "paying a bill isn't taken for being paid" {
+  tab = start(payday: "2027-03-03")
+  jot(tab, "pay bill 900")
+  expect receipt(tab) == "$150.00 | $150.00 | $0.00 | $300.00"
+  expect tab.is_visible("This looks like Paycheck. Choose how to count it.")
+}
