@@ -357,3 +357,43 @@ test "among several bills, a line settles just the one that it plainly means" (
     }
   }
 }
+
+table Payer | payday: Str | jotted: Str {
+  employer  | "Target"    | "target"
+  parent    | "Mom"       | "my mom"
+  usual     | "Paycheck"  | "paycheck"
+  any_pay   | "Paycheck"  | "pay"
+  wages     | "Diner"     | "the wages"
+}
+
+table Phrasing | opening: Str | closing: Str | is_spending: Bool {
+  bare         | ""           | ""           | false
+  plus         | "+"          | ""           | false
+  plus_paid    | "+"          | "paid"       | false
+  paid         | "Paid"       | ""           | true
+  spent        | "spent at"   | ""           | true
+  bought       | "bought"     | ""           | true
+  spent_last   | ""           | "spent:"     | true
+  billed       | ""           | "BILL"       | true
+}
+
+type Percent = Int where 75 <= it <= 125
+type NearDay = Int where -6 <= it <= 8
+
+test "a line with a payday's name brings in pay unasked, unless it speaks of spending" (
+  payer: Payer,
+  pay: Dollars,
+  percent: Percent?,
+  due: NearDay,
+) {
+  var diary = Diary(800_00, march(-20))
+  diary.apply(:add(:payday, terms(payer.payday, pay * 100, march(due), rhythm: :fortnightly)))
+  amount = percent.map(it => plain(pay * it)) else ""
+  for phrasing in Phrasing.all {
+    text = "{phrasing.opening} {payer.jotted} {phrasing.closing} {amount}"
+    readings = readings_of(text, diary, march(1))
+    gained = readings.chosen(none)?.signed_amount() else 0
+    expect gained == if phrasing.is_spending { 0 } else { pay * (percent else 100) }
+    expect readings.options[0].entry.kind is :pay(_)
+  }
+}
