@@ -8,7 +8,15 @@ import ./phrases { Phrase }
 const income_openings: List<Text> = ["got paid", "received", "earned", "sold"]
 const income_anywhere: List<Text> = ["refund", "refunded", "paid me"]
 
-pub data Line { note: Text, amount: Amount?, day: Date, spread: Spread?, is_income: Bool }
+pub data Line {
+  note: Text,
+  amount: Amount?,
+  day: Date,
+  spread: Spread?,
+  // Most lines don't say which way the money went, and have neither of these.
+  is_income: Bool,
+  is_spending: Bool = false,
+}
 
 pub table Problem   | message: Str {
   no_amount         | "Add how much it was, as in “coffee 4.50”."
@@ -31,7 +39,9 @@ pub fn read_line(text: Str, today: Date) -> Line fails Problem {
   is_income = has_plus
     or income_openings.any(opening => "{note.lower_ascii()} ".starts_with("{opening} "))
     or says_money_came_back(text)
-  Line { note, amount, day, spread, is_income }
+  is_spending =
+    not is_income and words.any(word => word.lower_ascii() is "paid" | "spent" | "bought" | "bill")
+  Line { note, amount, day, spread, is_income, is_spending }
 }
 
 // Counts the pieces of a line that are a name followed by a number.

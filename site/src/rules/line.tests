@@ -5,9 +5,16 @@ import ./money { plain }
 fn jot(text: Str) -> Line { read_line(text, march(10)) }
 
 test "the amount can be anywhere in the line" {
-  line = jot(each("coffee 4.50", "$4.50 coffee", "a coffee for 4,50", "Spent 4.5 on coffee."))
-  expect line
-    == Line { note: "Coffee", amount: 4_50, day: march(10), spread: none, is_income: false }
+  text = each("coffee 4.50", "$4.50 coffee", "a coffee for 4,50", "Spent 4.5 on coffee.")
+  is_spending = text.starts_with("Spent")
+  expect jot(text) == Line {
+    note: "Coffee",
+    amount: 4_50,
+    day: march(10),
+    spread: none,
+    is_income: false,
+    is_spending,
+  }
 }
 
 test "a line may lack its amount or its note" {

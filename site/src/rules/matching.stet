@@ -190,8 +190,11 @@ fn judge(line: Line, side: Side, fit: Fit, expected: Int, is_timely: Bool) -> Li
   // Less than a bill's amount could be all of it or only a part, so that's always asked about.
   is_whole = is_close and line.spread is none and (side == :payday or amount >= expected)
 
+  // Someone may shop where he works, or pay back the person who pays him.
+  is_wrong_way = side == :payday and line.is_spending
+
   if is_named or (is_alike and is_exact) {
-    return if is_whole and is_timely { :sure } else { :likely }
+    return if is_whole and is_timely and not is_wrong_way { :sure } else { :likely }
   }
 
   if line.amount is none { return none }
