@@ -110,3 +110,14 @@ test "correcting an entry that the balance reflects doesn't charge it again" {
   tab.click("Today")
   expect left_today(tab) == "$30.00"
 }
+
+test "a purchase whose date is corrected to after the balance comes out of the money" {
+  tab = days_later(start(), 3)
+  jot(tab, "hat 20 sunday")
+  tab.click("Diary")
+  tab.click("Edit Hat, Sun, Feb 28")
+  tab.type("Date", "2027-03-04")
+  tab.click("Save")
+  tab.click("Today")
+  expect receipt(tab) == "$22.86 | $257.14 | $0.00 | $280.00"
+}
