@@ -1,4 +1,4 @@
-import test_tabs { role }
+import test_tabs { css, role }
 import ../steps { days_later, jot, left_today, receipt, shown, start, start_with_rent }
 
 with test_tabs
@@ -120,4 +120,24 @@ test "a purchase whose date is corrected to after the balance comes out of the m
   tab.click("Save")
   tab.click("Today")
   expect receipt(tab) == "$22.86 | $257.14 | $0.00 | $280.00"
+}
+
+// The balance is from March 1.
+test "a corrected date leaves the money that jotting that date would have" {
+  set_time_limit(120s)
+  tab = days_later(start_with_rent(), 4)
+  (line, once_counted) = each(("hat 20", "$780.00"), ("+20 gift", "$820.00"), ("rent", "$300.00"))
+  for jotted in ["2027-02-28", "2027-03-01", "2027-03-02"] {
+    for corrected in ["2027-02-28", "2027-03-02"] {
+      jot(tab, "{line} {jotted}")
+      tab.click("Diary")
+      tab.click(css("tbody button"))
+      tab.type("Date", corrected)
+      tab.click("Save")
+      tab.click("Today")
+      expect shown(tab, ".total dd")
+        == if corrected < "2027-03-01" { "$800.00" } else { once_counted }
+      for _ in 0..2 { tab.click("Undo the last change") }
+    }
+  }
 }
