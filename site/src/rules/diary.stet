@@ -76,6 +76,14 @@ pub fn Diary.may_reflect_payment(self, due: Due, paid_on: Date) -> Bool {
   paid_on <= @balance_day or due.day <= @balance_day
 }
 
+// An entry that's moved to before the last balance is taken to be in it, and one that's moved to
+// after it isn't. The balance's own day could be either, so a move to that changes nothing.
+pub fn Diary.reflects_if_moved(self, entry: Entry, day: Date) -> Bool {
+  if day < @balance_day <= entry.day { return true }
+  if entry.day <= @balance_day < day { return false }
+  entry.is_in_balance
+}
+
 // Lists the oldest open turn of each bill or each payday, soonest first.
 pub fn Diary.next_dues(self, side: Side) -> List<Due> {
   entries = @entries.values()

@@ -141,3 +141,17 @@ test "a corrected date leaves the money that jotting that date would have" {
     }
   }
 }
+
+test "a move that stays before the balance, or stops on its day, keeps what was chosen" {
+  tab = start()
+  tab.type("What did you spend?", "taxi 20 yesterday")
+  is_unticked = each(true, false)
+  if is_unticked { tab.click("The balance I gave today already reflects this") }
+  tab.click("Add")
+  tab.click("Diary")
+  tab.click("Edit Taxi, yesterday")
+  tab.type("Date", each("2027-02-27", "2027-03-01"))
+  tab.click("Save")
+  tab.click("Today")
+  expect shown(tab, ".total dd") == if is_unticked { "$280.00" } else { "$300.00" }
+}

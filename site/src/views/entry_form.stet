@@ -34,8 +34,9 @@ view EditEntry(diary: Diary, id: Int, entry: Entry, on.close) {
   var chosen_in_balance: Bool? = none
   var complaint = ""
 
-  live may_be_in_balance = entry.is_in_balance or (@day else entry.day) <= diary.balance_day
-  live is_in_balance = @may_be_in_balance and (@chosen_in_balance else entry.is_in_balance)
+  live new_day = @day else entry.day
+  live may_be_in_balance = entry.is_in_balance or @new_day <= diary.balance_day
+  live is_in_balance = @may_be_in_balance and (@chosen_in_balance else diary.reflects_if_moved(entry, @new_day))
 
   fn save() {
     kind: Kind = match entry.kind {
