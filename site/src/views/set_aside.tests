@@ -108,3 +108,11 @@ test "the soonest bill comes first" {
   add_bill(tab, "Phone", "40", "2027-03-02")
   expect shown(tab, "#set-aside :is(strong, .money)") == "Phone | $40.00 | Rent | $500.00"
 }
+
+test "a purchase that was part of a bill leaves the rest set aside" {
+  tab = start(balance: "800")
+  jot(tab, "rent 200")
+  add_bill(tab, "Rent", "500", "2027-03-05")
+  tab.click("Yes, that paid part of Rent")
+  expect receipt(tab) == "$30.00 | $270.00 | $300.00 | $600.00"
+}
