@@ -116,3 +116,24 @@ test "a purchase that was part of a bill leaves the rest set aside" {
   tab.click("Yes, that paid part of Rent")
   expect receipt(tab) == "$30.00 | $270.00 | $300.00 | $600.00"
 }
+
+test "a payment comes to the same, whether its bill was listed before it or after" {
+  (amount, choice, answer) = each(
+    ("0.01", "Part of", "Yes, that paid part of Rent"),
+    ("499.99", "Part of", "Yes, that paid part of Rent"),
+    ("450", "Settles", "Yes, that paid all of Rent"),
+    ("500", "Settles", "Yes, that paid Rent"),
+    ("700", "Settles", "Yes, that paid Rent"),
+  )
+  tab = start_with_rent()
+  tab.type("What did you spend?", "rent {amount}")
+  tab.click("{choice} Rent due Fri, Mar 5")
+  tab.click("Add")
+  if_listed_first = receipt(tab)
+  for _ in 0..2 { tab.click("Undo the last change") }
+
+  jot(tab, "rent {amount}")
+  add_bill(tab, "Rent", "500", "2027-03-05")
+  tab.click(answer)
+  expect receipt(tab) == if_listed_first
+}
