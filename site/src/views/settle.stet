@@ -94,17 +94,28 @@ view Settle(diary: Diary, side: Side, due: Due, on.close) {
 
 // A purchase that was really this bill would otherwise count twice.
 pub view AlreadyJotted(diary: Diary, bill: Due) {
-  fn link(id: Int, entry: Entry) {
-    payment = Entry { ..entry, kind: bill.payment(entry.day).kind }
-    state.apply([:correct(id, payment)], "{entry.note} now counts as your {bill.name} bill.")
+  fn link(id: Int, entry: Entry, is_all: Bool = false) {
+    kind = bill.payment(entry.day, amount: entry.amount, is_all: is_all).kind
+    payment = Entry { ..entry, kind }
+    state.apply([:correct(id, payment)], "{entry.note} now counts toward your {bill.name} bill.")
   }
 
   (id, entry) = possible_payments(bill, diary).last() else return
 
   <small>
     "Was it “{entry.note}”, {say.money(entry.amount)} {say.on_day(entry.day)}? "
-    <button class="link" aria-label="Yes, that paid {bill.name}" on.click={link(id, entry)}>
-      "Yes, that paid it"
-    </button>
+    if entry.amount < bill.amount {
+      <YesButton share="part of " name={bill.name} on.click={link(id, entry)}/>
+      " · "
+      <YesButton share="all of " name={bill.name} on.click={link(id, entry, is_all: true)}/>
+    } else {
+      <YesButton name={bill.name} on.click={link(id, entry)}/>
+    }
   </small>
+}
+
+view YesButton(share: Str = "", name: Str, on.click) {
+  <button class="link" aria-label="Yes, that paid {share}{name}" on.click={on.click()}>
+    "Yes, that paid {share}it"
+  </button>
 }
