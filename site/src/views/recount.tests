@@ -1,5 +1,5 @@
 import test_tabs { BrowserTab }
-import ../steps { days_later, jot, receipt, start_with_rent }
+import ../steps { add_bill, days_later, jot, receipt, shown, start, start_with_rent }
 
 with test_tabs
 
@@ -84,4 +84,14 @@ test "a line leaves the money alone just when a tick shows, whatever was chosen 
       tab.click("Undo the last change")
     }
   }
+}
+
+test "a later bill that has a part set aside can be ticked as gone through" {
+  tab = start(balance: "1400")
+  add_bill(tab, "Rent", "1100", "2027-03-11")
+  tab.click("My bank says otherwise")
+  tab.type("Money you have now", "300")
+  tab.click("Rent, $1,100.00, due Thu, Mar 11")
+  tab.click("Save")
+  expect receipt(tab) == "$30.00 | $270.00 | $0.00 | $300.00"
 }

@@ -137,3 +137,11 @@ test "a payment comes to the same, whether its bill was listed before it or afte
   tab.click(answer)
   expect receipt(tab) == if_listed_first
 }
+
+test "a purchase can be made the payment of a later bill that has a part set aside" {
+  tab = start(balance: "1400")
+  jot(tab, "rent 1100")
+  add_bill(tab, "Rent", "1100", "2027-03-12")
+  tab.click("Yes, that paid Rent")
+  expect receipt(tab) == "$30.00 | $270.00 | $0.00 | $300.00"
+}
