@@ -1,4 +1,4 @@
-import test_tabs { BrowserTab }
+import test_tabs { BrowserTab, css }
 import ../steps { add_bill, days_later, jot, receipt, shown, start, start_with_rent }
 
 with test_tabs
@@ -94,4 +94,27 @@ test "a later bill that has a part set aside can be ticked as gone through" {
   tab.click("Rent, $1,100.00, due Thu, Mar 11")
   tab.click("Save")
   expect receipt(tab) == "$30.00 | $270.00 | $0.00 | $300.00"
+}
+
+// The pay covers none of the rent that's due before March 11, and only $100 of it from then.
+test "any bill with money set aside is charged once, however the diary learns that it went" {
+  set_time_limit(120s)
+  tab = start(balance: "800", rhythm: "Every month", pay: "100")
+  went_by_bank = each(true, false)
+  for due in ["2027-02-27", "2027-03-10", "2027-03-11", "2027-03-15"] {
+    if not went_by_bank { jot(tab, "landlord 500") }
+    add_bill(tab, "Rent", "500", due, rhythm: "Just once")
+    expect tab.count(css("#set-aside li")) == 1
+    if went_by_bank {
+      tab.click("My bank says otherwise")
+      tab.type("Money you have now", "300")
+      tab.click(css("fieldset input"))
+      tab.click("Save")
+    } else {
+      tab.click("Yes, that paid Rent")
+    }
+
+    expect receipt(tab) == "$30.00 | $270.00 | $0.00 | $300.00"
+    while tab.is_visible("Undo the last change") { tab.click("Undo the last change") }
+  }
 }
