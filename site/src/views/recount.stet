@@ -28,7 +28,7 @@ view Recount(diary: Diary, plan: Plan, on.close) {
   var complaint = ""
 
   // If the new balance reflects one of these and it stays open, it will be counted twice.
-  live bills = plan.bills.sorted_by(due => due.day)
+  live bills = plan.reserved_bills().sorted_by(due => due.day)
   live pay = awaited_pay(diary, shifted(plan.today, days_pay_may_be_early))
 
   fn tick(turn: Turn, is_on: Bool) {

@@ -7,6 +7,8 @@ import ./say
 import ./settle { AlreadyJotted, SettleButton }
 
 pub view SetAside(diary: Diary, plan: Plan) {
+  live reserved = plan.reserved_bills()
+
   <section class="panel">
     <header><h2>"Set aside"</h2><AddButton side={:bill}/></header>
     if diary.bills.is_empty() {
@@ -34,6 +36,9 @@ pub view SetAside(diary: Diary, plan: Plan) {
           <div>
             <strong>"Toward {part.name}"</strong>
             <small>"Due {say.when(part.day)}. Your pay won't cover this much of it."</small>
+            for bill in @reserved if bill.turn == part.turn {
+              <AlreadyJotted diary={diary} bill={bill}/>
+            }
           </div>
           <span class="money">{say.money(part.amount)}</span>
         </li>
