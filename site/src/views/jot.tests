@@ -193,3 +193,11 @@ test "paying a bill isn't taken for being paid" {
   expect receipt(tab) == "$150.00 | $150.00 | $0.00 | $300.00"
   expect tab.is_visible("This looks like Paycheck. Choose how to count it.")
 }
+
+test "a line that hasn't been added outlasts a look at another screen" {
+  tab = start_with_rent()
+  jot(tab, "paid half of rent 250")
+  tab.click(each("Diary", "Bills & pay"))
+  tab.click("Today")
+  expect tab.value("What did you spend?") == "paid half of rent 250"
+}
