@@ -201,3 +201,24 @@ test "a line that hasn't been added outlasts a look at another screen" {
   tab.click("Today")
   expect tab.value("What did you spend?") == "paid half of rent 250"
 }
+
+test "so does all that was chosen for it, until the diary is erased" {
+  tab = start_with_rent()
+  tab.type("What did you spend?", "rent 250")
+  for choice in [
+    "Across a week",
+    "Part of Rent due Fri, Mar 5",
+    "The balance I gave today already reflects this",
+  ] {
+    tab.click(choice)
+    before = shown(tab, "#reading, #reading [aria-pressed=true]")
+    for screen in ["Diary", "Bills & pay", "Today"] { tab.click(screen) }
+    expect shown(tab, "#reading, #reading [aria-pressed=true]") == before
+  }
+
+  for button in ["More", "Start over or restore…", "Erase", "Look around a sample diary"] {
+    tab.click(button)
+  }
+
+  expect tab.value("What did you spend?") == ""
+}
