@@ -18,18 +18,29 @@ const examples: List<Text> = [
 
 type Understood = blank | problem(Problem) | readings(Readings)
 
-pub view Jot(diary: Diary, plan: Plan) {
-  var text = ""
-  var chosen_kind: Kind? = none
-  var chosen_in_balance: Bool? = none
-  var was_refused = false
+// These are outside the view, so that a line outlasts a look at another screen.
+var text = ""
+var chosen_kind: Kind? = none
+var chosen_in_balance: Bool? = none
+var was_refused = false
 
+// A choice that was made for one line mustn't carry over to another.
+fn start_line(line: Str) {
+  (@text, @chosen_kind, @chosen_in_balance, @was_refused) = (line, none, none, false)
+}
+
+task drop_the_line_with_its_diary {
+  run while state.diary is none
+
+  start_line("")
+}
+
+pub view Jot(diary: Diary, plan: Plan) {
   live understood = understand(@text, diary, plan)
   live entry = entry_for(@understood, diary, @chosen_kind, @chosen_in_balance)
 
-  // A choice that was made for one line mustn't carry over to another.
   fn write(line: Str) {
-    (@text, @chosen_kind, @chosen_in_balance, @was_refused) = (line, none, none, false)
+    start_line(line)
     Window.focus("line")
   }
 
