@@ -25,3 +25,10 @@ test "a day that has gone far over fills its jar, and doesn't flatten the rest" 
   jot(tab, "bike 210")
   expect fill(tab, 1, "used") == "height: 100%;" and fill(tab, 2, "free") == "height: 80%;"
 }
+
+test "what a day has used can be read without a mouse" {
+  tab = start_with_rent()
+  jot(tab, "groceries 36 over 3 days")
+  expect shown(tab, "#days li:nth-child(3)") == "Wed 3 $18.00 $12.00 used"
+  expect shown(tab, "#days li:nth-child(4)") == "Thu 4 $30.00"
+}
