@@ -72,6 +72,17 @@ test "every screen fits a small phone, even with long names and large sums" {
   }
 }
 
+test "the keyboard can reach every tooltip" {
+  tab = open_tab("/")
+  tab.click("Look around a sample diary")
+  jot(tab, "tea 2")
+  for screen in Screen.all {
+    tab.click(screen.label)
+    reachable = tab.count(css(`[data-tip]:is(button, input, select, [tabindex="0"])`))
+    expect reachable > 0 and tab.count(css("[data-tip]")) == reachable
+  }
+}
+
 test "no run of clicks and keys breaks the page" {
   set_time_limit(5m)
   tab = open_tab("/")
