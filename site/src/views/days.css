@@ -12,6 +12,7 @@ li { display: flex; flex-direction: column; align-items: center; gap: 0.3rem; mi
 
 .day { color: var(--muted-foreground); white-space: nowrap }
 [aria-current] .day { color: inherit; font-weight: 700 }
+.spent { color: var(--muted-foreground); font-size: 0.9em; line-height: 1.2; text-align: center }
 
 .jar {
   display: flex;

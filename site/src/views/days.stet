@@ -15,7 +15,7 @@ pub view Days(plan: Plan) {
       )
       .max()
     else 0
-  live longest = say.money(plan.allowances.max() else 0).char_count()
+  live longest = say.money((plan.allowances + plan.used).max() else 0).char_count()
 
   <section class="panel">
     <header>
@@ -32,16 +32,12 @@ pub view Days(plan: Plan) {
           <span class="day">
             if i == 0 { "Today" } else { {short_date(day)} }
           </span>
-          <div
-            class="jar"
-            role="img"
-            aria-label="{say.money(used)} already used"
-            data-tip="{say.date(day)}: {say.money(allowance)} to spend, {say.money(used)} already used"
-          >
+          <div class="jar">
             <div class="free" style.height="{percent(allowance, @fullest)}%"></div>
             <div class="used" style.height="{percent(used, @fullest)}%"></div>
           </div>
           <span class="money">{say.money(allowance)}</span>
+          if used > 0 { <span class="spent">"{say.money(used)} used"</span> }
           for bill in plan.bills if bill.day == day { <small>{bill.name}</small> }
         </li>
       }
