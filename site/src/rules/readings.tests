@@ -125,6 +125,13 @@ test "a bill that has just been paid isn't paid again without asking" {
   expect meanings("rent 500", diary: diary, today: march(31)) == "all Rent, 1d, 7d"
 }
 
+test "nor is one whose part payments have come to all of it" {
+  var diary = simple_diary()
+  diary.apply(:record(rent_payment(50_00, settles: false)))
+  diary.apply(:correct(2, rent_payment(500_00, settles: false)))
+  expect meanings("paid rent", diary: diary, today: march(35)) == "? all Rent"
+}
+
 test "nor is a one-off bill" {
   var diary = simple_diary()
   diary.apply(:add(:bill, terms("Dentist", 80_00, march(2), rhythm: :once)))
