@@ -55,7 +55,8 @@ pub spec fn plainly_pays(line: Line, due: Due, diary: Diary) -> Bool {
     }
 }
 
-// With just its name, the amount may be left out or be up to a quarter more. Otherwise it's exact.
+// Something has to be owed. With just the bill's name, the amount may be left out or be up to a
+// quarter more. Otherwise it's exact.
 spec fn could_settle(line: Line, due: Due, bill: Regular, entries: [Entry]) -> Bool {
   is_right_amount = match names.fit(line.note, bill.name) {
     :exact => if line.amount is some(paid) {
@@ -67,7 +68,8 @@ spec fn could_settle(line: Line, due: Due, bill: Regular, entries: [Entry]) -> B
     :unrelated => false
   }
 
-  is_right_amount
+  due.amount > 0
+    and is_right_amount
     and not line.is_income
     and line.spread is none
     and is_timely_for(line.day, due, bill, last_settled_on(due.turn.id, entries))
