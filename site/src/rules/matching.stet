@@ -195,8 +195,11 @@ fn judge(line: Line, side: Side, fit: Fit, expected: Int, is_timely: Bool) -> Li
   // Someone may shop where he works, or pay back the person who pays him.
   is_wrong_way = side == :payday and line.is_spending
 
+  // If part payments have left nothing owing, the line may be about the next turn.
+  is_paid_up = side == :bill and expected == 0
+
   if is_named or (is_alike and is_exact) {
-    return if is_whole and is_timely and not is_wrong_way { :sure } else { :likely }
+    return if is_whole and is_timely and not (is_wrong_way or is_paid_up) { :sure } else { :likely }
   }
 
   if line.amount is none { return none }
