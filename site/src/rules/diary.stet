@@ -107,6 +107,14 @@ pub fn Diary.apply(edit self, change: Change) fails Refusal {
   claim change is :add(:bill, _) | :revise(:bill, _, _) | :remove(:bill, _)
     or identical(@bills, old @bills)
 
+  // A change loses no bill, payday or entry but the one that it names.
+  claim every id, bill in old @bills { is_about(change, id) or @bills.get(id) == bill }
+  claim every id, payday in old @paydays { is_about(change, id) or @paydays.get(id) == payday }
+  claim every id, entry in old @entries {
+    is_in_balance = entry.is_in_balance or change is :recount(_, _)
+    is_about(change, id) or @entries.get(id) == Entry { ..entry, is_in_balance }
+  }
+
   // A new schedule can put the next turn on any day, but can't pass off a later one as paid.
   claim if succeeds and change is :revise(side, id, _) {
     (before, after) = ((old self).regulars(side)[id], @regulars(side)[id])
@@ -239,6 +247,13 @@ spec fn money_in(diary: Diary) -> Int {
 spec fn moved_by(entry: Entry) -> Int {
   if entry.is_in_balance { return 0 }
   if entry.kind is :pay(_) | :income { entry.amount } else { 0 - entry.amount }
+}
+
+spec fn is_about(change: Change, id: Int) -> Bool {
+  match change {
+    :correct(named, _) | :erase(named) | :revise(_, named, _) | :remove(_, named) => named == id
+    else => false
+  }
 }
 
 // If the turn still comes round, it has moved by less than half of the gap that it had.

@@ -40,6 +40,12 @@ pub type Plan {
   claim @shortfall >= 0 and every allowance in @allowances { allowance >= 0 }
   // Nobody is told to spend a cent while the bills can't be met.
   claim @shortfall == 0 or @allowances.sum() == 0
+  // Counting what it has used, a day that's given anything is at most a cent above any other.
+  claim every i in 0..@used.size {
+    every j in 0..@used.size {
+      @allowances[i] == 0 or @used[i] + @allowances[i] <= @used[j] + @allowances[j] + 1
+    }
+  }
   // Money is set aside only for a bill that's unpaid.
   claim every bill in @bills { @unpaid.has(bill) }
   claim every part in @later_bills {
@@ -59,6 +65,9 @@ data Facts {
 pub fn Plan.new(diary: Diary, today: Date) -> Plan {
   spec entries = diary.entries.values()
   claim result.money_left == diary.money_left()
+
+  // Each day has used just what the diary's entries count against it.
+  claim is_charged(result.used, entries, today)
 
   // Every unpaid bill that's due before payday, however overdue, is reserved for all that's owed.
   claim every bill: Due {
@@ -166,6 +175,7 @@ fn gather(diary: Diary, today: Date) -> Facts {
 
   claim result.pay == expected_pay(diary, today)
   claim result.used.size == days_between(today, result.end)
+  claim is_charged(result.used, entries, today)
   claim if first_day(result.pay) is some(day) { result.end == day } else { result.used.size == 30 }
 
   pay = expected_pay(diary, today)
@@ -182,7 +192,7 @@ fn gather(diary: Diary, today: Date) -> Facts {
 
 fn divide(facts: Facts) -> Plan {
   claim result.bills == facts.unpaid.filter(due => due.is_before(facts.end))
-  claim result.unpaid == facts.unpaid
+  claim result.unpaid == facts.unpaid and result.used == facts.used
   claim just_covers(
     result.later_bills,
     facts.unpaid.filter(due => not due.is_before(facts.end)),
@@ -246,6 +256,14 @@ fn used_by_day(entries: [Entry], days: [Date]) -> List<Int> {
   claim result == charges(entries, days)
 
   days.map(day => entries.sum(entry => entry.counted_on(day)))
+}
+
+spec fn is_charged(used: [Int], entries: [Entry], today: Date) -> Bool {
+  opaque
+  every index in 0..used.size {
+    today.plus_days(index) is some(day)
+      and used[index] == entries.sum(entry => entry.counted_on(day))
+  }
 }
 
 // This is used_by_day for the proofs, whose numbers have no limit.
