@@ -118,6 +118,7 @@ test "a purchase that was part of a bill leaves the rest set aside" {
 }
 
 test "a payment comes to the same, whether its bill was listed before it or after" {
+  set_time_limit(120s)
   (amount, choice, answer) = each(
     ("0.01", "Part of", "Yes, that paid part of Rent"),
     ("499.99", "Part of", "Yes, that paid part of Rent"),
