@@ -26,6 +26,12 @@ pub fn left_today(tab: BrowserTab) -> Text { shown(tab, "#left-today") }
 
 pub fn receipt(tab: BrowserTab) -> Text { shown(tab, "#receipt dd") }
 
+// These are what's left today, what's set aside and the money left, when there's no shortfall.
+pub fn figures(tab: BrowserTab) -> Text {
+  [today, _, set_aside, money] = tab.texts(css("#receipt dd")) else return receipt(tab)
+  "{today} | {set_aside} | {money}"
+}
+
 pub fn jot(tab: BrowserTab, line: Str) {
   tab.type("What did you spend?", line)
   tab.press_in("What did you spend?", "enter")

@@ -1,5 +1,5 @@
 import test_tabs { css, open_tab, wait }
-import ../steps { add_bill, jot, left_today, receipt, shown, start, start_with_rent }
+import ../steps { add_bill, figures, jot, left_today, receipt, shown, start, start_with_rent }
 
 with test_tabs
 
@@ -221,4 +221,40 @@ test "so does all that was chosen for it, until the diary is erased" {
   }
 
   expect tab.value("What did you spend?") == ""
+}
+
+test "a purchase with a bill's name and its amount is asked about" {
+  tab = start_with_rent()
+  add_bill(tab, "Phone", "40", "2027-03-08")
+  for line in ["march rent 500", "phone case 40"] {
+    jot(tab, line)
+    expect tab.value("What did you spend?") == line
+    expect figures(tab) == "$26.00 | $540.00 | $800.00"
+  }
+
+  tab.click("All on that day")
+  tab.click("Add")
+  expect figures(tab) == "$0.00 | $540.00 | $760.00"
+}
+
+test "a line with no other words still settles its bill at once" {
+  tab = start_with_rent()
+  add_bill(tab, "Phone", "40", "2027-03-08")
+  (line, expected) = each(
+    ("pay rent 500", "$26.00 | $40.00 | $300.00"),
+    ("paid the rent", "$26.00 | $40.00 | $300.00"),
+    ("rent 520", "$24.00 | $40.00 | $280.00"),
+  )
+  jot(tab, line)
+  expect figures(tab) == expected
+}
+
+test "part of a bill's name settles it only with no other word" {
+  tab = start_with_rent()
+  add_bill(tab, "Car insurance", "90", "2027-03-08")
+  jot(tab, "car wash 90")
+  expect tab.is_visible("This looks like Car insurance. Choose how to count it.")
+  expect figures(tab) == "$21.00 | $590.00 | $800.00"
+  jot(tab, "insurance 90")
+  expect figures(tab) == "$21.00 | $500.00 | $710.00"
 }
