@@ -171,7 +171,7 @@ fn tidy_note(words: [Text]) -> Text {
   initial.upper_ascii() + note[initial.size..]
 }
 
-fn is_filler(word: Str) -> Bool {
+pub fn is_filler(word: Str) -> Bool {
   word.lower_ascii() is "" | "a" | "an" | "at" | "for" | "on" | "spent" | "bought" | "-" | "$" | "€"
     | "£"
 }

@@ -40,13 +40,15 @@ pub fn matches(line: Line, diary: Diary) -> List<Match> {
     .sorted_by(it => (Int(it.likeness), Int(it.fit), it.due?.day else line.day))
 }
 
-// The line could settle this bill's oldest open turn. No other bill that's still to pay has a name
-// that fits better, and none that fits as well could be settled too.
+// The line could settle this bill's oldest open turn, and has no word beyond its name. No other
+// bill that's still to pay has a name that fits better, and none that fits as well could be settled
+// too.
 pub spec fn plainly_pays(line: Line, due: Due, diary: Diary) -> Bool {
   entries = diary.entries.values()
   diary.bills.get(due.turn.id) is some(bill)
     and bill.next_due(due.turn.id, entries) == due
     and could_settle(line, due, bill, entries)
+    and not names.has_other_words(line.note, bill.name)
     and every id, other in diary.bills {
       if id != due.turn.id and other.next_due(id, entries) is some(next) {
         lead = Int(names.fit(line.note, other.name)) - Int(names.fit(line.note, bill.name))

@@ -1,5 +1,6 @@
 // Compares the names that people give to things, so that "paid the Phone bill" is "phone".
 import unicode
+import ./line { is_filler }
 
 // A line's words lose these as it's read, so a name such as "Dr. Lee" has to lose them too.
 const closing_marks = ascii_set(",.:!")
@@ -25,10 +26,21 @@ fn share_a_word(a: Str, b: Str) -> Bool {
 pub fn has_every_word(text: Str, name: Str) -> Bool {
   written = bare_words(text)
   whole = bare_words(name)
-  telling =
-    telling_words(whole.join(" ")).filter(word => word.char_list().any(unicode.is_word_char))
+  telling = without_little_words(whole)
   wanted = if telling.is_empty() { whole } else { telling }
   wanted.all(word => written.has(word))
+}
+
+// Whether a note says more than a name does, as "phone case" does. Little words, signs and "pay"
+// say nothing more.
+pub fn has_other_words(note: Str, name: Str) -> Bool {
+  own = bare_words(name)
+  without_little_words(bare_words(note))
+    .any(word => not (own.has(word) or is_filler(word) or word == "pay"))
+}
+
+fn without_little_words(words: [Text]) -> List<Text> {
+  telling_words(words.join(" ")).filter(word => word.char_list().any(unicode.is_word_char))
 }
 
 fn bare_words(text: Str) -> List<Text> {

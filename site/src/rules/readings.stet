@@ -28,6 +28,14 @@ pub fn Readings.new(text: Str, diary: Diary, plan: Plan) -> Readings fails Probl
     pays_only_plainly(result, line, diary)
   }
 
+  // So a line with other words than a bill's name never settles it, unless that's chosen.
+  claim if succeeds and read_line(text, plan.today) returns line {
+    if result.chosen(none)?.kind is some(:bill(payment)) {
+      diary.bills.get(payment.turn.id) is some(bill)
+        and not names.has_other_words(line.note, bill.name)
+    }
+  }
+
   // A choice that's labeled with a bill or a payday is for that very turn, and no other choice is.
   claim if succeeds {
     every option in result.options { option.entry.turn() == option.due?.turn }

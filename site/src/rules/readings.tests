@@ -323,6 +323,10 @@ fn Listed.score(self, note: Str) -> Int {
   if found == words.size { 2 } else { min(found, 1) }
 }
 
+fn Listed.has_all_of(self, note: Str) -> Bool {
+  note.split(' ').list().all(word => @title.words.contains(word))
+}
+
 fn Listed.could_be_paid_by(self, note: Str, cents: Int) -> Bool {
   is_a_little_more = @score(note) == 3 and @cost == :low and cents == Cost.near.cents
   @standing is :due(_) and @score(note) > 0 and (cents == @cost.cents or is_a_little_more)
@@ -356,13 +360,55 @@ test "among several bills, a line settles just the one that it plainly means" (
         .filter(
           id => bills[id].score(note) == best and bills[id].could_be_paid_by(note, cost.cents)
         )
-      expected: Turn? = if meant is [id] { Turn { id, number: 0 } } else { none }
+      expected: Turn? = match meant {
+        [id] if bills[id].has_all_of(note) => Turn { id, number: 0 }
+        else => none
+      }
+
       readings = Readings("{note} {plain(cost.cents)}", diary, plan)
       expect readings.chosen(none)?.turn() == expected
-      expect meant.size < 2 or readings.chosen(none) is none
+      expect meant.is_empty() or expected is not none or readings.chosen(none) is none
       expect meant.all(id => readings.options.any(it => it.entry.settles(Turn { id, number: 0 })))
     }
   }
+}
+
+table Extra   | words: Str    | is_other_word: Bool {
+  thing       | "case"        | true
+  month       | "march"       | true
+  inside_name | "ent"         | true
+  not_ascii   | "чехол"       | true
+  ordinal     | "2nd"         | true
+  pay         | "Pay"         | false
+  paid        | "paid the"    | false
+  bill        | "for my bill" | false
+  spent       | "spent on"    | false
+  sign        | "&"           | false
+  day         | "yesterday"   | false
+}
+
+type Extras = List<Extra> where it.size <= 2
+
+test "a line with what's owed settles a bill unasked just if it has no other word" (
+  before: Extras,
+  after: Extras,
+) {
+  (name, jotted) = each(
+    ("Rent", "rent"),
+    ("Car insurance", "insurance"),
+    ("Dr. Lee", "dr. lee"),
+    ("USA Today", "usa today"),
+  )
+  extras = before + after
+
+  // A line has one day, so a second is just a word.
+  if extras.count(it => it == :day) + (if name == "USA Today" { 1 } else { 0 }) > 1 { return }
+  var diary = Diary(800_00, march(-20))
+  diary.apply(:add(:bill, terms(name, 90_00, march(5))))
+  words = before.map(it => "{it.words}") + ["{jotted} 90.00"] + after.map(it => "{it.words}")
+  readings = readings_of(words.join(" "), diary, march(1))
+  expect readings.options[0].entry.settles(Turn { id: 0, number: 0 })
+  expect (readings.chosen(none) is none) == extras.any(it => it.is_other_word)
 }
 
 table Payer | payday: Str | jotted: Str {
