@@ -36,7 +36,7 @@ pub fn matches(line: Line, diary: Diary) -> List<Match> {
   found = candidates(line, :bill, diary.bills, entries)
     + candidates(line, :payday, diary.paydays, entries)
   found
-    .map(it => it.beside(found))
+    .map(it => it.reconsidered(line, found))
     .sorted_by(it => (Int(it.likeness), Int(it.fit), it.due?.day else line.day))
 }
 
@@ -171,9 +171,11 @@ fn candidate(line: Line, side: Side, id: Int, regular: Regular, entries: [Entry]
   Match { side, id, name: regular.name, due, last_settled, fit, likeness }
 }
 
-// Settling the wrong bill would leave the one that was paid reserved, and so charge it twice.
-fn Match.beside(self, others: [Match]) -> Match {
-  is_in_doubt = @likeness == :sure and others.any(other => other.rivals(self))
+// Settling the wrong bill would leave the one that was paid reserved, and so charge it twice. A bill
+// that's in doubt for the line's other words is still a rival, so those never make a line surer.
+fn Match.reconsidered(self, line: Line, others: [Match]) -> Match {
+  may_be_purchase = @side == :bill and names.has_other_words(line.note, @name)
+  is_in_doubt = @likeness == :sure and (may_be_purchase or others.any(other => other.rivals(self)))
   if is_in_doubt { Match { ..self, likeness: :likely } } else { self }
 }
 
@@ -234,6 +236,7 @@ spec fn is_judged(found: Match?, line: Line, id: Int, bill: Regular, entries: [E
   (due, fit) = (bill.next_due(id, entries), names.fit(line.note, bill.name))
   match found {
     some(it) => it.due == due
+      and it.name == bill.name
       and it.fit == fit
       and (it.likeness == :sure) == (due is some(next) and could_settle(line, next, bill, entries))
     none =>

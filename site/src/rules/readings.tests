@@ -30,12 +30,13 @@ test "a purchase counts on its day, unless it's spread" {
 }
 
 test "a line that names a bill pays it" {
-  expect meanings(each("rent 500", "paid the RENT 510", "march rent 500")) == "all Rent, 1d, 7d"
+  expect meanings(each("rent 500", "paid the RENT 510", "pay rent 500")) == "all Rent, 1d, 7d"
   expect meanings("paid rent") == "all Rent"
 }
 
 test "a line that only looks like a bill is asked about" {
-  expect meanings(each("landlord 500", "flat rent 505", "rent 900")) == "? all Rent, 1d, 7d"
+  expect meanings(each("landlord 500", "flat rent 505", "march rent 500", "rent 900"))
+    == "? all Rent, 1d, 7d"
   expect meanings("rent 450") == "? all Rent, part Rent, 1d, 7d"
   expect meanings("rent 500 over a week") == "? all Rent, 7d"
   expect meanings("rent 500 feb 5") == "? all Rent, 1d, 7d"
@@ -99,13 +100,19 @@ fn settled_at_once(text: Str, diary: Diary = with_like_names()) -> Text? {
 }
 
 test "a line settles the bill that it names, and not an earlier one that shares a word" {
-  expect settled_at_once(each("home insurance 90", "march home insurance 90")) == "Home insurance"
+  expect settled_at_once(each("home insurance 90", "pay home insurance 90")) == "Home insurance"
   expect settled_at_once(each("car insurance 90", "car 90")) == "Car insurance"
 }
 
 test "a line that fits two bills equally well asks which" {
   expect meanings("insurance 90", diary: with_like_names())
     == "? all Car insurance, all Home insurance, 1d, 7d"
+}
+
+test "so it does when only one of them has all of the line's words" {
+  var diary = with_like_names()
+  diary.apply(:add(:bill, terms("Car wash club", 90_00, march(4))))
+  expect settled_at_once("car wash 90", diary: diary) is none
 }
 
 test "a line with one bill's name and another's amount asks which" {
@@ -378,7 +385,7 @@ table Extra   | words: Str    | is_other_word: Bool {
   month       | "march"       | true
   inside_name | "ent"         | true
   not_ascii   | "чехол"       | true
-  ordinal     | "2nd"         | true
+  numbered    | "no.2"        | true
   pay         | "Pay"         | false
   paid        | "paid the"    | false
   bill        | "for my bill" | false
