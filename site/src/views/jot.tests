@@ -258,3 +258,28 @@ test "part of a bill's name settles it only with no other word" {
   jot(tab, "insurance 90")
   expect figures(tab) == "$21.00 | $500.00 | $710.00"
 }
+
+test "a mark on a bill's name doesn't hide it" {
+  tab = start_with_rent()
+  add_bill(tab, "Mom's loan", "60", "2027-03-08")
+  for line in ["landlord (rent) 250", "moms loan 30", "mom’s loan 30"] {
+    jot(tab, line)
+    expect tab.value("What did you spend?") == line
+    expect figures(tab) == "$24.00 | $560.00 | $800.00"
+  }
+
+  tab.click("Part of Mom's loan due Mon, Mar 8")
+  tab.click("Add")
+  expect figures(tab) == "$24.00 | $530.00 | $770.00"
+}
+
+test "nor does it stop a line from settling the bill, or make a bill of another word" {
+  tab = start_with_rent()
+  add_bill(tab, "Mom's loan", "60", "2027-03-08")
+  (line, expected) = each(
+    ("paid mom’s loan", "$24.00 | $500.00 | $740.00"),
+    ("parent gift 20", "$4.00 | $560.00 | $780.00"),
+  )
+  jot(tab, line)
+  expect figures(tab) == expected
+}
