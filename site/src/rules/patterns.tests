@@ -56,6 +56,12 @@ test "nor is one that's a bill already" {
   expect found(diary) == ""
 }
 
+test "whatever marks either name has" {
+  var diary = with_gym([(-54, 999), (-23, 999)])
+  diary.apply(:add(:bill, terms(each("“Gym”", "(gym)", "Gym'"), 999, march(5))))
+  expect found(diary) == ""
+}
+
 test "a pattern is reserved only once it's accepted, and only from its next payment" {
   var diary = with_gym([(-54, 999), (-23, 999)])
   expect Plan(diary, march(1)).reserved() == 500_00

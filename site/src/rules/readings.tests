@@ -226,6 +226,9 @@ table Wording  | bill: Str        | note: Str                   | is_named: Bool
   symbol       | "Gas & water"    | "gas and water company"     | true
   only_little  | "Bill"           | "gave bill"                 | true
   only_sign    | "🏠"             | "half of 🏠"                | true
+  only_marks   | "()"             | "half of ()"                | true
+  no_space     | "Rent"           | "landlord(rent)"            | true
+  not_marks    | "()"             | "lunch (late)"              | false
   unnamed      | "Rent"           | "landlord"                  | false
   other_word   | "Disney+"        | "disney store"              | false
   inside_word  | "Rent"           | "parent gift"               | false
@@ -416,6 +419,48 @@ test "a line with what's owed settles a bill unasked just if it has no other wor
   readings = readings_of(words.join(" "), diary, march(1))
   expect readings.options[0].entry.settles(Turn { id: 0, number: 0 })
   expect (readings.chosen(none) is none) == extras.any(it => it.is_other_word)
+}
+
+const marks: List<Text> = ["(", ")", "[", "]", "\{", "}", ";", "'", `"`, "‘", "’", "“", "”"]
+
+type Marking = List<(u8, u8)> where it.size <= 3
+
+// Puts marks anywhere in some plain words, or between them.
+fn marked(words: Str, marking: Marking) -> Text {
+  var pieces = words.char_list().map(char => "{char}")
+  for (place, mark) in marking {
+    pieces.insert(place % (pieces.size + 1), marks[mark % marks.size])
+  }
+
+  pieces.join("")
+}
+
+fn with_loan(name: Str) -> Diary {
+  var diary = simple_diary()
+  diary.apply(:add(:bill, terms(name, 60_00, march(8))))
+  diary
+}
+
+test "marks in a line or in a bill's name change nothing about how it's read" (
+  in_line: Marking,
+  in_name: Marking,
+) {
+  name = marked("Moms loan", in_name)
+  for note in ["moms loan", "paid the moms loan", "loan", "old moms loan", "moms gift", "gift"] {
+    for amount in ["30", "60", "70"] {
+      expect meanings("{marked(note, in_line)} {amount}", diary: with_loan(name))
+        == meanings("{note} {amount}", diary: with_loan("Moms loan")).replace("Moms loan", name)
+    }
+  }
+}
+
+test "nor do they hide a purchase that may have paid the bill" (
+  in_note: Marking,
+  in_name: Marking,
+) {
+  var diary = with_loan(marked("Moms loan", in_name))
+  diary.apply(:record(purchase(marked("moms loan", in_note), 30_00, march(1))))
+  expect possible_payments(Plan(diary, march(1)).bills[1], diary).map(it => it.0) == [3]
 }
 
 table Payer | payday: Str | jotted: Str {
