@@ -114,7 +114,7 @@ pub fn possible_payments(bill: Due, diary: Diary) -> List<(Int, Entry)> {
     is_nearest_turn = days_between(entry.day, bill.day).abs() * 2 < rhythm.days
     is_orphan = entry.kind is :bill(payment) and not diary.bills.has(payment.turn.id)
     if not (is_nearest_turn and (entry.kind is :purchase(_) or is_orphan)) { continue }
-    if entry.amount == bill.amount or names.key(entry.note) == names.key(bill.name) {
+    if entry.amount == bill.amount or names.unmarked_key(entry.note) == names.unmarked_key(bill.name) {
       found.push((id, entry))
     }
   }
@@ -161,8 +161,12 @@ fn candidate(line: Line, side: Side, id: Int, regular: Regular, entries: [Entry]
   // A one-off that was settled long ago no longer raises a question.
   if due is none and not is_near(try last_settled, line.day) { return none }
 
+  by_name = match side {
+    :bill => names.fit(line.note, regular.name)
+    :payday => names.fit_as_written(line.note, regular.name)
+  }
+
   // A word such as "wages" names every payday, though not as well as its own name does.
-  by_name = names.fit(line.note, regular.name)
   is_any_pay = side == :payday and means_pay(line.note)
   fit: Fit = if is_any_pay and by_name != :exact { :whole } else { by_name }
 

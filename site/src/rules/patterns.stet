@@ -20,10 +20,10 @@ pub fn Pattern.accept(self) -> List<Change> { [:add(:bill, @terms), :stop_sugges
 pub fn Pattern.decline(self) -> List<Change> { [:stop_suggesting(@name_key)] }
 
 pub fn find_patterns(diary: Diary, today: Date) -> List<Pattern> {
-  billed = diary.next_dues(:bill).map(due => names.key(due.name))
+  billed = diary.next_dues(:bill).map(due => names.unmarked_key(due.name))
   var patterns = List<Pattern>()
   for name_key, purchases in purchases_by_name(diary) {
-    if diary.not_to_suggest.has(name_key) or billed.has(name_key) { continue }
+    if diary.not_to_suggest.has(name_key) or billed.has(names.unmarked_key(name_key)) { continue }
     pattern = pattern_in(name_key, purchases[max(0, purchases.size - 3)..]) else continue
     if days_between(pattern.terms.schedule.start, today) <= days_until_lapsed {
       patterns.push(pattern)

@@ -62,6 +62,15 @@ test "whatever marks either name has" {
   expect found(diary) == ""
 }
 
+test "one that an earlier version saved as declined stays declined" {
+  (note, saved_key) = each(("Mom’s gym", "mom’s gym"), ("The (Gym)", "(gym)"))
+  var diary = simple_diary()
+  for day in [-54, -23] { diary.apply(:record(purchase(note, 999, march(day)))) }
+  expect found(diary) != ""
+  diary.apply(:stop_suggesting(saved_key))
+  expect found(diary) == ""
+}
+
 test "a pattern is reserved only once it's accepted, and only from its next payment" {
   var diary = with_gym([(-54, 999), (-23, 999)])
   expect Plan(diary, march(1)).reserved() == 500_00

@@ -186,6 +186,13 @@ test "of two paydays, a line takes the one that it names, or else the earlier" {
   expect meanings("got paid", diary: diary, today: march(11)) == "pay 5000, pay 100000"
 }
 
+test "a payday's name is compared with its marks" {
+  var diary = simple_diary()
+  diary.apply(:add(:payday, terms("Joe's", 50_00, march(2))))
+  expect meanings("joe's 50", diary: diary) == "pay 5000, 1d, 7d"
+  expect meanings("joes 50", diary: diary) == "1d, 7d"
+}
+
 test "a purchase from before the balance was given is taken to be in it" {
   expect readings_of("tea 2 yesterday", simple_diary(), march(1)).options[0].entry.is_in_balance
   expect not readings_of("tea 2 yesterday", simple_diary(), march(2)).options[0].entry.is_in_balance
