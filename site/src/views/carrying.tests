@@ -1,0 +1,64 @@
+// Paying several turns of a bill at once, by a line or by Mark paid.
+import test_tabs { BrowserTab, css }
+import ../steps { add_bill, figures, jot, shown, start }
+
+with test_tabs
+
+const at_the_start = "$30.00 | $200.00 | $500.00"
+const carry_rent = "Pays Rent due tomorrow, and carries the rest"
+
+fn start_with_weekly_rent() -> BrowserTab {
+  tab = start(balance: "500")
+  add_bill(tab, "Rent", "100", "2027-03-02", rhythm: "Every week")
+  tab
+}
+
+test "a line can be carried on to the next turns, and one Undo takes it all back" {
+  tab = start_with_weekly_rent()
+  (amount, reach, expected, next_due) = each(
+    ("200", "through Tue, Mar 9", "$30.00 | $0.00 | $300.00", "Mar 16"),
+    ("150", "as far as $50.00 of the one due Tue, Mar 9", "$30.00 | $50.00 | $350.00", "Mar 9"),
+    ("300", "through Tue, Mar 16", "$20.00 | $0.00 | $200.00", "Mar 23"),
+  )
+  jot(tab, "rent {amount}")
+  expect figures(tab) == at_the_start
+  tab.click("{carry_rent} {reach}")
+  expect shown(tab, "#understood") == "Rent, ${amount}.00, today"
+  expect shown(tab, "#effect").starts_with("Leaves {expected[..6]} today")
+  tab.click("Add")
+  expect figures(tab) == expected and tab.is_visible("Added Rent, ${amount}.00.")
+  tab.click("Bills & pay")
+  expect shown(tab, "#all-bills small") == "Every week | Due Tue, {next_due}"
+  tab.click("Undo the last change")
+  tab.click("Today")
+  expect figures(tab) == at_the_start
+}
+
+test "so can Mark paid" {
+  tab = start_with_weekly_rent()
+  tab.click("Mark paid: Rent due tomorrow")
+  tab.type("Amount", "200")
+  tab.click("Carry the other $100.00 through Tue, Mar 9")
+  tab.click("Save")
+  expect figures(tab) == "$30.00 | $0.00 | $300.00"
+  tab.click("Undo")
+  expect figures(tab) == at_the_start
+}
+
+test "nothing is carried on unless that's chosen" {
+  tab = start_with_weekly_rent()
+  jot(tab, "rent 200")
+  tab.click("Settles Rent due tomorrow")
+  tab.click("Add")
+  expect figures(tab) == "$20.00 | $100.00 | $300.00"
+  tab.click("Undo")
+
+  tab.click("Mark paid: Rent due tomorrow")
+  tab.type("Amount", "200")
+  tab.click("Save")
+  expect figures(tab) == "$20.00 | $100.00 | $300.00"
+  tab.click("Undo")
+
+  jot(tab, "rent 120")
+  expect figures(tab) == "$28.00 | $100.00 | $380.00"
+}
