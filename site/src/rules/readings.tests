@@ -293,6 +293,29 @@ test "a line with a reserved bill's name or amount is a purchase only by choice"
   }
 }
 
+type Share = Int where 1 <= it <= 100
+
+test "whatever share of a bill's reserve is jotted, some choice changes no allowance" (
+  situation: Situation,
+  percent: Share,
+) {
+  set_time_limit(120s)
+  for rhythm in [situation.rhythm, :weekly] {
+    diary = Situation { ..situation, rhythm }.diary("Rent")
+    before = Plan(diary, march(1))
+    cents = before.reserved() * percent / 100
+    if cents == 0 { continue }
+    expect readings_of("rent {plain(cents)}", diary, march(1)).options.any(option => {
+      var paid = copy diary
+      paid.apply(:record(option.entry))
+      after = Plan(paid, march(1))
+      after.money_left == before.money_left - cents
+        and after.allowances == before.allowances
+        and after.shortfall == before.shortfall
+    })
+  }
+}
+
 type Days = Int where 0 <= it <= 15
 
 test "a bill or pay that the bank had counted can be jotted without counting again" (
