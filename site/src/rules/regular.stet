@@ -148,7 +148,8 @@ fn still_open(dues: [Due], entries: [Entry]) -> List<Due> {
 
 pub fn total(dues: [Due]) -> Int { dues.sum(due => due.amount) }
 
-fn rest_of(due: Due, entries: [Entry]) -> Due? {
+// Gives none if the turn is settled, and otherwise takes its part payments off.
+pub fn rest_of(due: Due, entries: [Entry]) -> Due? {
   claim result == if is_open(due, entries) { some(reduced(due, entries)) } else { none }
 
   if entries.any(entry => entry.settles(due.turn)) { return none }
