@@ -6,6 +6,7 @@ import time { Date }
 import extra/undo
 import widgets/toasts
 import ./rules/diary { Change, Diary, Refusal }
+import ./rules/entry { Entry }
 
 data Saved { diary: Diary? = none, is_sample: Bool = false }
 Saved is Json
@@ -50,6 +51,10 @@ pub fn apply(changes: [Change], notice: Str) -> ignorable Bool {
   @history.record(before)
   offer_undo(notice)
   true
+}
+
+pub fn record(entries: [Entry], notice: Str) -> ignorable Bool {
+  apply(entries.map(entry => Change.record(entry)), notice)
 }
 
 pub fn undo_last() {

@@ -1,4 +1,5 @@
 // Turns a jotted line into the entries that it could stand for.
+import ./carry { Carry }
 import ./diary { Diary }
 import ./entry { Entry, Kind }
 import ./line { Line, Problem, read_line }
@@ -8,7 +9,19 @@ import ./names
 import ./plan { Plan }
 import ./regular { Due }
 
-pub data Reading { entry: Entry, due: Due? = none }
+// With a carry, the entry is the whole payment, before it's shared among the turns.
+pub data Reading { entry: Entry, due: Due? = none, carry: Carry? = none }
+
+// This tells a reading from the others for its line.
+pub data Choice { kind: Kind, is_carried: Bool = false }
+
+pub fn Reading.choice(self) -> Choice {
+  Choice { kind: @entry.kind, is_carried: @carry is not none }
+}
+
+pub fn Reading.entries(self) -> List<Entry> {
+  @carry?.payments(@entry.day, @entry.is_in_balance) else [@entry]
+}
 
 // With no doubt, the first reading is the one that was meant. Otherwise the person has to choose.
 pub data Readings { options: List<Reading>, doubt: Match? }
@@ -16,21 +29,21 @@ pub data Readings { options: List<Reading>, doubt: Match? }
 pub fn Readings.new(text: Str, diary: Diary, plan: Plan) -> Readings fails Problem {
   // A line with a reserved bill's whole name, or just what's owed on it, is never a purchase unless
   // that's chosen.
-  claim if succeeds and result.chosen(none) is some(entry) and entry.kind is :purchase(_) {
+  claim if succeeds and result.chosen(none)?.entry is some(entry) and entry.kind is :purchase(_) {
     every bill in plan.reserved_bills() {
       not names.has_every_word(text, bill.name) and entry.amount != bill.amount
     }
   }
 
   // Unless it's chosen, a line pays only the one bill that it plainly means, and settles that with
-  // the amount that it gives, or else what's owed.
+  // the amount that it gives, or else what's owed. Nothing is carried on.
   claim if succeeds and read_line(text, plan.today) returns line {
     pays_only_plainly(result, line, diary)
   }
 
   // So a line with other words than a bill's name never settles it, unless that's chosen.
   claim if succeeds and read_line(text, plan.today) returns line {
-    if result.chosen(none)?.kind is some(:bill(payment)) {
+    if result.chosen(none)?.entry.kind is some(:bill(payment)) {
       diary.bills.get(payment.turn.id) is some(bill)
         and not names.has_other_words(line.note, bill.name)
     }
@@ -57,8 +70,9 @@ pub fn Readings.new(text: Str, diary: Diary, plan: Plan) -> Readings fails Probl
 
   leading = strong + apart_from(at_risk, strong)
   faint = apart_from(found.filter(it => it.likeness == :faint), at_risk)
-  var options =
-    as_regulars(line, price, leading) + as_written(line, price) + as_regulars(line, price, faint)
+  var options = as_regulars(line, price, leading, diary)
+    + as_written(line, price)
+    + as_regulars(line, price, faint, diary)
   if options.is_empty() { fail Problem.no_amount }
 
   best = leading.first()
@@ -70,31 +84,28 @@ pub fn Readings.new(text: Str, diary: Diary, plan: Plan) -> Readings fails Probl
   spec first = options[0]
   for edit option in options { option.entry.is_in_balance = line.day < diary.balance_day }
   prove options[0].due == first.due
+    and options[0].carry == first.carry
     and options[0].entry.kind == first.entry.kind
     and options[0].entry.amount == first.entry.amount
   Readings { options, doubt: if best?.likeness == :sure { none } else { best } }
 }
 
-pub fn Readings.chosen(self, kind: Kind?) -> Entry? {
-  claim if result is some(entry) {
-    any option in @options { option.entry == entry }
-  }
+pub fn Readings.chosen(self, choice: Choice?) -> Reading? {
+  claim if result is some(option) { @options.has(option) }
 
-  if @options.first_where(option => option.entry.kind == kind) is some(option) {
-    return option.entry
-  }
-
-  if @doubt is none { @options.first()?.entry } else { none }
+  if @options.first_where(option => option.choice() == choice) is some(option) { return option }
+  if @doubt is none { @options.first() } else { none }
 }
 
 spec fn pays_only_plainly(readings: Readings, line: Line, diary: Diary) -> Bool {
   opaque
-  entry = readings.chosen(none) else return true
-  if entry.kind is not :bill(_) { return true }
-  readings.options.first()?.due is some(due)
+  option = readings.chosen(none) else return true
+  if option.entry.kind is not :bill(_) { return true }
+  option.due is some(due)
     and plainly_pays(line, due, diary)
-    and entry.settles(due.turn)
-    and entry.amount == (line.amount else due.amount)
+    and option.entry.settles(due.turn)
+    and option.entry.amount == (line.amount else due.amount)
+    and option.carry is none
 }
 
 fn apart_from(found: [Match], others: [Match]) -> List<Match> {
@@ -129,7 +140,7 @@ fn as_written(line: Line, price: Amount?) -> List<Reading> {
   kinds.map(kind => Reading { entry: Entry { day: line.day, note, amount, kind } })
 }
 
-fn as_regulars(line: Line, price: Amount?, found: [Match]) -> List<Reading> {
+fn as_regulars(line: Line, price: Amount?, found: [Match], diary: Diary) -> List<Reading> {
   claim if found.first()?.due is not none { not result.is_empty() }
   claim if found.first() is some(best) and best.due is not none {
     is_whole_of(result[0], best, price)
@@ -138,25 +149,29 @@ fn as_regulars(line: Line, price: Amount?, found: [Match]) -> List<Reading> {
   claim every option in result { option.entry.kind is not :purchase(_) }
   claim every option in result { option.entry.turn() == option.due?.turn }
 
-  found.flat_map(it => as_regular(line, price, it))
+  found.flat_map(it => as_regular(line, price, it, diary))
 }
 
-fn as_regular(line: Line, price: Amount?, found: Match) -> List<Reading> {
+fn as_regular(line: Line, price: Amount?, found: Match, diary: Diary) -> List<Reading> {
   due = found.due else return []
   amount = price else due.amount
-  whole = due.payment(line.day, amount: amount, is_all: true)
-  entries: List<Entry> = match found.side {
-    :payday => [due.arrival(line.day, amount: amount)]
-    :bill if amount < due.amount => [whole, due.payment(line.day, amount: amount)]
-    :bill => [whole]
+  if found.side == :payday {
+    return [Reading { entry: due.arrival(line.day, amount: amount), due }]
   }
 
-  entries.map(entry => Reading { entry, due })
+  whole = Reading { entry: due.payment(line.day, amount: amount, is_all: true), due }
+  if amount < due.amount {
+    return [whole, Reading { entry: due.payment(line.day, amount: amount), due }]
+  }
+
+  carry = Carry.of(due, amount, diary) else return [whole]
+  [whole, Reading { ..whole, carry }]
 }
 
 spec fn is_whole_of(option: Reading, found: Match, price: Amount?) -> Bool {
   found.due is some(due)
     and option.due == due
+    and option.carry is none
     and option.entry.settles(due.turn)
     and option.entry.amount == (price else due.amount)
     and (option.entry.kind is :bill(_)) == (found.side == :bill)

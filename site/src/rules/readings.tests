@@ -15,6 +15,7 @@ fn meanings(text: Str, diary: Diary = simple_diary(), today: Date = march(1)) ->
   readings = readings_of(text, diary, today)
   labels = readings.options.map(option => match option.entry.kind {
     :purchase(days) => "{days}d"
+    :bill(_) if option.carry is not none => "{option.entries().size} of {option.entry.note}"
     :bill(payment) => "{if payment.settles { "all" } else { "part" }} {option.entry.note}"
     :pay(_) => "pay {option.entry.amount}"
     :income => "in {option.entry.amount}"
@@ -30,13 +31,14 @@ test "a purchase counts on its day, unless it's spread" {
 }
 
 test "a line that names a bill pays it" {
-  expect meanings(each("rent 500", "paid the RENT 510", "pay rent 500")) == "all Rent, 1d, 7d"
+  expect meanings(each("rent 500", "pay rent 500")) == "all Rent, 1d, 7d"
+  expect meanings("paid the RENT 510") == "all Rent, 2 of Rent, 1d, 7d"
   expect meanings("paid rent") == "all Rent"
 }
 
 test "a line that only looks like a bill is asked about" {
-  expect meanings(each("landlord 500", "flat rent 505", "march rent 500", "rent 900"))
-    == "? all Rent, 1d, 7d"
+  expect meanings(each("landlord 500", "march rent 500")) == "? all Rent, 1d, 7d"
+  expect meanings(each("flat rent 505", "rent 900")) == "? all Rent, 2 of Rent, 1d, 7d"
   expect meanings("rent 450") == "? all Rent, part Rent, 1d, 7d"
   expect meanings("rent 500 over a week") == "? all Rent, 7d"
   expect meanings("rent 500 feb 5") == "? all Rent, 1d, 7d"
@@ -52,7 +54,8 @@ test "a passing likeness gets in the way only while the bill has money set aside
 }
 
 test "a reserved bill is asked about whichever day the line gives" {
-  expect meanings(each("landlord 500 jan 2", "flat rent 900 yesterday")) == "? all Rent, 1d, 7d"
+  expect meanings("landlord 500 jan 2") == "? all Rent, 1d, 7d"
+  expect meanings("flat rent 900 yesterday") == "? all Rent, 2 of Rent, 1d, 7d"
 }
 
 test "a line with a bill's name among other words still needs an amount" {
@@ -96,7 +99,7 @@ fn with_like_names() -> Diary {
 }
 
 fn settled_at_once(text: Str, diary: Diary = with_like_names()) -> Text? {
-  readings_of(text, diary, march(1)).chosen(none)?.note
+  readings_of(text, diary, march(1)).chosen(none)?.entry.note
 }
 
 test "a line settles the bill that it names, and not an earlier one that shares a word" {
@@ -280,14 +283,16 @@ test "a line with a reserved bill's name or amount is a purchase only by choice"
       text = "{wording.note} {if is_last_price { "" } else { plain(cents) }} {ending}"
       readings = readings_of(text, diary, march(1))
       kinds = readings.options.map(option => option.entry.kind)
-      is_purchase = readings.chosen(none)?.kind is some(:purchase(_))
+      is_purchase = readings.chosen(none)?.entry.kind is some(:purchase(_))
       if not wording.is_named and price != :owed {
         expect is_purchase
       } else if plan.reserved() > 0 {
         expect not is_purchase
         expect readings.options[0].entry.turn() == march_rent
         expect kinds.any(kind => kind is :purchase(_))
-        expect kinds.all(kind => readings.chosen(kind)?.amount == cents)
+        expect readings.options.all(
+          it => readings.chosen(it.choice())?.entries().sum(entry => entry.amount) == cents
+        )
       }
     }
   }
@@ -307,7 +312,7 @@ test "whatever share of a bill's reserve is jotted, some choice changes no allow
     if cents == 0 { continue }
     expect readings_of("rent {plain(cents)}", diary, march(1)).options.any(option => {
       var paid = copy diary
-      paid.apply(:record(option.entry))
+      for entry in option.entries() { paid.apply(:record(entry)) }
       after = Plan(paid, march(1))
       after.money_left == before.money_left - cents
         and after.allowances == before.allowances
@@ -406,7 +411,7 @@ test "among several bills, a line settles just the one that it plainly means" (
       }
 
       readings = Readings("{note} {plain(cost.cents)}", diary, plan)
-      expect readings.chosen(none)?.turn() == expected
+      expect readings.chosen(none)?.entry.turn() == expected
       expect meant.is_empty() or expected is not none or readings.chosen(none) is none
       expect meant.all(id => readings.options.any(it => it.entry.settles(Turn { id, number: 0 })))
     }
@@ -527,7 +532,7 @@ test "a line with a payday's name brings in pay unasked, unless it speaks of spe
   for phrasing in Phrasing.all {
     text = "{phrasing.opening} {payer.jotted} {phrasing.closing} {amount}"
     readings = readings_of(text, diary, march(1))
-    gained = readings.chosen(none)?.signed_amount() else 0
+    gained = readings.chosen(none)?.entry.signed_amount() else 0
     expect gained == if phrasing.is_spending { 0 } else { pay * (percent else 100) }
     expect readings.options[0].entry.kind is :pay(_)
   }

@@ -1,5 +1,5 @@
 // Paying several turns of a bill at once, by a line or by Mark paid.
-import test_tabs { BrowserTab, css }
+import test_tabs { BrowserTab, open_tab }
 import ../steps { add_bill, figures, jot, shown, start }
 
 with test_tabs
@@ -61,4 +61,22 @@ test "nothing is carried on unless that's chosen" {
 
   jot(tab, "rent 120")
   expect figures(tab) == "$28.00 | $100.00 | $380.00"
+}
+
+test "a line's choice to carry is dropped if another tab pays its first turn" {
+  tab = start_with_weekly_rent()
+  tab.type("What did you spend?", "rent 200")
+  tab.click("{carry_rent} through Tue, Mar 9")
+  jot(open_tab("/"), "rent 100")
+  tab.click("Add")
+  expect figures(tab) == "$30.00 | $100.00 | $400.00"
+}
+
+test "a carried line that the balance already reflects leaves none of the money again" {
+  tab = start_with_weekly_rent()
+  tab.type("What did you spend?", "rent 200")
+  tab.click("{carry_rent} through Tue, Mar 9")
+  tab.click("The balance I gave today already reflects this")
+  tab.click("Add")
+  expect figures(tab) == "$50.00 | $0.00 | $500.00"
 }

@@ -1,10 +1,10 @@
 // The field for short lines. It shows what a line will do before it's added.
 import ../rules/diary { Diary }
-import ../rules/entry { Entry, Kind }
+import ../rules/entry { Entry }
 import ../rules/line { Problem }
 import ../rules/matching { Match }
 import ../rules/plan { Plan }
-import ../rules/readings { Reading, Readings }
+import ../rules/readings { Choice, Reading, Readings }
 import ../state
 import ./inputs { InBalanceBox }
 import ./say
@@ -20,13 +20,13 @@ type Understood = blank | problem(Problem) | readings(Readings)
 
 // These are outside the view, so that a line outlasts a look at another screen.
 var text = ""
-var chosen_kind: Kind? = none
+var choice: Choice? = none
 var chosen_in_balance: Bool? = none
 var was_refused = false
 
 // A choice that was made for one line mustn't carry over to another.
 fn start_line(line: Str) {
-  (@text, @chosen_kind, @chosen_in_balance, @was_refused) = (line, none, none, false)
+  (@text, @choice, @chosen_in_balance, @was_refused) = (line, none, none, false)
 }
 
 task drop_the_line_with_its_diary {
@@ -37,22 +37,23 @@ task drop_the_line_with_its_diary {
 
 pub view Jot(diary: Diary, plan: Plan) {
   live understood = understand(@text, diary, plan)
-  live entry = entry_for(@understood, diary, @chosen_kind, @chosen_in_balance)
+  live reading = reading_for(@understood, diary, @choice, @chosen_in_balance)
 
   fn write(line: Str) {
     start_line(line)
     Window.focus("line")
   }
 
-  fn choose(kind: Kind) {
-    @chosen_kind = kind
+  fn choose(picked: Choice) {
+    @choice = picked
     Window.focus("line")
   }
 
   fn add() {
     @was_refused = true
-    added = copy @entry else return
-    if state.apply([:record(added)], "Added {added.note}, {say.money(added.amount)}.") { write("") }
+    added = copy @reading else return
+    notice = "Added {added.entry.note}, {say.money(added.entry.amount)}."
+    if state.record(added.entries(), notice) { write("") }
   }
 
   <form class="panel" on.submit={add()}>
@@ -75,13 +76,13 @@ pub view Jot(diary: Diary, plan: Plan) {
         :blank => <Examples on.pick={write(value)}/>
         :problem(problem) => <p class="question" role="status">{problem.message}</p>
         :readings(readings) => {
-          if @entry is some(entry) {
-            <Preview diary={diary} entry={entry}/>
+          if @reading is some(reading) {
+            <Preview diary={diary} reading={reading}/>
           } else if readings.doubt is some(doubt) {
             <p class="question" role="status">{question(doubt)}</p>
           }
-          <Choices options={readings.options} chosen={@entry?.kind} on.pick={choose(value)}/>
-          if @entry is some(entry) and diary.may_reflect(entry) {
+          <Choices options={readings.options} chosen={@reading?.choice()} on.pick={choose(value)}/>
+          if @reading?.entry is some(entry) and diary.may_reflect(entry) {
             <InBalanceBox
               diary={diary}
               is_on={entry.is_in_balance}
@@ -103,24 +104,25 @@ view Examples(on.pick: Text) {
   </div>
 }
 
-view Preview(diary: Diary, entry: Entry) {
+view Preview(diary: Diary, reading: Reading) {
+  entry = reading.entry
+
   <p class="preview">
     <span id="understood">
       <strong>{entry.note}</strong> ", {say.money(entry.amount)}, {say.when(entry.day)}"
     </span>
-    <span id="effect">{effect(entry, diary)}</span>
+    <span id="effect">{effect(reading.entries(), diary)}</span>
   </p>
 }
 
-view Choices(options: [Reading], chosen: Kind?, on.pick: Kind) {
+view Choices(options: [Reading], chosen: Choice?, on.pick: Choice) {
   <div class="chips" role="group" aria-label="How to count it">
     for i, option in options key i {
-      kind = option.entry.kind
       <button
         type="button"
         class="plain chip"
-        aria-pressed={chosen == kind}
-        on.click={on.pick(kind)}
+        aria-pressed={chosen == option.choice()}
+        on.click={on.pick(option.choice())}
       >
         {label(option)}
       </button>
@@ -134,18 +136,21 @@ fn understand(text: Str, diary: Diary, plan: Plan) -> Understood {
   :readings(readings)
 }
 
-fn entry_for(understood: Understood, diary: Diary, kind: Kind?, is_in_balance: Bool?) -> Entry? {
+fn reading_for(understood: Understood, diary: Diary, picked: Choice?, is_in_balance: Bool?) -> Reading? {
   :readings(readings) = understood else return none
-  entry = try readings.chosen(kind)
+  var reading = try readings.chosen(picked)
 
   // A tick counts only while its checkbox shows.
-  if not diary.may_reflect(entry) { return entry }
-  Entry { ..entry, is_in_balance: is_in_balance else entry.is_in_balance }
+  if is_in_balance is some(is_ticked) and diary.may_reflect(reading.entry) {
+    reading.entry.is_in_balance = is_ticked
+  }
+
+  reading
 }
 
-fn effect(entry: Entry, diary: Diary) -> Text {
+fn effect(entries: [Entry], diary: Diary) -> Text {
   var changed = copy diary
-  changed.apply(:record(entry)) catch refusal { return refusal.message }
+  for entry in entries { changed.apply(:record(entry)) catch refusal { return refusal.message } }
   plan = Plan(changed, state.today)
   if plan.shortfall > 0 { return "Leaves you {say.money(plan.shortfall)} short" }
   today = "Leaves {say.money(plan.left_today())} today"
@@ -160,6 +165,7 @@ fn question(doubt: Match) -> Text {
 
 fn label(reading: Reading) -> Text {
   turn = if reading.due is some(due) { "{due.name} due {say.when(due.day)}" } else { "" }
+  if reading.carry is some(carry) { return "Pays {turn}, and carries the rest {say.reach(carry)}" }
   match reading.entry.kind {
     :purchase(1) => "All on that day"
     :purchase(7) => "Across a week"

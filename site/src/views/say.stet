@@ -1,6 +1,7 @@
 // Puts amounts and days into words.
 import locale
 import time { Date }
+import ../rules/carry { Carry }
 import ../state
 
 pub fn money(cents: Int) -> Text {
@@ -24,4 +25,10 @@ pub fn when(day: Date) -> Text {
 
 pub fn on_day(day: Date) -> Text {
   if time.days_between(state.today, day).abs() <= 1 { when(day) } else { "on {date(day)}" }
+}
+
+// Says how far a payment is carried.
+pub fn reach(carry: Carry) -> Text {
+  if carry.last_paid == carry.last.amount { return "through {when(carry.last.day)}" }
+  "as far as {money(carry.last_paid)} of the one due {when(carry.last.day)}"
 }
