@@ -80,3 +80,38 @@ test "a carried line that the balance already reflects leaves none of the money 
   tab.click("Add")
   expect figures(tab) == "$50.00 | $0.00 | $500.00"
 }
+
+test "Mark paid carries on from the turn that's marked, and takes the balance into account" {
+  tab = start_with_weekly_rent()
+  tab.click("Mark paid: Rent due Tue, Mar 9")
+  tab.type("Amount", "230")
+  tab.type("Paid on", "2027-02-28")
+  tab.click("Carry the other $130.00 as far as $30.00 of the one due Tue, Mar 23")
+  tab.click("Save")
+  expect figures(tab) == "$40.00 | $100.00 | $500.00"
+  expect shown(tab, "#set-aside small") == "Due tomorrow"
+}
+
+test "its tick counts only while it shows, and not for a skip" {
+  tab = start_with_weekly_rent()
+  tab.click("Mark paid: Rent due tomorrow")
+  tab.type("Amount", "200")
+  tab.click("Carry the other $100.00 through Tue, Mar 9")
+  if each(true, false) {
+    tab.click("Skip this one")
+    expect figures(tab) == "$40.00 | $100.00 | $500.00"
+  } else {
+    tab.type("Amount", "60")
+    tab.click("Save")
+    expect figures(tab) == "$30.00 | $140.00 | $440.00"
+  }
+}
+
+test "extra pay isn't carried on" {
+  tab = start_with_weekly_rent()
+  tab.click("Bills & pay")
+  tab.click("Got it: Paycheck due Thu, Mar 11")
+  tab.type("Amount", "2000")
+  expect shown(tab, "label:has([type=checkbox])")
+    == "The balance I gave today already reflects this"
+}

@@ -1,5 +1,6 @@
 // The dialog that marks a bill as paid, or pay as received.
 import time { Date }
+import ../rules/carry { Carry }
 import ../rules/diary { Diary, Side }
 import ../rules/entry { Entry }
 import ../rules/matching { possible_payments }
@@ -29,10 +30,13 @@ view Settle(diary: Diary, side: Side, due: Due, on.close) {
   var amount = plain(due.amount)
   var day: Date? = state.today
   var is_all = false
+  var is_carried = false
   var chosen_in_balance: Bool? = none
   var complaint = ""
 
-  live rest = due.amount - (read_amount(@amount) else due.amount)
+  live typed = read_amount(@amount) else due.amount
+  live rest = due.amount - @typed
+  live carry = Carry.of(due, @typed, diary)
   live paid_on = @day else state.today
   live may_be_in_balance = diary.may_reflect_payment(due, @paid_on)
   live is_in_balance =
@@ -53,8 +57,13 @@ view Settle(diary: Diary, side: Side, due: Due, on.close) {
 
   fn save() {
     cents = inputs.amount_from(@amount, "the amount")
-    paid = entry(cents, inputs.past_day_from(@day), @is_all)
-    state.apply([:record(paid)], "Added {due.name}, {say.money(cents)}.")
+    on_day = inputs.past_day_from(@day)
+    entries: List<Entry> = match @carry {
+      some(carry) if @is_carried => carry.payments(on_day, @is_in_balance)
+      else => [entry(cents, on_day, @is_all)]
+    }
+
+    state.record(entries, "Added {due.name}, {say.money(cents)}.")
     on.close()
   }
 
@@ -71,6 +80,12 @@ view Settle(diary: Diary, side: Side, due: Due, on.close) {
       <label>
         <input type="checkbox" checked={edit @is_all}/>
         "That was all of it, so free the other {say.money(@rest)}"
+      </label>
+    }
+    if @carry is some(carry) {
+      <label>
+        <input type="checkbox" checked={edit @is_carried}/>
+        "Carry the other {say.money(0 - @rest)} {say.reach(carry)}"
       </label>
     }
     if @may_be_in_balance {
