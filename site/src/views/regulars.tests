@@ -112,3 +112,16 @@ test "a week that was paid ahead doesn't pay for a month of the new schedule" {
   tab.click("Save")
   expect shown(tab, "#all-bills small") == "Every month | Due Fri, Apr 2"
 }
+
+test "a paid bill can be set back to its first date, as it can to the day after" {
+  tab = start_with_rent()
+  jot(tab, "rent")
+  tab.click("Bills & pay")
+  tab.click("Edit Rent")
+  (day, said) = each(("2027-03-05", "Fri, Mar 5"), ("2027-03-06", "Sat, Mar 6"))
+  tab.type("Next due", day)
+  tab.click("Save")
+  expect shown(tab, "#all-bills small") == "Every month | Due {said}"
+  tab.click("Today")
+  expect receipt(tab) == "$0.00 | $0.00 | $500.00 | -$200.00 | $300.00"
+}
