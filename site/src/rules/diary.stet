@@ -115,6 +115,11 @@ pub fn Diary.apply(edit self, change: Change) fails Refusal {
     is_about(change, id) or @entries.get(id) == Entry { ..entry, is_in_balance }
   }
 
+  // After an edit, what's next due is on the first date of the schedule that was given.
+  claim if succeeds and change is :revise(side, id, terms) {
+    @regulars(side)[id].next_due(id, @entries.values())?.day == terms.schedule.date(0)
+  }
+
   // A new schedule can put the next turn on any day, but can't pass off a later one as paid.
   claim if succeeds and change is :revise(side, id, _) {
     (before, after) = ((old self).regulars(side)[id], @regulars(side)[id])
