@@ -9,7 +9,7 @@ part stored
 
 pub type Side = bill | payday
 
-// What a person says about a bill or a payday.
+// What a person says about a bill or a payday. Its schedule starts on the day that it's next due.
 pub data Terms { name: Text, amount: Amount, schedule: Schedule }
 
 pub type Change =
@@ -215,9 +215,14 @@ fn Diary.add(edit self, side: Side, terms: Terms) {
 // A new schedule takes over from the first open turn, so it can't bring back one that was settled.
 fn Diary.revise(edit self, side: Side, id: Int, terms: Terms) {
   before = @regulars(side).get(id) else fail Refusal.gone
-  var after = Regular { ..before, name: terms.name, amount: terms.amount, schedule: terms.schedule }
-  if after.schedule != before.schedule {
-    after.first_turn = u32(before.first_open_turn(id, @entries.values()).number)
+  next = before.first_open_turn(id, @entries.values())
+  var after = Regular { ..before, name: terms.name, amount: terms.amount }
+
+  // An untouched schedule keeps its start, or a bill on the 31st would stick on February's 28th.
+  is_untouched = terms.schedule.rhythm == before.schedule.rhythm
+    and before.due(next)?.day == terms.schedule.start
+  if not is_untouched {
+    (after.schedule, after.first_turn) = (terms.schedule, u32(next.number))
     if @entries.any(
       (_, entry) => entry.turn() is some(turn)
         and turn.id == id

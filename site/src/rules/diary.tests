@@ -72,7 +72,7 @@ test "a part payment can be made to settle its bill, unless another payment does
 test "a paid bill stays paid when its date or its amount is changed" {
   var diary = simple_diary()
   diary.apply(:record(rent_payment(500_00)))
-  diary.apply(:revise(:bill, 1, terms("Rent", 550_00, march(5))))
+  diary.apply(:revise(:bill, 1, terms("Rent", 550_00, date("2027-04-05"))))
   expect next_rent(diary) == "55000 on 2027-04-05"
   diary.apply(:revise(:bill, 1, terms("Rent", 550_00, date("2027-04-01"))))
   expect next_rent(diary) == "55000 on 2027-04-01"

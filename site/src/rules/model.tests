@@ -29,6 +29,7 @@ type Step =
   | recount(cents: Cents)
   | add(side: Side, draft: Draft)
   | reprice(item: Pick, cents: Cents)
+  | set_back(item: Pick)
   | reschedule(item: Pick, draft: Draft)
   | remove(item: Pick)
   | restore
@@ -233,12 +234,19 @@ fn Model.follow(edit self, change: Change) {
 }
 
 fn Model.revised(self, item: Item, agreed: Terms) -> Item {
-  var first_turn = item.first_turn
-  if agreed.schedule != item.terms.schedule {
-    while @is_settled(Turn { id: item.id, number: first_turn }) { first_turn += 1 }
+  next = @next_turn(item)
+  schedule = item.terms.schedule
+  if item.day_of(next) == agreed.schedule.start and schedule.rhythm == agreed.schedule.rhythm {
+    return Item { ..item, terms: Terms { ..agreed, schedule } }
   }
 
-  Item { ..item, terms: agreed, first_turn }
+  Item { ..item, terms: agreed, first_turn: next.number }
+}
+
+fn Model.next_turn(self, item: Item) -> Turn {
+  var turn = Turn { id: item.id, number: item.first_turn }
+  while @is_settled(turn) { turn.number += 1 }
+  turn
 }
 
 fn gain(entry: Entry) -> Int {
@@ -281,8 +289,12 @@ fn Model.change_for(self, step: Step) -> Change? {
     :add(side, draft) => :add(side, @terms_for(draft))
     :reprice(which, amount) => {
       item = try pick(@items, which)
-      :revise(item.side, item.id, Terms { ..item.terms, amount })
+      var agreed = Terms { ..item.terms, amount }
+      if item.day_of(@next_turn(item)) is some(day) { agreed.schedule.start = day }
+      :revise(item.side, item.id, agreed)
     }
+    :set_back(which) =>
+      pick(@items, which).map(item => Change.revise(item.side, item.id, item.terms))
     :reschedule(which, draft) => {
       item = try pick(@items, which)
       :revise(item.side, item.id, @terms_for(draft))

@@ -23,10 +23,7 @@ pub view EditRegular(side: Side, regular: Regular, due: Due, on.close) {
   live from_next = Schedule { ..regular.schedule, start: due.day }
 
   fn save(terms: Terms) {
-    // An untouched schedule keeps its start, or a bill on the 31st would stick on February's 28th.
-    schedule = if terms.schedule == @from_next { regular.schedule } else { terms.schedule }
-    revised = Terms { ..terms, schedule }
-    if state.apply([:revise(side, due.turn.id, revised)], "Saved {terms.name}.") { on.close() }
+    if state.apply([:revise(side, due.turn.id, terms)], "Saved {terms.name}.") { on.close() }
   }
 
   <TermsForm
