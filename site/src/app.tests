@@ -30,6 +30,16 @@ test "a half-filled welcome says what's missing" {
   expect receipt(tab) == "€90.00 | €0.00 | €90.00"
 }
 
+test "a first payday that its rhythm doesn't have is refused" {
+  tab = start(rhythm: "The last day of the month")
+  expect tab.is_visible(
+    "“The last day of the month” doesn't fall on Thu, Mar 11. Change the date, or how often."
+  )
+  tab.type("Next payday", "2027-03-31")
+  tab.click("Show what's left today")
+  expect left_today(tab) == "$10.00" and shown(tab, "#to-go") == "30 days"
+}
+
 test "an overdrawn account shows as a shortfall" {
   tab = start(balance: "-12.50")
   expect shown(tab, "#explanation") == "You're $12.50 overdrawn."

@@ -125,3 +125,40 @@ test "a paid bill can be set back to its first date, as it can to the day after"
   tab.click("Today")
   expect receipt(tab) == "$0.00 | $0.00 | $500.00 | -$200.00 | $300.00"
 }
+
+test "a date that its rhythm doesn't have is refused, and the form keeps what was typed" {
+  tab = start_with_rent()
+  tab.click("Bills & pay")
+  (button, list) = each(
+    ("Add a bill", "bills"),
+    ("Edit Rent", "bills"),
+    ("Add a payday", "paydays"),
+    ("Edit Paycheck", "paydays"),
+  )
+  tab.click(button)
+  tab.type("Name", "Lodger")
+  tab.type("Amount", "75")
+  tab.type("Next due", "2027-03-05")
+  tab.type("How often", "The 1st and the 15th")
+  tab.click("Save")
+  expect tab.is_visible(
+    "“The 1st and the 15th” doesn't fall on Fri, Mar 5. Change the date, or how often."
+  )
+  expect ["Name", "Amount", "Next due", "How often"].map(field => tab.value(field))
+    == ["Lodger", "75", "2027-03-05", "first_and_15th"]
+  expect not shown(tab, "#all-{list} strong").contains("Lodger")
+  tab.type("Next due", "2027-03-15")
+  tab.click("Save")
+  expect shown(tab, "#all-{list} small").ends_with("The 1st and the 15th | Due Mon, Mar 15")
+}
+
+test "a monthly bill from the 31st can be edited while it shows the 30th" {
+  tab = start()
+  add_bill(tab, "Loan", "20", "2027-03-31")
+  tab.click("Bills & pay")
+  for button in ["Mark paid: Loan due Wed, Mar 31", "Save", "Edit Loan"] { tab.click(button) }
+  expect tab.value("Next due") == "2027-04-30"
+  tab.type("Amount", "25")
+  for button in ["Save", "Mark paid: Loan due Fri, Apr 30", "Save"] { tab.click(button) }
+  expect shown(tab, "#all-bills :is(small, .money)") == "Every month | Due Mon, May 31 | $25.00"
+}
