@@ -10,7 +10,7 @@ part stored
 pub type Side = bill | payday
 
 // What a person says about a bill or a payday. Its schedule starts on the day that it's next due.
-pub data Terms { name: Text, amount: Amount, schedule: Schedule }
+pub data Terms { name: Text, amount: Amount, schedule: Schedule } where schedule.has_its_start()
 
 pub type Change =
   | record(Entry)
@@ -115,9 +115,9 @@ pub fn Diary.apply(edit self, change: Change) fails Refusal {
     is_about(change, id) or @entries.get(id) == Entry { ..entry, is_in_balance }
   }
 
-  // After an edit, what's next due is on the first date of the schedule that was given.
+  // After an edit, what's next due is on the very day that was given.
   claim if succeeds and change is :revise(side, id, terms) {
-    @regulars(side)[id].next_due(id, @entries.values())?.day == terms.schedule.date(0)
+    @regulars(side)[id].next_due(id, @entries.values())?.day == terms.schedule.start
   }
 
   // A new schedule can put the next turn on any day, but can't pass off a later one as paid.

@@ -2,7 +2,7 @@ import time { Date, days_between }
 import ./diary { Diary, Terms }
 import ./entry { Entry, Payment, Spread, Turn }
 import ./money { Amount, Balance }
-import ./schedule { Rhythm, Schedule }
+import ./schedule { Rhythm, Schedule, shifted }
 
 pub const first_pay = Turn { id: 0, number: 0 }
 pub const march_rent = Turn { id: 1, number: 0 }
@@ -12,7 +12,10 @@ pub fn march(day: Int) -> Date { date("2027-03-01").plus_days(day - 1) else pani
 
 pub fn date(text: Str) -> Date { Date.parse(text) else panic("that isn't a date") }
 
-pub fn terms(name: Str, amount: Amount, start: Date, rhythm: Rhythm = :monthly) -> Terms {
+// This begins on the rhythm's first day that isn't before `from`, since no other is accepted.
+pub fn terms(name: Str, amount: Amount, from: Date, rhythm: Rhythm = :monthly) -> Terms {
+  var start = from
+  while not falls_on(Schedule { start, rhythm }, start) { start = shifted(start, 1) }
   Terms { name, amount, schedule: Schedule { start, rhythm } }
 }
 

@@ -114,7 +114,8 @@ pub fn possible_payments(bill: Due, diary: Diary) -> List<(Int, Entry)> {
     is_nearest_turn = days_between(entry.day, bill.day).abs() * 2 < rhythm.days
     is_orphan = entry.kind is :bill(payment) and not diary.bills.has(payment.turn.id)
     if not (is_nearest_turn and (entry.kind is :purchase(_) or is_orphan)) { continue }
-    if entry.amount == bill.amount or names.unmarked_key(entry.note) == names.unmarked_key(bill.name) {
+    if entry.amount == bill.amount
+        or names.unmarked_key(entry.note) == names.unmarked_key(bill.name) {
       found.push((id, entry))
     }
   }
@@ -175,8 +176,9 @@ fn candidate(line: Line, side: Side, id: Int, regular: Regular, entries: [Entry]
   Match { side, id, name: regular.name, due, last_settled, fit, likeness }
 }
 
-// Settling the wrong bill would leave the one that was paid reserved, and so charge it twice. A bill
-// that's in doubt for the line's other words is still a rival, so those never make a line surer.
+// Settling the wrong bill would leave the one that was paid reserved, and so charge it twice. A
+// bill that's in doubt for the line's other words is still a rival, so those never make a line
+// surer.
 fn Match.reconsidered(self, line: Line, others: [Match]) -> Match {
   may_be_purchase = @side == :bill and names.has_other_words(line.note, @name)
   is_in_doubt = @likeness == :sure and (may_be_purchase or others.any(other => other.rivals(self)))

@@ -43,7 +43,10 @@ fn unmarked(text: Str) -> Text { replaced(text, quotes + dividers, "") }
 
 fn replaced(text: Str, marks: Str, replacement: Str) -> Text {
   var changed = ""
-  for char in text.chars { changed.add(if marks.contains("{char}") { replacement } else { "{char}" }) }
+  for char in text.chars {
+    changed.add(if marks.contains("{char}") { replacement } else { "{char}" })
+  }
+
   changed
 }
 

@@ -38,6 +38,9 @@ pub fn Schedule.date(self, index: Int) -> Date? {
   }
 }
 
+// Whether the rhythm falls on the start. In an older diary it may not, and then begins after it.
+pub fn Schedule.has_its_start(self) -> Bool { @date(0) == @start }
+
 // A schedule's dates go forward with no gaps, so a search can stop at the first that's too late.
 pub proof fn dates_go_forward(schedule: Schedule, earlier: Int, later: Int) {
   require 0 <= earlier < later

@@ -35,6 +35,7 @@ test "every rhythm agrees with a wall calendar, from each day of a year and a le
     schedule = Schedule { start, rhythm }
     last = shifted(start, 400)
     days = start.through(last).filter(day => falls_on(schedule, day))
+    expect schedule.has_its_start() == falls_on(schedule, start)
     for index, day in days { expect schedule.date(index) == day }
     expect (schedule.date(days.size) else shifted(last, 1)) > last
   }

@@ -136,7 +136,12 @@ fn understand(text: Str, diary: Diary, plan: Plan) -> Understood {
   :readings(readings)
 }
 
-fn reading_for(understood: Understood, diary: Diary, picked: Choice?, is_in_balance: Bool?) -> Reading? {
+fn reading_for(
+  understood: Understood,
+  diary: Diary,
+  picked: Choice?,
+  is_in_balance: Bool?,
+) -> Reading? {
   :readings(readings) = understood else return none
   var reading = try readings.chosen(picked)
 
@@ -150,7 +155,10 @@ fn reading_for(understood: Understood, diary: Diary, picked: Choice?, is_in_bala
 
 fn effect(entries: [Entry], diary: Diary) -> Text {
   var changed = copy diary
-  for entry in entries { changed.apply(:record(entry)) catch refusal { return refusal.message } }
+  for entry in entries {
+    changed.apply(:record(entry)) catch refusal { return refusal.message }
+  }
+
   plan = Plan(changed, state.today)
   if plan.shortfall > 0 { return "Leaves you {say.money(plan.shortfall)} short" }
   today = "Leaves {say.money(plan.left_today())} today"
@@ -165,7 +173,10 @@ fn question(doubt: Match) -> Text {
 
 fn label(reading: Reading) -> Text {
   turn = if reading.due is some(due) { "{due.name} due {say.when(due.day)}" } else { "" }
-  if reading.carry is some(carry) { return "Pays {turn}, and carries the rest {say.reach(carry)}" }
+  if reading.carry is some(carry) {
+    return "Pays {turn}, and carries the rest {say.reach(carry)}"
+  }
+
   match reading.entry.kind {
     :purchase(1) => "All on that day"
     :purchase(7) => "Across a week"
