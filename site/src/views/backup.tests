@@ -40,6 +40,17 @@ test "a diary that settled its rent twice still opens, from a backup or from sto
   expect shown(tab, "tbody .muted") == "Bill | Part of a bill"
 }
 
+test "a diary with a date that its rhythm doesn't have gives the same numbers, and can be edited" {
+  tab = open_tab("/")
+  restore_from(tab, rent_settled_twice.replace(`"monthly"`, `"first_and_15th"`))
+  expect receipt(tab) == "$30.00 | $270.00 | $0.00 | $300.00"
+  for button in ["Bills & pay", "Edit Rent"] { tab.click(button) }
+  tab.type("Amount", "450")
+  tab.click("Save")
+  expect shown(tab, "#all-bills :is(small, .money)")
+    == "The 1st and the 15th | Due Thu, Apr 1 | $450.00"
+}
+
 test "nothing is erased without a yes" {
   tab = start()
   pick(tab, "Start over or restore…")

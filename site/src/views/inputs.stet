@@ -4,7 +4,7 @@ import unicode
 import widgets/dialog
 import ../rules/diary { Diary }
 import ../rules/money { Amount, Balance, read_amount, read_balance }
-import ../rules/schedule { Rhythm }
+import ../rules/schedule { Rhythm, Schedule }
 import ../state
 import ./say
 
@@ -28,6 +28,14 @@ pub fn balance_from(text: Str) -> Balance {
 pub fn nearby_day_from(typed: Date?, what: Str) -> Date {
   if typed is some(day) and time.days_between(state.today, day).abs() <= 366 { return day }
   fail Mistake { message: "Choose {what}, within a year of today." }
+}
+
+pub fn schedule_from(start: Date, rhythm: Rhythm) -> Schedule {
+  schedule = Schedule { start, rhythm }
+  if schedule.has_its_start() { return schedule }
+  fail Mistake {
+    message: "“{rhythm.label}” doesn't fall on {say.date(start)}. Change the date, or how often.",
+  }
 }
 
 pub fn past_day_from(typed: Date?) -> Date {

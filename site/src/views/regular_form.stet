@@ -52,11 +52,7 @@ view TermsForm(title: Str, initial: Terms? = none, on.save: Terms, on.close, chi
   fn save() {
     trimmed = inputs.name_from(@name)
     cents = inputs.amount_from(@amount, "the amount")
-    schedule = Schedule {
-      start: inputs.nearby_day_from(@start, "when it's next due"),
-      rhythm: @rhythm,
-    }
-
+    schedule = inputs.schedule_from(inputs.nearby_day_from(@start, "when it's next due"), @rhythm)
     on.save(Terms { name: trimmed, amount: cents, schedule })
   }
 

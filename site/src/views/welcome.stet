@@ -4,7 +4,7 @@ import time { Date }
 import ../rules/diary { Diary, Terms }
 import ../rules/money { Currency }
 import ../rules/sample { sample_diary }
-import ../rules/schedule { Rhythm, Schedule }
+import ../rules/schedule { Rhythm }
 import ../state
 import ./backup { RestoreButton }
 import ./inputs { Complaint, Mistake, MoneyField, RhythmField }
@@ -48,15 +48,12 @@ view Setup() {
 
   fn start() {
     var diary = Diary(inputs.balance_from(@balance), state.today, currency: @currency)
-    schedule = Schedule {
-      start: inputs.nearby_day_from(@payday, "your next payday"),
-      rhythm: @rhythm,
-    }
-
-    if schedule.start <= state.today {
+    day = inputs.nearby_day_from(@payday, "your next payday")
+    if day <= state.today {
       fail Mistake { message: "Choose the first payday after today." }
     }
 
+    schedule = inputs.schedule_from(day, @rhythm)
     terms = Terms { name: "Paycheck", amount: inputs.amount_from(@pay, "your pay"), schedule }
     diary.apply(:add(:payday, terms)) catch _ { panic("adding is never refused") }
     state.begin(diary)
