@@ -151,8 +151,12 @@ test "a line with only some of a bill's name is added at once" {
 
 test "a line with two purchases is refused, and stays in the field" {
   tab = start_with_rent()
-  line =
-    each("coffee 4.50, lunch 12", "lunch 12 and coffee 4.50", "coffee 4.50 and muffin 3 yesterday")
+  line = each(
+    "coffee 4.50, lunch 12",
+    "coffee 4.50; lunch 12",
+    "lunch 12 and coffee 4.50",
+    "coffee 4.50 and muffin 3 yesterday",
+  )
   jot(tab, line)
   expect receipt(tab) == "$30.00 | $270.00 | $500.00 | $800.00"
   expect tab.value("What did you spend?") == line
