@@ -128,12 +128,15 @@ table Timing | words: Str {
   both       | " last night for a week"
 }
 
-table Joint      | words: Str {
-  comma          | ", "
-  tight_comma    | ","
-  loose_comma    | " , "
-  word           | " and "
-  comma_and_word | ", AND "
+table Joint       | words: Str {
+  comma           | ", "
+  tight_comma     | ","
+  loose_comma     | " , "
+  semicolon       | "; "
+  tight_semicolon | ";"
+  loose_semicolon | " ; "
+  word            | " and "
+  comma_and_word  | ", AND "
 }
 
 data Bought { thing: Thing, price: Price, timing: Timing }
@@ -160,6 +163,17 @@ test "a day or a spread that's set off by a comma isn't a purchase" (bought: Bou
   if timing != "" {
     expect jot("{timing}, {thing} {price}").amount == bought.price.cents
   }
+}
+
+test "a semicolon between any two words is read as a comma there is" (bought: Bought, place: u8) {
+  words = bought.words().split(' ').list()
+  at = 1 + place % words.size
+  (before, after) = (words[..at].join(" "), words[at..].join(" "))
+  expect outcome("{before}; {after}") == outcome("{before}, {after}")
+}
+
+fn outcome(text: Str) -> (Line?, Problem?) {
+  (jot(text) catch problem { return (none, problem) }, none)
 }
 
 table Saying    | words: Str         | is_money_in: Bool {
