@@ -57,10 +57,11 @@ fn count_purchases(text: Str, today: Date) -> Int {
   count
 }
 
-// Parts a line's words at each "and", and at each comma that isn't inside an amount.
+// Parts a line's words at each "and" or semicolon, and at each comma that isn't inside an amount.
 fn pieces(text: Str) -> List<List<Text>> {
   var found: List<List<Text>> = [[]]
-  for word in text.words() {
+  with_commas = text.replace(";", " , ")
+  for word in with_commas.words() {
     for index, part in split_at_commas(word) {
       bare = without_punctuation(part)
       if index > 0 or bare == "and" { found.push([]) }
@@ -177,7 +178,7 @@ pub fn is_filler(word: Str) -> Bool {
 }
 
 fn without_punctuation(word: Str) -> Text {
-  for mark in [",", ".", ":", "!"] {
+  for mark in [",", ";", ".", ":", "!"] {
     if word.size > 1 and word.strip_suffix(mark) is some(bare) { return bare }
   }
 

@@ -21,9 +21,10 @@ pub fn Pattern.decline(self) -> List<Change> { [:stop_suggesting(@name_key)] }
 
 pub fn find_patterns(diary: Diary, today: Date) -> List<Pattern> {
   billed = diary.next_dues(:bill).map(due => names.unmarked_key(due.name))
+  not_to_suggest = billed + diary.not_to_suggest.map(name => names.unmarked_key(name))
   var patterns = List<Pattern>()
   for name_key, purchases in purchases_by_name(diary) {
-    if diary.not_to_suggest.has(name_key) or billed.has(names.unmarked_key(name_key)) { continue }
+    if not_to_suggest.has(names.unmarked_key(name_key)) { continue }
     pattern = pattern_in(name_key, purchases[max(0, purchases.size - 3)..]) else continue
     if days_between(pattern.terms.schedule.start, today) <= days_until_lapsed {
       patterns.push(pattern)

@@ -71,6 +71,12 @@ test "one that an earlier version saved as declined stays declined" {
   expect found(diary) == ""
 }
 
+test "even if its name had a semicolon, which a line now drops" {
+  var diary = with_gym([(-54, 999), (-23, 999)])
+  diary.apply(:stop_suggesting("gym;"))
+  expect found(diary) == ""
+}
+
 test "a pattern is reserved only once it's accepted, and only from its next payment" {
   var diary = with_gym([(-54, 999), (-23, 999)])
   expect Plan(diary, march(1)).reserved() == 500_00
