@@ -287,3 +287,26 @@ test "nor does it stop a line from settling the bill, or make a bill of another 
   jot(tab, line)
   expect figures(tab) == expected
 }
+
+test "a line with a sum is refused, and asks for the total" {
+  tab = start_with_rent()
+  for line in ["dinner 20 +3.50 tip", "dinner 20 + 3.50 tip", "dinner 20+3.50"] {
+    jot(tab, line)
+    expect figures(tab) == "$30.00 | $500.00 | $800.00"
+    expect tab.value("What did you spend?") == line
+    expect tab.is_visible("There's a + between two numbers. Jot the total, as in “dinner 23.50”.")
+  }
+}
+
+test "other lines with a + or a spare number are still added" {
+  tab = start_with_rent()
+  for (line, money) in [
+    ("bus 42 2.75", "$797.25"),
+    ("fish + chips 9.50", "$787.75"),
+    ("sam +20", "$807.75"),
+    ("2 shifts +80.00", "$887.75"),
+  ] {
+    jot(tab, line)
+    expect figures(tab).ends_with(money)
+  }
+}
