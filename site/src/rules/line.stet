@@ -22,6 +22,7 @@ pub table Problem   | message: Str {
   no_amount         | "Add how much it was, as in “coffee 4.50”."
   unclear_amount    | "Which number is the amount? Jot one purchase a line, with its cents, as in 9.00."
   several_purchases | "That looks like more than one purchase. Jot one purchase a line."
+  sum               | "There's a + between two numbers. Jot the total, as in “dinner 23.50”."
   not_yet           | "That day hasn't come yet. To set money aside for it, add it as a bill."
   bad_spread        | "A purchase can count across 1 to 366 days."
   bad_day           | "That day isn't in the calendar."

@@ -176,6 +176,33 @@ fn outcome(text: Str) -> (Line?, Problem?) {
   (jot(text) catch problem { return (none, problem) }, none)
 }
 
+test "a + between two numbers is refused however it's written, and one beside a word isn't" (
+  bought: Bought,
+  extra: Price,
+) {
+  (thing, price, timing) = (bought.thing.words, bought.price.words, bought.timing.words)
+  for plus in ["+", " +", "+ ", "  +  "] {
+    sum = "{price}{plus}{extra.words}"
+    for text in [
+      "{thing} {sum}{timing}",
+      "{thing} {sum} tip{timing}",
+      "{thing} {sum}, with tip",
+      "{thing} {sum};tip",
+      "{sum} {thing}",
+      "+{sum} {thing}",
+      "{thing} ({sum} tip)",
+      "{thing} ({sum}).",
+      "{thing} {price} ${plus}$ {extra.words}",
+    ] {
+      expect jot(text) fails Problem.sum
+    }
+  }
+
+  expect jot("{thing} + 7up {price}{timing}").amount == bought.price.cents
+  expect jot("{thing} {price} + tip{timing}").amount == bought.price.cents
+  expect jot("ps5 +{price}{timing}").is_income
+}
+
 table Saying    | words: Str         | is_money_in: Bool {
   refund        | "refund"           | true
   refunded      | "Refunded"         | true
