@@ -2,11 +2,12 @@
 import time { Date }
 import unicode
 import ./entry { Spread }
-import ./money { Amount, read_amount }
+import ./money { Amount, is_symbol, read_amount }
 import ./phrases { Phrase }
 
 const income_openings: List<Text> = ["got paid", "received", "earned", "sold"]
 const income_anywhere: List<Text> = ["refund", "refunded", "paid me"]
+const around_a_sum = ascii_set(`()[]"?`)
 
 pub data Line {
   note: Text,
@@ -29,6 +30,7 @@ pub table Problem   | message: Str {
 }
 
 pub fn read_line(text: Str, today: Date) -> Line fails Problem {
+  if has_sum(text) { fail Problem.sum }
   if count_purchases(text, today) > 1 { fail Problem.several_purchases }
 
   var words = text.words().list().map(word => without_punctuation(word))
@@ -43,6 +45,22 @@ pub fn read_line(text: Str, today: Date) -> Line fails Problem {
   is_spending =
     not is_income and words.any(word => word.lower_ascii() is "paid" | "spent" | "bought" | "bill")
   Line { note, amount, day, spread, is_income, is_spending }
+}
+
+// Whether a + is directly between two numbers, each of which may have its currency sign set apart.
+fn has_sum(text: Str) -> Bool {
+  sides =
+    text.split('+').list().map(side => side.words().list().filter(word => not is_symbol(word)))
+  for at in 1..sides.size {
+    before = sides[at - 1].last() else continue
+    after = pieces(sides[at].first() else continue)[0].join("")
+    if is_number(before.trim_start_chars(around_a_sum))
+        and is_number(after.trim_end_chars(around_a_sum)) {
+      return true
+    }
+  }
+
+  false
 }
 
 // Counts the pieces of a line that are a name followed by a number.

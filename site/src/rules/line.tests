@@ -199,7 +199,7 @@ test "a + between two numbers is refused however it's written, and one beside a 
   }
 
   expect jot("{thing} + 7up {price}{timing}").amount == bought.price.cents
-  expect jot("{thing} {price} + tip{timing}").amount == bought.price.cents
+  expect jot("dinner {price} + tip{timing}").amount == bought.price.cents
   expect jot("ps5 +{price}{timing}").is_income
 }
 

@@ -45,6 +45,8 @@ pub fn plain(cents: Int) -> Text {
   "{sign}{cents.abs() / 100}.{(cents.abs() % 100).zero_pad(2)}"
 }
 
+pub fn is_symbol(word: Str) -> Bool { symbols.has(word) }
+
 fn without_symbol(text: Str) -> Str {
   for symbol in symbols {
     if text.strip_prefix(symbol) is some(rest) { return rest }
