@@ -71,6 +71,20 @@ test "the sample shows a diary in use, and leaves nothing behind" {
   expect tab.is_visible("Find your number")
 }
 
+test "a sample that has been changed is discarded only after a yes" {
+  tab = open_tab("/")
+  tab.click("Look around a sample diary")
+  jot(tab, "coffee 4.50")
+  tab.reload()
+  tab.click("Discard it and start my own")
+  expect tab.is_visible("Discard the sample?")
+  tab.click("Cancel")
+  expect left_today(tab) == "$26.84"
+  tab.click("Discard it and start my own")
+  tab.click("Discard")
+  expect tab.is_visible("Find your number")
+}
+
 test "every screen fits a small phone, even with long names and large sums" {
   tab = start(balance: "9,876,543.21")
   tab.resize(340, 700)
