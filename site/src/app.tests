@@ -1,4 +1,5 @@
 import test_tabs { css, open_tab, wait }
+import ./rules/helpers { rent_settled_twice }
 import ./steps { add_bill, jot, left_today, receipt, shown, start }
 
 with test_tabs
@@ -83,6 +84,45 @@ test "a sample that has been changed is discarded only after a yes" {
   tab.click("Discard it and start my own")
   tab.click("Discard")
   expect tab.is_visible("Find your number")
+}
+
+test "any kind of change counts, unless it's undone" {
+  tab = open_tab("/")
+  tab.click("Look around a sample diary")
+  buttons: List<Text> = each(
+    ["Mark paid: Phone due Wed, Mar 3", "Skip this one"],
+    ["Make it a bill: Climbing gym"],
+    ["No, it isn't: Climbing gym"],
+    ["Edit Coffee, today", "Delete"],
+    ["Bills & pay", "Edit Paycheck", "Delete"],
+    ["More", "Currency", "Euro"],
+  )
+  for button in buttons { tab.click(button) }
+  tab.click("Discard it and start my own")
+  tab.click("Cancel")
+  tab.click("Undo the last change")
+  tab.click("Discard it and start my own")
+  expect tab.is_visible("Find your number")
+}
+
+test "a sample that an earlier version saved may have been changed, so it's asked about" {
+  tab = open_tab("/")
+  tab.store(:unsent, "diary", `{"diary":` + rent_settled_twice + `,"is_sample":true}`)
+  tab.reload()
+  tab.click("Discard it and start my own")
+  expect tab.is_visible("Discard the sample?")
+}
+
+test "a yes about the sample can't erase a diary that another tab has begun since" {
+  first = open_tab("/")
+  first.click("Look around a sample diary")
+  jot(first, "coffee 4.50")
+  first.click("Discard it and start my own")
+  second = open_tab("/")
+  for button in ["Discard it and start my own", "Discard"] { second.click(button) }
+  third = start()
+  first.click("Discard")
+  expect left_today(third) == "$30.00"
 }
 
 test "every screen fits a small phone, even with long names and large sums" {
