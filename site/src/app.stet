@@ -7,7 +7,7 @@ import ./rules/diary { Diary }
 import ./rules/patterns { Pattern, find_patterns }
 import ./rules/sample
 import ./state
-import ./views/backup { DiaryMenu }
+import ./views/backup { DiaryMenu, DiscardSampleButton }
 import ./views/entries { Entries }
 import ./views/regular_form
 import ./views/regulars { Regulars }
@@ -84,7 +84,7 @@ view Page() {
       if state.is_sample {
         <p class="sample">
           "This is a sample, so try anything. "
-          <button class="link" on.click={state.begin(none)}>"Discard it and start my own"</button>
+          <DiscardSampleButton/>
         </p>
       }
       if state.diary is some(diary) {

@@ -8,7 +8,8 @@ import widgets/toasts
 import ./rules/diary { Change, Diary, Refusal }
 import ./rules/entry { Entry }
 
-data Saved { diary: Diary? = none, is_sample: Bool = false }
+// Earlier versions didn't save `is_untouched_sample`, so their samples count as changed.
+data Saved { diary: Diary? = none, is_sample: Bool = false, is_untouched_sample: Bool = false }
 Saved is Json
 
 live saved = storage.slot("diary", Saved {}, area: :unsent, on.outside_change: forget_history())
@@ -16,6 +17,7 @@ var history = undo.History<Saved>.new(max_steps: 50)
 
 pub live diary = @saved.value.diary
 pub live is_sample = @saved.value.is_sample
+pub live is_untouched_sample = @saved.value.is_untouched_sample
 pub live is_unreadable = @saved.is_unreadable
 pub live can_undo = @history.can_undo()
 pub var today = local_today()
@@ -38,7 +40,7 @@ task notice_coming_back {
 // With none, the page goes back to its welcome.
 pub fn begin(fresh: Diary?, as_sample: Bool = false) {
   forget_history()
-  @saved.set(Saved { diary: fresh, is_sample: as_sample })
+  @saved.set(Saved { diary: fresh, is_sample: as_sample, is_untouched_sample: as_sample })
 }
 
 // Makes all of the changes as one step, or none of them. Returns false if they were refused.
@@ -66,7 +68,7 @@ pub fn undo_last() {
 fn Saved.apply(edit self, changes: [Change]) -> Saved {
   var changed = @diary else fail Refusal.gone
   for change in changes { changed.apply(change) }
-  replace(edit self, Saved { ..self, diary: changed })
+  replace(edit self, Saved { ..self, diary: changed, is_untouched_sample: false })
 }
 
 // Only the newest toast stays, so its Undo always takes back the step that it names.

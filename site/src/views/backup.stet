@@ -44,6 +44,10 @@ pub view RestoreButton() {
   </uploads.FileButton>
 }
 
+pub view DiscardSampleButton() {
+  <button class="link" on.click={discard_sample()}>"Discard it and start my own"</button>
+}
+
 fn download(diary: Diary) {
   Files.download(File([json.encode(diary)], "what-is-left-{state.today}.json"))
 }
@@ -70,4 +74,19 @@ action start_over() {
   ) {
     state.begin(none)
   }
+}
+
+action discard_sample() {
+  skip if running
+
+  detail = "What you've changed in it goes too, and this can't be undone."
+  is_agreed = state.is_untouched_sample or await dialog.confirm(
+    "Discard the sample?",
+    detail: detail,
+    accept: "Discard",
+    is_destructive: true,
+  )
+
+  // Another tab may have begun a real diary while the question was open.
+  if is_agreed and state.is_sample { state.begin(none) }
 }
