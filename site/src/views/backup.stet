@@ -80,12 +80,13 @@ action discard_sample() {
   skip if running
 
   detail = "What you've changed in it goes too, and this can't be undone."
-  is_agreed = state.is_untouched_sample or await dialog.confirm(
-    "Discard the sample?",
-    detail: detail,
-    accept: "Discard",
-    is_destructive: true,
-  )
+  is_agreed = state.is_untouched_sample
+    or await dialog.confirm(
+      "Discard the sample?",
+      detail: detail,
+      accept: "Discard",
+      is_destructive: true,
+    )
 
   // Another tab may have begun a real diary while the question was open.
   if is_agreed and state.is_sample { state.begin(none) }

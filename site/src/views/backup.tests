@@ -73,6 +73,18 @@ test "a saved diary that can't be read is reported" {
   )
 }
 
+fn rescued(saved: Str) -> List<u8> {
+  tab = open_tab("/")
+  expect not tab.is_visible("Download it as it is")
+  tab.store(:unsent, "diary", saved)
+  tab.reload()
+  tab.click("Download it as it is")
+  expect tab.stored(:unsent, "diary") == saved
+  tab.downloads()[0].body
+}
+
+test "and its text can be downloaded" { expect rescued("damaged") == "damaged".bytes }
+
 test "the currency can be changed" {
   tab = start()
   pick(tab, "Currency")
