@@ -85,6 +85,17 @@ fn rescued(saved: Str) -> List<u8> {
 
 test "and its text can be downloaded" { expect rescued("damaged") == "damaged".bytes }
 
+test "byte for byte, however it was damaged" {
+  whole = `{"diary":` + rent_settled_twice + `}`
+  saved = each(
+    whole[..200],
+    whole.replace("[3,", "[4,"),
+    whole.replace("80000", "-1e99"),
+    " Café “€4”\r\n\t🏠\n",
+  )
+  expect rescued(saved) == saved.bytes
+}
+
 test "the currency can be changed" {
   tab = start()
   pick(tab, "Currency")
