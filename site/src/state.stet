@@ -12,7 +12,9 @@ import ./rules/entry { Entry }
 data Saved { diary: Diary? = none, is_sample: Bool = false, is_untouched_sample: Bool = false }
 Saved is Json
 
-live saved = storage.slot("diary", Saved {}, area: :unsent, on.outside_change: forget_history())
+const storage_key = "diary"
+
+live saved = storage.slot(storage_key, Saved {}, area: :unsent, on.outside_change: forget_history())
 var history = undo.History<Saved>.new(max_steps: 50)
 
 pub live diary = @saved.value.diary
@@ -36,6 +38,9 @@ task notice_coming_back {
     @today = local_today()
   }
 }
+
+// This is the text in the browser's storage, whether it can be read or not.
+pub fn saved_text() -> Text? { Storage.get(:unsent, storage_key) }
 
 // With none, the page goes back to its welcome.
 pub fn begin(fresh: Diary?, as_sample: Bool = false) {

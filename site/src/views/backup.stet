@@ -44,12 +44,24 @@ pub view RestoreButton() {
   </uploads.FileButton>
 }
 
+pub view Unreadable() {
+  <div class="alert danger" role="alert" style.align-items="center" style.flex-wrap="wrap">
+    <p>"The diary that's saved here can't be read. Restore a backup, or begin again."</p>
+    <button on.click={download_saved_text()}>"Download it as it is"</button>
+  </div>
+}
+
 pub view DiscardSampleButton() {
   <button class="link" on.click={discard_sample()}>"Discard it and start my own"</button>
 }
 
 fn download(diary: Diary) {
   Files.download(File([json.encode(diary)], "what-is-left-{state.today}.json"))
+}
+
+fn download_saved_text() {
+  text = state.saved_text() else return
+  Files.download(File([text], "what-is-left-unreadable-{state.today}.txt"))
 }
 
 action restore(file: File) {

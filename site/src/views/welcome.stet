@@ -6,13 +6,11 @@ import ../rules/money { Currency }
 import ../rules/sample { sample_diary }
 import ../rules/schedule { Rhythm }
 import ../state
-import ./backup { RestoreButton }
+import ./backup { RestoreButton, Unreadable }
 import ./inputs { Complaint, Mistake, MoneyField, RhythmField }
 
 pub view Welcome() {
-  if state.is_unreadable {
-    <Complaint text="The diary that's saved here can't be read. Restore a backup, or begin again."/>
-  }
+  if state.is_unreadable { <Unreadable/> }
   <div class="welcome">
     <section class="pitch">
       <h1>"One number to trust " <em>"until payday."</em></h1>
