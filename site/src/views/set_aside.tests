@@ -55,6 +55,14 @@ test "skipping a bill frees its money" {
   expect receipt(tab) == "$80.00 | $720.00 | $0.00 | $800.00"
 }
 
+test "a skipped bill isn't said to have been paid" {
+  tab = start_with_rent()
+  tab.click(pay_rent)
+  tab.click("Skip this one")
+  jot(tab, "rent 500")
+  expect shown(tab, ".question") == "Rent was skipped today. Choose how to count this one."
+}
+
 test "a purchase that was jotted before its bill was listed can be made its payment" {
   tab = start(balance: "800")
   jot(tab, "landlord 500")
