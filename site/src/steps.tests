@@ -1,5 +1,7 @@
 // Steps that the page tests share. Their clock starts on Monday, March 1, 2027.
+import json
 import test_tabs { BrowserTab, css, open_blank_tab, open_tab, wait }
+import ./rules/diary { Diary }
 
 // Payday is ten days off, so $300 makes $30 a day.
 pub fn start(
@@ -17,6 +19,13 @@ pub fn start(
   tab.type("How often", rhythm)
   tab.type("Usual take-home pay", pay)
   tab.click("Show what's left today")
+  tab
+}
+
+pub fn open_with(diary: Diary) -> BrowserTab {
+  tab = open_tab("/")
+  tab.store(:unsent, "diary", `{"diary":` + json.encode(diary) + `}`)
+  tab.reload()
   tab
 }
 

@@ -1,5 +1,10 @@
 import test_tabs { css, open_tab, wait }
-import ../steps { add_bill, figures, jot, left_today, receipt, shown, start, start_with_rent }
+import ../rules/entry { Payment }
+import ../rules/helpers { march, simple_diary }
+import ../rules/money { read_amount }
+import ../steps {
+  add_bill, figures, jot, left_today, open_with, receipt, shown, start, start_with_rent,
+}
 
 with test_tabs
 
@@ -309,4 +314,30 @@ test "other lines with a + or a spare number are still added" {
     jot(tab, line)
     expect figures(tab).ends_with(money)
   }
+}
+
+table Closing   | amounts: Str | said: Str {
+  paid          | "500"        | "last paid"
+  skipped       | "0"          | "skipped"
+  rest_skipped  | "200 0"      | "skipped"
+  paid_in_parts | "200 300 0"  | "last paid"
+}
+
+fn close_next_rent(edit diary: Diary, closing: Closing) {
+  amounts = closing.amounts.split(' ').list().filter_map(read_amount)
+  due = diary.next_dues(:bill)[0]
+  for at, amount in amounts {
+    payment = Payment { turn: due.turn, settles: at == amounts.size - 1 }
+    diary.apply(:record(Entry { day: march(1), note: "Rent", amount, kind: :bill(payment) }))
+  }
+}
+
+test "the question says how the last turn was closed, whatever came before it" {
+  var diary = simple_diary()
+  closings = [Closing.all[each(0..Closing.all.size)], Closing.all[each(0..Closing.all.size)]]
+  for closing in closings { close_next_rent(edit diary, closing) }
+  tab = open_with(diary)
+  jot(tab, "rent 500")
+  expect shown(tab, ".question")
+    == "Rent was {closings[1].said} today. Choose how to count this one."
 }
