@@ -79,7 +79,7 @@ pub view Jot(diary: Diary, plan: Plan) {
           if @reading is some(reading) {
             <Preview diary={diary} reading={reading}/>
           } else if readings.doubt is some(doubt) {
-            <p class="question" role="status">{question(doubt)}</p>
+            <p class="question" role="status">{question(doubt, diary)}</p>
           }
           <Choices options={readings.options} chosen={@reading?.choice()} on.pick={choose(value)}/>
           if @reading?.entry is some(entry) and diary.may_reflect(entry) {
@@ -166,9 +166,10 @@ fn effect(entries: [Entry], diary: Diary) -> Text {
   "{today}, {say.money(tomorrow)} tomorrow"
 }
 
-fn question(doubt: Match) -> Text {
+fn question(doubt: Match, diary: Diary) -> Text {
   last = doubt.last_settled else return "This looks like {doubt.name}. Choose how to count it."
-  "{doubt.name} was last paid {say.on_day(last)}. Choose how to count this one."
+  outcome = if doubt.was_skipped(diary) { "skipped" } else { "last paid" }
+  "{doubt.name} was {outcome} {say.on_day(last)}. Choose how to count this one."
 }
 
 fn label(reading: Reading) -> Text {
