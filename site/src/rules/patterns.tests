@@ -1,6 +1,7 @@
-import ./helpers { march, purchase, simple_diary, terms }
+import ./helpers { date, march, purchase, simple_diary, terms }
 import ./money { Amount }
 import ./plan { Plan }
+import ./schedule { shifted }
 
 // Each payment is a day of March and an amount. Day 0 is February 28.
 fn with_gym(payments: [(Int, Amount)]) -> Diary {
@@ -85,4 +86,35 @@ test "a pattern is reserved only once it's accepted, and only from its next paym
   for change in (if accepts { pattern.accept() } else { pattern.decline() }) { diary.apply(change) }
   expect Plan(diary, march(1)).reserved() == (if accepts { 509_99 } else { 500_00 })
   expect found(diary) == ""
+}
+
+test "a monthly pattern is for the month's last day just if each of its payments fell on one" {
+  count = each(2, 3)
+  for months in 0..26 {
+    ends = List.filled_by(
+      count + 1,
+      at => date("2027-01-31").plus_months(months + at) else panic("too far"),
+    )
+
+    // Each payment in turn is a day early, and then none is.
+    for early in 0..=count {
+      var diary = simple_diary()
+      for at in 0..count {
+        diary.apply(
+          :record(purchase("Gym", 999, shifted(ends[at], if at == early { -1 } else { 0 })))
+        )
+      }
+
+      offered = find_patterns(diary, ends[count - 1]).first()?.terms.schedule
+      if early == count {
+        expect offered == Schedule { start: ends[count], rhythm: :month_end }
+      } else {
+        expect offered?.rhythm != :month_end
+      }
+    }
+  }
+}
+
+test "a quarterly one stays quarterly" {
+  expect found(with_gym([(-181, 999), (-90, 999), (0, 999)])) == "999 quarterly 2027-05-28"
 }
