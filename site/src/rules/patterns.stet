@@ -58,7 +58,9 @@ fn pattern_in(name_key: Str, latest: [Entry]) -> Pattern? {
   }
 
   if not is_steady { return none }
-  schedule = Schedule { start: try next_after(last.day, rhythm), rhythm }
+  is_month_end = rhythm == :monthly and seen_on.all(day => day == day.with_day(31))
+  offered = if is_month_end { Rhythm.month_end } else { rhythm }
+  schedule = Schedule { start: try next_after(last.day, offered), rhythm: offered }
   Pattern { name_key, terms: Terms { name: last.note, amount: last.amount, schedule }, seen_on }
 }
 

@@ -11,11 +11,12 @@ pub view Suggestions(diary: Diary) {
   for pattern in @patterns {
     (name, schedule) = (pattern.terms.name, pattern.terms.schedule)
     days = locale.list(pattern.seen_on.map(day => locale.date(day, :month_and_day)))
+    how_often = "{if schedule.rhythm == :month_end { "on " } else { "" }}{schedule.rhythm.label.lower_ascii()}"
     <section class="panel nudge suggestion">
       <h2>"Is {name} a bill?"</h2>
       <p>
         "You paid it on {days}. Set aside " <strong>{say.money(pattern.terms.amount)}</strong>
-        " {schedule.rhythm.label.lower_ascii()}, next due {say.when(schedule.start)}?"
+        " {how_often}, next due {say.when(schedule.start)}?"
       </p>
       <div class="row">
         <AcceptButton pattern={pattern}/>
