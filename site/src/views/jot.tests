@@ -341,3 +341,13 @@ test "the question says how the last turn was closed, whatever came before it" {
   expect shown(tab, ".question")
     == "Rent was {closings[1].said} today. Choose how to count this one."
 }
+
+test "beside a bill's choices, a purchase says that it leaves the bill unpaid" {
+  tab = start_with_rent()
+  tab.type("What did you spend?", "landlord 500")
+  expect tab.texts(css("#reading .chip")) == [
+    "Settles Rent due Fri, Mar 5",
+    "All on that day (a purchase, leaving the bill unpaid)",
+    "Across a week (a purchase, leaving the bill unpaid)",
+  ]
+}
