@@ -351,3 +351,22 @@ test "beside a bill's choices, a purchase says that it leaves the bill unpaid" {
     "Across a week (a purchase, leaving the bill unpaid)",
   ]
 }
+
+test "every purchase says so beside a bill, however it's spread, and none does otherwise" {
+  tab = start_with_rent()
+  add_bill(tab, "Car insurance", "90", "2027-03-08")
+  for (line, has_bill) in [
+    ("rent 500", true),
+    ("rent 900 over 3 days", true),
+    ("half of rent 250", true),
+    ("car wash 8", true),
+    ("coffee 4 over 3 days", false),
+    ("paycheck 980", false),
+  ] {
+    tab.type("What did you spend?", line)
+    purchases = tab.texts(css("#reading .chip"))
+      .filter(it => it.starts_with("All ") or it.starts_with("Across "))
+    expect not purchases.is_empty()
+    expect purchases.all(label => label.contains("a purchase, leaving the bill unpaid") == has_bill)
+  }
+}
