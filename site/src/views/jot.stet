@@ -116,6 +116,8 @@ view Preview(diary: Diary, reading: Reading) {
 }
 
 view Choices(options: [Reading], chosen: Choice?, on.pick: Choice) {
+  has_bill = options.any(option => option.entry.kind is :bill(_))
+
   <div class="chips" role="group" aria-label="How to count it">
     for i, option in options key i {
       <button
@@ -125,6 +127,9 @@ view Choices(options: [Reading], chosen: Choice?, on.pick: Choice) {
         on.click={on.pick(option.choice())}
       >
         {label(option)}
+        if has_bill and option.entry.kind is :purchase(_) {
+          " (a purchase, leaving the bill unpaid)"
+        }
       </button>
     }
   </div>

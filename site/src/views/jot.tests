@@ -142,7 +142,7 @@ test "a line with a reserved bill's name is a purchase once that's chosen" {
   add_bill(tab, "Phone", "40", "2027-03-08")
   jot(tab, "phone case 15")
   expect receipt(tab) == "$26.00 | $234.00 | $540.00 | $800.00"
-  tab.click("All on that day")
+  tab.click("All on that day (a purchase, leaving the bill unpaid)")
   tab.click("Add")
   expect receipt(tab) == "$11.00 | $234.00 | $540.00 | $785.00"
 }
@@ -215,7 +215,7 @@ test "so does all that was chosen for it, until the diary is erased" {
   tab = start_with_rent()
   tab.type("What did you spend?", "rent 250")
   for choice in [
-    "Across a week",
+    "Across a week (a purchase, leaving the bill unpaid)",
     "Part of Rent due Fri, Mar 5",
     "The balance I gave today already reflects this",
   ] {
@@ -241,7 +241,7 @@ test "a purchase with a bill's name and its amount is asked about" {
     expect figures(tab) == "$26.00 | $540.00 | $800.00"
   }
 
-  tab.click("All on that day")
+  tab.click("All on that day (a purchase, leaving the bill unpaid)")
   tab.click("Add")
   expect figures(tab) == "$0.00 | $540.00 | $760.00"
 }

@@ -61,7 +61,7 @@ test "a tick that was made for a bill doesn't hide a purchase" {
   tab.type("What did you spend?", "rent bike 12")
   tab.click("Part of Rent due yesterday")
   tab.click(already_reflected)
-  tab.click("All on that day")
+  tab.click("All on that day (a purchase, leaving the bill unpaid)")
   expect not tab.is_visible(already_reflected)
   tab.click("Add")
   expect receipt(tab) == "$48.00 | $240.00 | $500.00 | $788.00"
@@ -71,7 +71,7 @@ test "a line leaves the money alone just when a tick shows, whatever was chosen 
   tab = days_later(start_with_rent(), 4)
   match_bank(tab, "800")
   line = each("rent bike 12", "rent bike 12 yesterday")
-  choices = ["Part of Rent due today", "All on that day"]
+  choices = ["Part of Rent due today", "All on that day (a purchase, leaving the bill unpaid)"]
   for first in choices {
     for second in choices {
       tab.type("What did you spend?", line)
