@@ -370,3 +370,12 @@ test "every purchase says so beside a bill, however it's spread, and none does o
     expect purchases.all(label => label.contains("a purchase, leaving the bill unpaid") == has_bill)
   }
 }
+
+test "the question names every bill that fits equally" {
+  tab = start_with_rent()
+  add_bill(tab, "Car insurance", "90", "2027-03-02")
+  add_bill(tab, "Home insurance", "90", "2027-03-06")
+  jot(tab, "insurance 90")
+  expect shown(tab, ".question")
+    == "This looks like Car insurance or Home insurance. Choose how to count it."
+}
