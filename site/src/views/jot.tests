@@ -1,6 +1,6 @@
 import test_tabs { css, open_tab, wait }
 import ../rules/entry { Payment }
-import ../rules/helpers { march, simple_diary }
+import ../rules/helpers { march, simple_diary, terms }
 import ../rules/money { read_amount }
 import ../steps {
   add_bill, figures, jot, left_today, open_with, receipt, shown, start, start_with_rent,
@@ -378,4 +378,26 @@ test "the question names every bill that fits equally" {
   jot(tab, "insurance 90")
   expect shown(tab, ".question")
     == "This looks like Car insurance or Home insurance. Choose how to count it."
+}
+
+test "it does so however they tie, and leaves out one that fits less well" {
+  var diary = simple_diary()
+  for (name, day) in [("Car insurance", 2), ("Home insurance", 6), ("Pet insurance", 8)] {
+    diary.apply(:add(:bill, terms(name, 90_00, march(day))))
+  }
+
+  diary.apply(:add(:bill, terms("Gym", 20_00, march(2), rhythm: :weekly)))
+  tab = open_with(diary)
+  for (line, named) in [
+    ("insurance 90", "Car insurance, Home insurance, or Pet insurance"),
+    ("broker 90", "Car insurance, Home insurance, or Pet insurance"),
+    ("car home insurance 30", "Car insurance or Home insurance"),
+    ("rent gym 7", "Rent or Gym"),
+    ("new gym 500", "Rent or Gym"),
+    ("old home insurance 90", "Home insurance"),
+    ("gym 7", "Gym"),
+  ] {
+    tab.type("What did you spend?", line)
+    expect shown(tab, ".question") == "This looks like {named}. Choose how to count it."
+  }
 }
