@@ -24,7 +24,8 @@ pub fn Reading.entries(self) -> List<Entry> {
 }
 
 // With no doubt, the first reading is the one that was meant. Otherwise the person has to choose.
-pub data Readings { options: List<Reading>, doubt: Match? }
+// `rivals` are the other bills that fit at least as well as the one in doubt.
+pub data Readings { options: List<Reading>, doubt: Match?, rivals: List<Match> }
 
 pub fn Readings.new(text: Str, diary: Diary, plan: Plan) -> Readings fails Problem {
   // A line with a reserved bill's whole name, or just what's owed on it, is never a purchase unless
@@ -87,7 +88,8 @@ pub fn Readings.new(text: Str, diary: Diary, plan: Plan) -> Readings fails Probl
     and options[0].carry == first.carry
     and options[0].entry.kind == first.entry.kind
     and options[0].entry.amount == first.entry.amount
-  Readings { options, doubt: if best?.likeness == :sure { none } else { best } }
+  doubt = if best?.likeness == :sure { none } else { best }
+  Readings { options, doubt, rivals: rivals_of(doubt, leading) }
 }
 
 pub fn Readings.chosen(self, choice: Choice?) -> Reading? {
@@ -106,6 +108,11 @@ spec fn pays_only_plainly(readings: Readings, line: Line, diary: Diary) -> Bool 
     and option.entry.settles(due.turn)
     and option.entry.amount == (line.amount else due.amount)
     and option.carry is none
+}
+
+fn rivals_of(doubt: Match?, found: [Match]) -> List<Match> {
+  best = doubt else return []
+  found.filter(it => it.side == :bill and it.id != best.id and Int(it.fit) <= Int(best.fit))
 }
 
 fn apart_from(found: [Match], others: [Match]) -> List<Match> {

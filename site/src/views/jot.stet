@@ -1,4 +1,5 @@
 // The field for short lines. It shows what a line will do before it's added.
+import locale
 import ../rules/diary { Diary }
 import ../rules/entry { Entry }
 import ../rules/line { Problem }
@@ -79,7 +80,7 @@ pub view Jot(diary: Diary, plan: Plan) {
           if @reading is some(reading) {
             <Preview diary={diary} reading={reading}/>
           } else if readings.doubt is some(doubt) {
-            <p class="question" role="status">{question(doubt, diary)}</p>
+            <p class="question" role="status">{question(doubt, readings.rivals, diary)}</p>
           }
           <Choices options={readings.options} chosen={@reading?.choice()} on.pick={choose(value)}/>
           if @reading?.entry is some(entry) and diary.may_reflect(entry) {
@@ -171,8 +172,11 @@ fn effect(entries: [Entry], diary: Diary) -> Text {
   "{today}, {say.money(tomorrow)} tomorrow"
 }
 
-fn question(doubt: Match, diary: Diary) -> Text {
-  last = doubt.last_settled else return "This looks like {doubt.name}. Choose how to count it."
+fn question(doubt: Match, rivals: [Match], diary: Diary) -> Text {
+  names = Set.of([doubt.name] + rivals.map(it => it.name)).keys()
+  plain = "This looks like {locale.list(names, list_type: :disjunction)}. Choose how to count it."
+  if names.size > 1 { return plain }
+  last = doubt.last_settled else return plain
   outcome = if doubt.was_skipped(diary) { "skipped" } else { "last paid" }
   "{doubt.name} was {outcome} {say.on_day(last)}. Choose how to count this one."
 }
