@@ -156,10 +156,16 @@ fn as_regulars(line: Line, price: Amount?, found: [Match], diary: Diary) -> List
   claim every option in result { option.entry.kind is not :purchase(_) }
   claim every option in result { option.entry.turn() == option.due?.turn }
 
-  found.flat_map(it => as_regular(line, price, it, diary))
+  var options = List<Reading>()
+  for it in found { options.append(as_regular(line, price, it, diary)) }
+  options
 }
 
 fn as_regular(line: Line, price: Amount?, found: Match, diary: Diary) -> List<Reading> {
+  claim if found.due is not none { not result.is_empty() and is_whole_of(result[0], found, price) }
+  claim every option in result { option.entry.kind is not :purchase(_) }
+  claim every option in result { option.entry.turn() == option.due?.turn }
+
   due = found.due else return []
   amount = price else due.amount
   if found.side == :payday {
