@@ -249,7 +249,7 @@ fn Diary.recount(edit self, balance: Balance, day: Date) {
   for _, edit entry in @entries { entry.is_in_balance = true }
 }
 
-spec fn money_in(diary: Diary) -> Int {
+pub spec fn money_in(diary: Diary) -> Int {
   diary.balance + diary.entries.values().sum(entry => moved_by(entry))
 }
 

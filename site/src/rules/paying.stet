@@ -1,6 +1,7 @@
 // Proves that paying a reserved bill never charges for it a second time.
 part of plan
 
+import ./carry { Carry }
 import ./cover { is_paid_down, paying_frees_its_part }
 
 // This records any payment toward a bill that the plan has weighed, and compares the plans from
@@ -37,6 +38,40 @@ pub fn paying_costs_nothing_more(diary: Diary, today: Date, entry: Entry) -> Boo
     and gained == released - spent
     and (not spent == cleared <= set_aside
       or (after.allowances == before.allowances and after.shortfall == before.shortfall))
+}
+
+// This records a carried payment, and is here for its claim too. If each turn's share is set aside
+// when its entry is made, no allowance changes.
+pub fn carrying_costs_nothing_more(diary: Diary, today: Date, carry: Carry, day: Date) -> Bool {
+  claim succeeds and result
+
+  before = divide(gather(diary, today))
+  turns = carry.in_full + [carry.last]
+  var paid = copy diary
+  for at, share in carry.payments(day, false) {
+    invariant if gather(paid, today) returns facts and divide(facts) returns plan {
+      plan.allows_as(before)
+    }
+
+    facts = gather(paid, today)
+    now = divide(facts)
+    bill = turns[at]
+    if not facts.unpaid.has(bill) or share.amount > now.set_aside_for(bill) { return true }
+    next = with_bill_paid(paid, today, bill, share)
+    next_facts = gather(next, today)
+    after = divide(next_facts)
+    proof same_division(facts, next_facts, bill, share)
+    prove cleared_by(share, bill) == share.amount
+    prove next_facts.money_left == facts.money_left - share.amount
+    prove after.allows_as(now)
+    paid = next
+  }
+
+  divide(gather(paid, today)).allows_as(before)
+}
+
+fn Plan.allows_as(self, other: Plan) -> Bool {
+  @allowances == other.allowances and @shortfall == other.shortfall
 }
 
 fn Plan.set_aside_for(self, bill: Due) -> Int {

@@ -148,6 +148,7 @@ fn as_written(line: Line, price: Amount?) -> List<Reading> {
 }
 
 fn as_regulars(line: Line, price: Amount?, found: [Match], diary: Diary) -> List<Reading> {
+  claim if found.is_empty() { result.is_empty() }
   claim if found.first()?.due is not none { not result.is_empty() }
   claim if found.first() is some(best) and best.due is not none {
     is_whole_of(result[0], best, price)
@@ -162,7 +163,10 @@ fn as_regulars(line: Line, price: Amount?, found: [Match], diary: Diary) -> List
 }
 
 fn as_regular(line: Line, price: Amount?, found: Match, diary: Diary) -> List<Reading> {
-  claim if found.due is not none { not result.is_empty() and is_whole_of(result[0], found, price) }
+  claim if found.due is not none {
+    not result.is_empty() and is_whole_of(result[0], found, price)
+  }
+
   claim every option in result { option.entry.kind is not :purchase(_) }
   claim every option in result { option.entry.turn() == option.due?.turn }
 
