@@ -131,9 +131,6 @@ pub fn leaves_once(
     invariant left == money_in(paid)
     invariant left == before - (if is_in_balance { 0 } else { shares[..at].sum(it => it.amount) })
 
-    prove every earlier in 0..at { shares[earlier].turn() != share.turn() }
-    prove share.turn() == carry.turns()[at].turn
-    prove every entry in diary.entries.values() { not entry.settles(carry.turns()[at].turn) }
     prove every entry in paid.entries.values() { not entry.settles(carry.turns()[at].turn) }
     paid.apply(:record(share))
     left = paid.money_left()

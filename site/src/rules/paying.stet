@@ -62,7 +62,6 @@ pub fn carrying_costs_nothing_more(diary: Diary, today: Date, carry: Carry, day:
     after = divide(next_facts)
     proof same_division(facts, next_facts, bill, share)
     prove cleared_by(share, bill) == share.amount
-    prove next_facts.money_left == facts.money_left - share.amount
     prove after.allows_as(now)
     paid = next
   }
