@@ -136,6 +136,14 @@ test "every screen fits a small phone, even with long names and large sums" {
   }
 }
 
+test "so do the longest choices for a line" {
+  tab = start()
+  tab.resize(340, 700)
+  add_bill(tab, "Donaudampfschifffahrtsgesellschaft", "100", "2027-03-02", rhythm: "Every week")
+  jot(tab, "Donaudampfschifffahrtsgesellschaft 250")
+  expect tab.count(css("#reading .chip")) == 4 and not tab.overflows_horizontally(css("html"))
+}
+
 test "the keyboard can reach every tooltip" {
   tab = open_tab("/")
   tab.click("Look around a sample diary")

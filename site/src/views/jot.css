@@ -13,6 +13,14 @@ form { max-width: none }
 
 .chips { display: flex; flex-wrap: wrap; align-items: center; gap: 0.375rem; font-size: 0.875rem }
 
-.chip { padding: 0.3rem 0.75rem; border: 1px solid var(--rule); border-radius: 1rem; background: var(--paper) }
+.chip {
+  max-width: 100%;
+  padding: 0.3rem 0.75rem;
+  border: 1px solid var(--rule);
+  border-radius: 1rem;
+  background: var(--paper);
+  white-space: normal;
+  text-align: start;
+}
 .chip:hover { border-color: var(--free) }
 .chip[aria-pressed="true"] { border-color: transparent; background: var(--primary); color: var(--primary-foreground) }
