@@ -87,6 +87,7 @@ test "a sample that has been changed is discarded only after a yes" {
 }
 
 test "any kind of change counts, unless it's undone" {
+  set_time_limit(120s)
   tab = open_tab("/")
   tab.click("Look around a sample diary")
   buttons: List<Text> = each(

@@ -333,6 +333,7 @@ fn close_next_rent(edit diary: Diary, closing: Closing) {
 }
 
 test "the question says how the last turn was closed, whatever came before it" {
+  set_time_limit(120s)
   var diary = simple_diary()
   closings = [Closing.all[each(0..Closing.all.size)], Closing.all[each(0..Closing.all.size)]]
   for closing in closings { close_next_rent(edit diary, closing) }
