@@ -22,6 +22,7 @@ pub type Change =
   | recount(balance: Balance, day: Date)
   | stop_suggesting(name_key: Text)
   | set_currency(Currency)
+  | set_evened(Bool)
 
 pub table Refusal | message: Str {
   already_settled | "That one is already in your diary, so it wasn't counted again."
@@ -38,6 +39,8 @@ pub type Diary {
   pub readonly bills: Map<Int, Regular> = Map(),
   pub readonly paydays: Map<Int, Regular> = Map(),
   pub readonly not_to_suggest: List<Text> = [],
+  // This is the switch "Even out my paychecks".
+  pub readonly is_evened: Bool = false,
   next_id: Int = 0,
 }
   claim every id, _ in @entries { id < @next_id }
@@ -47,7 +50,7 @@ pub type Diary {
   claim settles_once(@entries)
 
 pub fn Diary.new(balance: Balance, day: Date, currency: Currency = :usd) -> Diary {
-  claim result.bills.is_empty()
+  claim result.bills.is_empty() and not result.is_evened
   claim money_in(result) == balance
 
   Diary { balance, balance_day: day, currency }
@@ -177,6 +180,9 @@ pub fn Diary.apply(edit self, change: Change) fails Refusal {
     succeeds and @balance_day == day and every _, entry in @entries { entry.is_in_balance }
   }
 
+  // Evening is switched only when that's asked for.
+  claim @is_evened == if change is :set_evened(is_on) { is_on } else { old @is_evened }
+
   match change {
     :record(entry) => {
       if @is_repeat(entry) { fail Refusal.already_settled }
@@ -198,6 +204,7 @@ pub fn Diary.apply(edit self, change: Change) fails Refusal {
     :recount(balance, day) => @recount(balance, day)
     :stop_suggesting(name_key) => @not_to_suggest.push(name_key)
     :set_currency(currency) => @currency = currency
+    :set_evened(is_on) => @is_evened = is_on
   }
 }
 

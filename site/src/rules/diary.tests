@@ -108,8 +108,9 @@ test "an old diary that settled a bill twice is read with the first payment as a
   diary.apply(:record(rent_payment(300_00)))
   expect json.try_decode<Diary>(rent_settled_twice) == diary
 
-  // It's still written as that version wrote it.
-  expect json.encode(diary).replace(`"settles":false`, `"settles":true`) == rent_settled_twice
+  // It's still written as that version wrote it, with the switch for evening added.
+  expect json.encode(diary).replace(`"settles":false`, `"settles":true`)
+    == rent_settled_twice.replace(`"next_id"`, `"is_evened":false,"next_id"`)
 }
 
 test "pay that a backup has twice keeps its money, and settles its turn once" {
@@ -125,4 +126,14 @@ test "pay that a backup has twice keeps its money, and settles its turn once" {
 test "a backup is refused if its ids could clash" {
   (sound, unsound) = each((`[3,`, `[4,`), (`[[1,`, `[[4,`), (`[[0,`, `[[4,`), (`[[0,`, `[[1,`))
   expect json.try_decode<Diary>(rent_settled_twice.replace(sound, unsound)) is none
+}
+
+test "evening is off in new and older diaries, and is saved with the rest" {
+  expect not simple_diary().is_evened
+  var diary = json.decode<Diary>(rent_settled_twice)
+  expect not diary.is_evened
+  for is_on in [true, false] {
+    diary.apply(:set_evened(is_on))
+    expect json.decode<Diary>(json.encode(diary)).is_evened == is_on
+  }
 }

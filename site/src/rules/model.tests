@@ -229,7 +229,7 @@ fn Model.follow(edit self, change: Change) {
     :revise(_, id, agreed) =>
       @items = @items.map(it => if it.id == id { @revised(it, agreed) } else { it })
     :remove(_, id) => @items.retain(it => it.id != id)
-    :stop_suggesting(_) | :set_currency(_) => {}
+    :stop_suggesting(_) | :set_currency(_) | :set_evened(_) => {}
   }
 }
 

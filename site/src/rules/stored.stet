@@ -12,6 +12,7 @@ data Stored {
   bills: Map<Int, Regular> = Map(),
   paydays: Map<Int, Regular> = Map(),
   not_to_suggest: List<Text> = [],
+  is_evened: Bool = false,
   next_id: Int = 0,
 }
 
@@ -29,19 +30,60 @@ pub proof fn reads_back(diary: Diary) {
 }
 
 fn store(diary: Diary) -> Stored {
-  Diary { balance, balance_day, currency, entries, bills, paydays, not_to_suggest, next_id } = diary
-  Stored { balance, balance_day, currency, entries, bills, paydays, not_to_suggest, next_id }
+  Diary {
+    balance,
+    balance_day,
+    currency,
+    entries,
+    bills,
+    paydays,
+    not_to_suggest,
+    is_evened,
+    next_id,
+  } = diary
+
+  Stored {
+    balance,
+    balance_day,
+    currency,
+    entries,
+    bills,
+    paydays,
+    not_to_suggest,
+    is_evened,
+    next_id,
+  }
 }
 
 fn restore(take stored: Stored) -> Diary? {
   settle_once(edit stored.entries)
-  Stored { balance, balance_day, currency, entries, bills, paydays, not_to_suggest, next_id } =
-    take stored
+  Stored {
+    balance,
+    balance_day,
+    currency,
+    entries,
+    bills,
+    paydays,
+    not_to_suggest,
+    is_evened,
+    next_id,
+  } = take stored
+
   has_sound_ids = entries.all((id, _) => id < next_id)
     and bills.all((id, _) => id < next_id)
     and paydays.all((id, _) => id < next_id and not bills.has(id))
   if not has_sound_ids { return none }
-  Diary { balance, balance_day, currency, entries, bills, paydays, not_to_suggest, next_id }
+  Diary {
+    balance,
+    balance_day,
+    currency,
+    entries,
+    bills,
+    paydays,
+    not_to_suggest,
+    is_evened,
+    next_id,
+  }
 }
 
 // The page once let a part payment be marked as settling a bill that a later one had settled. Such
