@@ -71,7 +71,7 @@ fn highest_level(money: Int, used: [Int]) -> Int {
   low
 }
 
-fn cost_to_fill(used: [Int], level: Int) -> Int {
+pub fn cost_to_fill(used: [Int], level: Int) -> Int {
   claim result == volume(used, level)
 
   used.sum(amount => max(0, level - amount))
