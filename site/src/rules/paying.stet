@@ -104,7 +104,7 @@ fn with_bill_paid(diary: Diary, today: Date, bill: Due, payment: Entry) -> Diary
   prove paid.entries.values() == entries + [payment]
   proof others_stay_open(calendar(diary.paydays, pay_end), entries, payment)
   proof payments_count_in_turn(calendar(diary.bills, bills_end), entries, payment)
-  proof no_day_is_charged(entries, payment, today.through(shifted(end, -1)))
+  proof no_day_is_charged(entries, payment, today, days_between(today, end))
   paid
 }
 
@@ -173,9 +173,9 @@ proof fn open_turns_are_listed(dues: [Due], entries: [Entry]) {
   if dues.size > 0 { open_turns_are_listed(dues[..dues.size - 1], entries) }
 }
 
-proof fn no_day_is_charged(entries: [Entry], payment: Entry, days: [Date]) {
+proof fn no_day_is_charged(entries: [Entry], payment: Entry, today: Date, days: Int) {
   require payment.kind is :bill(_)
-  claim charges(entries + [payment], days) == charges(entries, days)
+  claim charges(entries + [payment], today, days) == charges(entries, today, days)
 }
 
 proof fn others_stay_open(dues: [Due], entries: [Entry], payment: Entry) {

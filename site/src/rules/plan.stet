@@ -5,7 +5,7 @@ import ./diary { Diary }
 import ./entry { Entry }
 import ./regular { Due, calendar, has_no_repeats, is_owed, open_part, open_turns, total }
 import ./schedule { shifted }
-import ./sharing { share_out }
+import ./sharing { share_out, slice_of }
 
 part paying
 
@@ -186,7 +186,7 @@ fn gather(diary: Diary, today: Date) -> Facts {
     money_left: diary.money_left(),
     pay,
     unpaid: unpaid_bills(diary, shifted(end, days_past_payday)),
-    used: used_by_day(diary.entries.values(), today.through(shifted(end, -1))),
+    used: used_by_day(diary.entries.values(), today, days_between(today, end)),
   }
 }
 
@@ -252,10 +252,20 @@ pub fn unpaid_bills(diary: Diary, end: Date) -> List<Due> {
   open_turns(diary.bills, diary.entries.values(), end)
 }
 
-fn used_by_day(entries: [Entry], days: [Date]) -> List<Int> {
-  claim result == charges(entries, days)
+// Each purchase visits only its own days, so a year of days is quick even in an old diary.
+fn used_by_day(entries: [Entry], today: Date, days: Int) -> List<Int> {
+  claim result == charges(entries, today, days)
 
-  days.map(day => entries.sum(entry => entry.counted_on(day)))
+  var used = List.filled(days, 0)
+  for entry in entries {
+    :purchase(spread) = entry.kind else continue
+    start = days_between(today, entry.day)
+    for day in max(0, start)..min(days, start + spread) {
+      used[day] += slice_of(entry.amount, spread, day - start)
+    }
+  }
+
+  used
 }
 
 spec fn is_charged(used: [Int], entries: [Entry], today: Date) -> Bool {
@@ -267,6 +277,10 @@ spec fn is_charged(used: [Int], entries: [Entry], today: Date) -> Bool {
 }
 
 // This is used_by_day for the proofs, whose numbers have no limit.
-spec fn charges(entries: [Entry], days: [Date]) -> [Int] {
-  days.map(day => entries.sum(entry => entry.counted_on(day)))
+spec fn charges(entries: [Entry], today: Date, days: Int) -> [Int] {
+  range_list(0, days).map(index => entries.sum(entry => charge(entry, today, index)))
+}
+
+spec fn charge(entry: Entry, today: Date, index: Int) -> Int {
+  if today.plus_days(index) is some(day) { entry.counted_on(day) } else { 0 }
 }
