@@ -1,7 +1,7 @@
 // Finds what the expected pay won't cover. Without this, a small wage on Friday would free the
 // money that's needed for Monday's rent.
 import time { Date }
-import ./regular { Due, total }
+import ./regular { Due }
 
 // Returns the parts of the bills that have to come from money that's set aside now.
 pub fn uncovered(bills: [Due], pay: [Due]) -> List<Due> {
@@ -92,10 +92,10 @@ pub spec fn is_paid_down(bills: [Due], bills_after: [Due], due_on: Date, cleared
   }
 }
 
-fn total_by(dues: [Due], day: Date) -> Int {
+pub fn total_by(dues: [Due], day: Date) -> Int {
   claim result == due_by(dues, day)
 
-  total(dues.filter(due => due.day <= day))
+  dues.sum(due => if due.day <= day { due.amount } else { 0 })
 }
 
 proof fn covers_one_more(parts: [Due], bills: [Due], pay: [Due], bill: Due, part: Due) {

@@ -27,6 +27,15 @@ pub fn simple_diary(balance: Balance = 800_00) -> Diary {
   diary
 }
 
+// The rent takes nearly all of the next paycheck, and evening is on.
+pub fn evened_diary(balance: Balance = 800_00, rent: Amount = 950_00) -> Diary {
+  var diary = Diary(balance, march(1))
+  diary.apply(:add(:payday, terms("Paycheck", 1000_00, march(11), rhythm: :fortnightly)))
+  diary.apply(:add(:bill, terms("Rent", rent, march(12))))
+  diary.apply(:set_evened(true))
+  diary
+}
+
 pub fn purchase(note: Str, amount: Amount, day: Date, days: Spread = 1) -> Entry {
   Entry { day, note, amount, kind: :purchase(days) }
 }

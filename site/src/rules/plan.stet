@@ -7,6 +7,7 @@ import ./regular { Due, calendar, has_no_repeats, is_owed, open_part, open_turns
 import ./schedule { shifted }
 import ./sharing { share_out, slice_of }
 
+part evening
 part paying
 
 const days_without_payday = 30
@@ -29,17 +30,24 @@ pub type Plan {
   pub readonly used: List<Int>,
   pub readonly allowances: List<Int>,
   pub readonly shortfall: Int,
+  // This is held back from the days, to last through the later paydays.
+  pub readonly kept: Int = 0,
+  // It's none while the switch is off, or if there's no later payday.
+  pub readonly evening: Evening? = none,
 }
-  // The allowances and the reserved bills add up to the money left, apart from the shortfall.
+  // The allowances, the reserved bills and what's kept add up to the money left, apart from the
+  // shortfall.
   claim @allowances.sum()
       + @bills.sum(due => due.amount)
       + @later_bills.sum(due => due.amount)
+      + @kept
       - @shortfall
     == @money_left
   claim @allowances.size == @used.size and @used.size > 0
   claim @shortfall >= 0 and every allowance in @allowances { allowance >= 0 }
   // Nobody is told to spend a cent while the bills can't be met.
   claim @shortfall == 0 or @allowances.sum() == 0
+  claim @kept == 0 or (@kept > 0 and @shortfall == 0 and @evening is not none)
   // Counting what it has used, a day that's given anything is at most a cent above any other.
   claim every i in 0..@used.size {
     every j in 0..@used.size {
@@ -114,13 +122,14 @@ pub fn Plan.new(diary: Diary, today: Date) -> Plan {
     due => not due.is_before(facts.end),
     due => days_between(today, due.day) >= facts.used.size,
   )
-  divide(facts)
+  plan = divide(facts)
+  if diary.is_evened { plan.evened(diary) } else { plan }
 }
 
 // These are the figures that the page shows side by side.
 pub proof fn receipt_adds_up(plan: Plan) {
   claim if plan.left_after_today() returns later and plan.reserved() returns reserved {
-    plan.left_today() + later + reserved - plan.shortfall == plan.money_left
+    plan.left_today() + later + reserved + plan.kept - plan.shortfall == plan.money_left
   }
 }
 
@@ -152,7 +161,9 @@ pub fn Plan.days(self) -> Int { @allowances.size }
 pub fn Plan.overspent(self) -> Int {
   if @left_today() > 0 { return 0 }
   this_morning = max(0, @money_left - @reserved() + @used[0])
-  @used[0] - share_out(this_morning, [0] + @used[1..])[0]
+  share = share_out(this_morning, [0] + @used[1..])[0]
+  level = @evening?.level_this_morning(this_morning) else return @used[0] - share
+  @used[0] - min(share, level)
 }
 
 // Lists the pay that should have come by now. It isn't money until it has been confirmed.
