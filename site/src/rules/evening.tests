@@ -31,6 +31,13 @@ test "going over is measured from this morning's level" {
   expect Plan(diary, march(1)).overspent() == 24_59
 }
 
+test "so it's just what a purchase passes today's number by" (dollars: u8, cents: u8, rent: u8) {
+  var diary = evened_diary(balance: each(100_00, 800_00), rent: Int(rent) * 10_00)
+  (before, price) = (Plan(diary, march(1)), Int(dollars) * 100 + cents)
+  diary.apply(:record(purchase("shoes", price, march(1))))
+  expect Plan(diary, march(1)).overspent() == max(0, price - before.left_today())
+}
+
 test "slices that fall after payday count toward those days' level" {
   var diary = evened_diary()
   diary.apply(:record(purchase("groceries", 140_00, march(1), days: 14)))

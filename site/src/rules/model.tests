@@ -33,6 +33,7 @@ type Step =
   | reschedule(item: Pick, draft: Draft)
   | remove(item: Pick)
   | restore
+  | set_evened(Bool)
 
 type Drafts = List<Draft> where it.size <= 3
 type Steps = List<Step> where it.size <= 24
@@ -47,6 +48,7 @@ data Model {
   items: List<Item> = [],
   notes: List<Noted> = [],
   next_id: Int = 0,
+  is_evened: Bool = false,
 }
 
 test "after every change, the plan agrees with a day-by-day model" (
@@ -58,6 +60,18 @@ test "after every change, the plan agrees with a day-by-day model" (
   set_time_limit(120s)
   listing = bills.map(it => Step.add(:bill, it)) + paydays.map(it => Step.add(:payday, it))
   live_through(balance, listing + steps)
+}
+
+// Drawn bills soon outrun drawn pay, so this starts from a wage that leaves something to even out.
+test "so it does with evening on, and a steady wage" (
+  balance: Cents,
+  wage: Cents,
+  bills: Drafts,
+  steps: Steps,
+) {
+  set_time_limit(120s)
+  pay = Step.add(:payday, Draft { cents: wage, starts_in: 4, rhythm: :fortnightly })
+  live_through(balance, [:set_evened(true), pay] + bills.map(it => Step.add(:bill, it)) + steps)
 }
 
 // Drawn steps seldom work on one turn for long, so this tries every short run that does. The bill
@@ -124,7 +138,50 @@ fn expect_same(diary: Diary, model: Model) {
     lowest = min(lowest, balance)
   }
 
-  expect plan.allowances.sum() == max(0, lowest) and plan.shortfall == max(0, 0 - lowest)
+  expect plan.allowances.sum() + plan.kept == max(0, lowest)
+  expect plan.shortfall == max(0, 0 - lowest)
+  if model.is_evened and coming.any(due => due.day != payday) {
+    expect_evened(diary, model, coming, bills)
+  } else {
+    expect plan.kept == 0 and plan.evening is none
+  }
+}
+
+fn expect_evened(diary: Diary, model: Model, pay: [Due], bills: [Due]) {
+  var switched_off = copy diary
+  switched_off.apply(:set_evened(false))
+  (on, off) = (Plan(diary, model.today), Plan(switched_off, model.today))
+  level = on.evening?.level else panic("there's a later payday")
+
+  // Gives the first later payday that isn't reached on so much a day, and what's lacking by then.
+  misses = [0, level.cents, level.cents + 1].map(cents => {
+    var purse =
+      off.allowances.sum() - bills.filter(due => due.day < model.today).sum(it => it.amount)
+    purse += off.bills.sum(due => due.amount)
+    for offset in 0..400 {
+      day = model.day(offset)
+      if offset > off.days() and purse < 0 and pay.any(due => due.day == day) {
+        return some((day, 0 - purse))
+      }
+
+      purse += total_on(day, pay) + total_on(day, off.later_bills) - total_on(day, bills)
+      purse -= max(0, cents - model.used_on(day))
+    }
+
+    none
+  })
+
+  if misses[0] is some((day, lacking)) {
+    expect level.cents == 0 and level.until == day and level.lacking == lacking
+  } else {
+    expect misses[1] is none and misses[2]?.0 == level.until and level.lacking == 0
+  }
+
+  topped_up = off.used.map(used => max(0, level.cents - used))
+  is_cheaper = topped_up.sum() < off.allowances.sum()
+  expect on.allowances == if is_cheaper { topped_up } else { off.allowances }
+  for day, allowance in on.allowances { expect allowance <= off.allowances[day] }
+  expect on.overspent() >= off.overspent()
 }
 
 fn total_on(day: Date, dues: [Due]) -> Int {
@@ -229,7 +286,8 @@ fn Model.follow(edit self, change: Change) {
     :revise(_, id, agreed) =>
       @items = @items.map(it => if it.id == id { @revised(it, agreed) } else { it })
     :remove(_, id) => @items.retain(it => it.id != id)
-    :stop_suggesting(_) | :set_currency(_) | :set_evened(_) => {}
+    :set_evened(is_on) => @is_evened = is_on
+    :stop_suggesting(_) | :set_currency(_) => {}
   }
 }
 
@@ -260,6 +318,7 @@ fn gain(entry: Entry) -> Int {
 fn Model.change_for(self, step: Step) -> Change? {
   match step {
     :wait(_) | :restore => none
+    :set_evened(is_on) => :set_evened(is_on)
     :buy(cents, days_ago, across, is_in_balance) => :record(Entry {
       ..@entry(cents, :purchase(across)),
       day: @day(0 - Int(days_ago % 10)),
