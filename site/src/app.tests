@@ -97,6 +97,7 @@ test "any kind of change counts, unless it's undone" {
     ["Edit Coffee, today", "Delete"],
     ["Bills & pay", "Edit Paycheck", "Delete"],
     ["More", "Currency", "Euro"],
+    ["Even out my paychecks"],
   )
   for button in buttons { tab.click(button) }
   tab.click("Discard it and start my own")

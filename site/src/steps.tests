@@ -64,6 +64,14 @@ pub fn start_with_rent() -> BrowserTab {
   tab
 }
 
+// The rent takes nearly all of the next paycheck.
+pub fn start_evened(balance: Str = "800", rent: Str = "950", due: Str = "2027-03-12") -> BrowserTab {
+  tab = start(balance: balance)
+  add_bill(tab, "Rent", rent, due)
+  tab.click("Even out my paychecks")
+  tab
+}
+
 pub fn days_later(tab: BrowserTab, days: Int) -> BrowserTab {
   tab.close()
   wait(24h * days)

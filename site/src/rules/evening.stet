@@ -24,6 +24,9 @@ pub fn Plan.evened(self, diary: Diary) -> Plan {
   Plan { ..self, allowances: @used.map(amount => max(0, level.cents - amount)), kept, evening }
 }
 
+// Whether a later payday would be missed even with nothing spent.
+pub fn Plan.is_warned(self) -> Bool { @evening is some(evening) and evening.level.lacking > 0 }
+
 // Returns the largest bill from the next payday until the one that the level has to last to.
 pub fn Plan.bill_kept_for(self) -> Due? {
   (evening, payday) = (try @evening, try @payday)

@@ -1,6 +1,6 @@
 import test_tabs { BrowserTab, css, open_tab }
 import ../rules/helpers { rent_settled_twice }
-import ../steps { jot, left_today, receipt, shown, start, start_with_rent }
+import ../steps { jot, left_today, receipt, shown, start, start_evened, start_with_rent }
 
 with test_tabs
 
@@ -24,6 +24,15 @@ test "a backup brings back a diary that was erased" {
   expect tab.is_visible("Find your number")
   restore_from(tab, tab.downloads()[0].body)
   expect receipt(tab) == "$20.00 | $210.00 | $500.00 | $730.00"
+}
+
+test "a backup keeps evening on" {
+  tab = start_evened()
+  pick(tab, "Download a backup")
+  pick(tab, "Start over or restore…")
+  tab.click("Erase")
+  restore_from(tab, tab.downloads()[0].body)
+  expect tab.is_checked("Even out my paychecks") and left_today(tab) == "$35.41"
 }
 
 test "a diary that settled its rent twice still opens, from a backup or from storage" {

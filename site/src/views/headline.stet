@@ -39,13 +39,15 @@ fn explain(plan: Plan) -> Text {
   }
 
   if plan.overspent() > 0 {
-    return "You went {say.money(plan.overspent())} over. The days ahead make up for it."
+    over = "You went {say.money(plan.overspent())} over."
+    return if plan.is_warned() { over } else { "{over} The days ahead make up for it." }
   }
 
   if used > 0 {
     return "{say.money(used)} of today's {say.money(used + plan.left_today())} is used."
   }
 
+  if plan.left_today() == 0 and plan.kept > 0 { return "All that you could spend is kept for later." }
   if plan.left_today() == 0 { return "There's nothing to spare until more comes in." }
   if plan.reserved() == 0 { return "No bills are set aside." }
   "Yours to spend, with {say.money(plan.reserved())} set aside for bills."

@@ -1,4 +1,4 @@
-// Shows that the allowances and the reserved bills add up to the money left.
+// Shows that the allowances, the reserved bills and what's kept add up to the money left.
 import ../rules/plan { Plan }
 import ./say
 
@@ -14,6 +14,7 @@ pub view Receipt(plan: Plan, children: view()) {
         />
       }
       <Sum label="Set aside for bills" cents={plan.reserved()}/>
+      if plan.kept > 0 { <Sum label="Kept for later" cents={plan.kept}/> }
       if plan.shortfall > 0 {
         <Sum class="shortfall" label="Shortfall" cents={0 - plan.shortfall}/>
       }

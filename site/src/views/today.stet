@@ -3,6 +3,7 @@ import ../rules/diary { Diary }
 import ../rules/plan { Plan }
 import ../state
 import ./days { Days }
+import ./evening { EveningSwitch }
 import ./headline { Headline }
 import ./jot { Jot }
 import ./receipt { Receipt }
@@ -19,6 +20,7 @@ pub view Today(diary: Diary) {
       <AwaitedPay diary={diary}/>
       <Headline plan={@plan}/>
       <Jot diary={diary} plan={@plan}/>
+      <EveningSwitch diary={diary} plan={@plan}/>
       <Days plan={@plan}/>
     </div>
     <div class="column">
