@@ -33,6 +33,16 @@ pub fn Horizon.level(self, money: Int) -> Level? {
   Level { cents: low, until }
 }
 
+// Returns the horizon as it's seen from so many days later.
+pub fn Horizon.after(self, days: Int) -> Horizon {
+  Horizon {
+    goals: @goals.filter(goal => goal.days > days).map(goal => Goal { ..goal, days: goal.days - days }),
+    used: @used[days..],
+  }
+}
+
+pub fn Horizon.without_first_goal(self) -> Horizon { Horizon { ..self, goals: @goals[1..] } }
+
 fn Horizon.first_missed(self, money: Int, level: Int) -> Goal? {
   @goals.first_where(goal => cost_to_fill(@used[..goal.days], level) > money + goal.gain)
 }

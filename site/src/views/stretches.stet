@@ -11,16 +11,21 @@ pub view Stretches(diary: Diary) {
   <section class="panel">
     <header>
       <h2>"After payday"</h2>
-      <p class="muted">"Each paycheck less its bills, with nothing carried over"</p>
+      <p class="muted">
+        if diary.is_evened {
+          "Evened out, with what the days before leave carried over"
+        } else {
+          "Each paycheck less its bills, with nothing carried over"
+        }
+      </p>
     </header>
     <ol id="stretches">
       for stretch in @stretches {
         <li>
           <small>"{say.date(stretch.start)}, for {stretch.days.with_noun("day", "days")}"</small>
-          if stretch.bills > stretch.pay {
-            <strong class="short">"{say.money(stretch.bills - stretch.pay)} short"</strong>
-          } else {
-            <strong>"{say.money(stretch.per_day())} a day"</strong>
+          match stretch.prospect {
+            :short(cents) => <strong class="short">"{say.money(cents)} short"</strong>
+            :per_day(cents) => <strong>"{say.money(cents)} a day"</strong>
           }
           <div class="pay">
             <div

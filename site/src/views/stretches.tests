@@ -1,5 +1,5 @@
 import test_tabs { css }
-import ../steps { add_bill, shown, start_with_rent }
+import ../steps { add_bill, shown, start_evened, start_with_rent }
 
 with test_tabs
 
@@ -25,4 +25,34 @@ test "two paydays on one day make one stretch" {
   expect shown(tab, "#stretches strong")
     == "$71.42 a day | $50.00 a day | $71.42 a day | $35.71 a day"
   expect tab.attribute(css("#stretches li:nth-child(2) .bills"), "style") == "width: 41%;"
+}
+
+test "with evening on, each stretch has its level, and the caption says so" {
+  tab = start_evened()
+  tab.click("Bills & pay")
+  expect shown(tab, "#stretches strong")
+    == "$35.42 a day | $37.50 a day | $37.50 a day | $37.50 a day"
+  expect tab.is_visible("Evened out, with what the days before leave carried over")
+  tab.click("Undo the last change")
+  expect shown(tab, "#stretches strong")
+    == "$3.57 a day | $71.42 a day | $3.57 a day | $71.42 a day"
+  expect tab.is_visible("Each paycheck less its bills, with nothing carried over")
+}
+
+test "one that can't be met says how short it is, and the next has to make that up" {
+  tab = start_evened(rent: "0")
+  add_bill(tab, "Tuition", "4000", "2027-04-15", rhythm: "Just once")
+  tab.click("Bills & pay")
+  expect shown(tab, "#stretches strong")
+    == "$0.00 a day | $0.00 a day | $200.00 short | $57.14 a day"
+}
+
+test "a shortfall has to be made up too, in the stretch whose bill it's for" {
+  tab = start_evened(balance: "100", rent: "1200")
+  tab.click("Bills & pay")
+  expect shown(tab, "#stretches li:first-child strong") == "$100.00 short"
+  add_bill(tab, "Deposit", "3000", "2027-03-26", rhythm: "Just once")
+  tab.click("Bills & pay")
+  expect shown(tab, "#stretches strong")
+    == "$100.00 short | $2,100.00 short | $2,300.00 short | $1,300.00 short"
 }
