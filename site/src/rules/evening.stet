@@ -35,6 +35,27 @@ pub fn Plan.bill_kept_for(self) -> Due? {
     .min_by(due => (0 - due.amount, due.day))
 }
 
+// Lists the bills that any money is held for, whether it's set aside or kept. Each bill's turns come
+// oldest first, and one may be there twice.
+pub fn Plan.bills_held_for(self) -> List<Due> {
+  claim if @reserved_bills() returns reserved {
+    every bill in reserved { result.has(bill) }
+  }
+
+  claim if @kept > 0 and @evening is some(evening) {
+    every bill in evening.bills {
+      bill.amount == 0 or bill.day >= evening.level.until or result.has(bill)
+    }
+  }
+
+  if @kept > 0 and @evening is some(evening) {
+    return @reserved_bills()
+      + evening.bills.filter(due => due.amount > 0 and due.day < evening.level.until)
+  }
+
+  @reserved_bills()
+}
+
 fn Plan.goals(self, pay: [Due], bills: [Due]) -> List<Goal> {
   next = @payday else return []
   set_aside = @bills + @later_bills

@@ -87,17 +87,17 @@ spec fn could_settle(line: Line, due: Due, bill: Regular, entries: [Entry]) -> B
     and is_timely_for(line.day, due, bill, last_settled_on(due.turn.id, entries))
 }
 
-// Lists the reserved bills that would be charged twice if this line paid them as a purchase. Each
-// comes with the oldest turn that the line fits.
+// Lists the bills that money is held for, and that would be charged twice if this line paid them as
+// a purchase. Each comes with the oldest turn that the line fits.
 pub fn bills_at_risk(text: Str, price: Amount, diary: Diary, plan: Plan) -> List<Match> {
-  claim result.is_empty() == every due in plan.reserved_bills() {
+  claim result.is_empty() == every due in plan.bills_held_for() {
     due.amount != price and not names.has_every_word(text, due.name)
   }
 
   claim every it in result { it.likeness == :likely }
 
   var found = List<Match>()
-  for due in plan.reserved_bills() {
+  for due in plan.bills_held_for() {
     if due.amount != price and not names.has_every_word(text, due.name) { continue }
     if found.any(it => it.due?.turn.id == due.turn.id) { continue }
     last_settled = last_settled_on(due.turn.id, diary.entries.values())

@@ -28,10 +28,10 @@ pub fn Reading.entries(self) -> List<Entry> {
 pub data Readings { options: List<Reading>, doubt: Match?, rivals: List<Match> }
 
 pub fn Readings.new(text: Str, diary: Diary, plan: Plan) -> Readings fails Problem {
-  // A line with a reserved bill's whole name, or just what's owed on it, is never a purchase unless
-  // that's chosen.
+  // If money is set aside or kept for a bill, a line with its whole name, or just what's owed on
+  // it, is never a purchase unless that's chosen.
   claim if succeeds and result.chosen(none)?.entry is some(entry) and entry.kind is :purchase(_) {
-    every bill in plan.reserved_bills() {
+    every bill in plan.bills_held_for() {
       not names.has_every_word(text, bill.name) and entry.amount != bill.amount
     }
   }

@@ -1,6 +1,9 @@
 import time { Date }
+import ./diary { Change }
 import ./entry { Turn }
-import ./helpers { date, march, march_rent, purchase, rent_payment, simple_diary, terms }
+import ./helpers {
+  date, evened_diary, march, march_rent, purchase, rent_payment, simple_diary, terms,
+}
 import ./matching { possible_payments }
 import ./money { plain }
 import ./plan { Plan }
@@ -51,6 +54,25 @@ test "a passing likeness gets in the way only while the bill has money set aside
   diary.apply(:record(rent_payment(500_00)))
   expect meanings("rent bike 12", diary: diary) == "1d, 7d, all Rent, part Rent"
   expect meanings("sofa 500", diary: diary) == "1d, 7d, all Rent"
+}
+
+test "while money is kept, so does a likeness to any bill before the payday that's named" {
+  var diary = evened_diary()
+  diary.apply(:add(:bill, terms("Gym", 9_00, march(24), rhythm: :once)))
+  diary.apply(:add(:bill, terms("Dentist", 8_00, march(25), rhythm: :once)))
+  expect meanings(each("gym socks 4", "socks 9"), diary: diary).starts_with("? all Gym, ")
+  expect meanings(each("dentist parking 4", "socks 8"), diary: diary).starts_with("1d, 7d")
+  expect meanings("paid rent", diary: diary) == "all Rent"
+  diary.apply(each(Change.set_evened(false), Change.recount(10_00, march(1))))
+  expect Plan(diary, march(1)).kept == 0
+  expect meanings(each("gym socks 4", "socks 9"), diary: diary).starts_with("1d, 7d")
+}
+
+test "with a warning, that's the payday which the warning names" {
+  var diary = evened_diary()
+  diary.apply(:add(:bill, terms("Tuition", 9000_00, date("2027-06-15"), rhythm: :once)))
+  expect meanings("college 9000", diary: diary) == "? all Tuition, 1d, 7d"
+  expect meanings("tuition deposit 300", diary: diary) == "? all Tuition, part Tuition, 1d, 7d"
 }
 
 test "a reserved bill is asked about whichever day the line gives" {

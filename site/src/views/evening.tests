@@ -102,7 +102,7 @@ test "a yearly bill is saved for" {
   expect note(tab)
     == "$55.60 is kept for later, to last until Thu, Jun 17. "
       + "The largest bill until then is Car insurance, $600.00 due Tue, Jun 15."
-  jot(tab, "car insurance 250")
+  jot(tab, each("car insurance 250", "half of car insurance 300", "geico 600"))
   expect shown(tab, ".question") == "This looks like Car insurance. Choose how to count it."
   expect amounts(tab) == "$44.44 | $0.00 | $55.60 | $500.00"
 }
