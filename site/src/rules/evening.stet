@@ -35,8 +35,8 @@ pub fn Plan.bill_kept_for(self) -> Due? {
     .min_by(due => (0 - due.amount, due.day))
 }
 
-// Lists the bills that any money is held for, whether it's set aside or kept. Each bill's turns come
-// oldest first, and one may be there twice.
+// Lists the bills that any money is held for, whether it's set aside or kept. Each bill's turns
+// come oldest first, and one may be there twice.
 pub fn Plan.bills_held_for(self) -> List<Due> {
   claim if @reserved_bills() returns reserved {
     every bill in reserved { result.has(bill) }

@@ -36,7 +36,9 @@ pub fn Horizon.level(self, money: Int) -> Level? {
 // Returns the horizon as it's seen from so many days later.
 pub fn Horizon.after(self, days: Int) -> Horizon {
   Horizon {
-    goals: @goals.filter(goal => goal.days > days).map(goal => Goal { ..goal, days: goal.days - days }),
+    goals: @goals
+      .filter(goal => goal.days > days)
+      .map(goal => Goal { ..goal, days: goal.days - days }),
     used: @used[days..],
   }
 }

@@ -96,9 +96,12 @@ pub fn bills_at_risk(text: Str, price: Amount, diary: Diary, plan: Plan) -> List
 
   claim every it in result { it.likeness == :likely }
 
+  // A bill may have a year of turns here, so its name is compared just once.
+  held = plan.bills_held_for()
+  named = Set.of(held.map(due => due.name)).keys().filter(name => names.has_every_word(text, name))
   var found = List<Match>()
-  for due in plan.bills_held_for() {
-    if due.amount != price and not names.has_every_word(text, due.name) { continue }
+  for due in held {
+    if due.amount != price and not named.has(due.name) { continue }
     if found.any(it => it.due?.turn.id == due.turn.id) { continue }
     last_settled = last_settled_on(due.turn.id, diary.entries.values())
     found.push(Match {

@@ -140,10 +140,13 @@ pub fn calendar(regulars: Map<Int, Regular>, end: Date) -> List<Due> {
 fn still_open(dues: [Due], entries: [Entry]) -> List<Due> {
   claim result == open_part(dues, entries)
 
-  // Most entries are purchases, and going through them for every turn is slow in an old diary.
-  payments = entries.filter(entry => entry.turn() is not none)
-  proof only_payments_matter(dues, entries)
-  dues.filter_map(due => rest_of(due, payments))
+  // Going through all of the entries for every turn of a year is slow in an old diary.
+  var payments = Map<Turn, List<Entry>>()
+  for entry in entries {
+    if entry.turn() is some(turn) { payments.get_or_insert(turn, []).push(entry) }
+  }
+
+  dues.filter_map(due => rest_of(due, payments.get(due.turn) else []))
 }
 
 pub fn total(dues: [Due]) -> Int { dues.sum(due => due.amount) }
@@ -189,15 +192,4 @@ spec fn is_open(due: Due, entries: [Entry]) -> Bool {
 
 spec fn reduced(due: Due, entries: [Entry]) -> Due {
   Due { ..due, amount: max(0, due.amount - entries.sum(entry => entry.paid_toward(due.turn))) }
-}
-
-proof fn only_payments_matter(dues: [Due], entries: [Entry]) {
-  spec payments = entries.filter(entry => entry.turn() is not none)
-  claim open_part(dues, payments) == open_part(dues, entries)
-
-  if dues.last() is some(last) {
-    only_payments_matter(dues[..dues.size - 1], entries)
-    prove is_open(last, payments) == is_open(last, entries)
-    prove reduced(last, payments) == reduced(last, entries)
-  }
 }
