@@ -30,6 +30,7 @@ test "on, it says what's kept, until when and for what, and outlasts a reload" {
   expect note(tab)
     == "$445.90 is kept for later, to last until Thu, Mar 25. "
       + "The largest bill until then is Rent, $950.00 due Fri, Mar 12."
+  expect shown(tab, "#explanation") == "Yours to spend, with $445.90 kept for later."
   expect tab.texts(css("#days .money")) == List<Text>.filled(10, "$35.41")
 }
 
@@ -80,6 +81,8 @@ test "what was kept is there to spend in the lean stretch" {
 test "paying what's set aside changes no allowance" {
   tab = start_evened(rent: "1200")
   expect amounts(tab) == "$25.00 | $200.00 | $350.00 | $800.00"
+  expect shown(tab, "#explanation")
+    == "Yours to spend, with $200.00 set aside for bills and $350.00 kept for later."
   jot(tab, "rent 200")
   for button in ["Part of Rent due Fri, Mar 12", "Add"] { tab.click(button) }
   expect amounts(tab) == "$25.00 | $0.00 | $350.00 | $600.00"

@@ -47,8 +47,14 @@ fn explain(plan: Plan) -> Text {
     return "{say.money(used)} of today's {say.money(used + plan.left_today())} is used."
   }
 
-  if plan.left_today() == 0 and plan.kept > 0 { return "All that you could spend is kept for later." }
-  if plan.left_today() == 0 { return "There's nothing to spare until more comes in." }
-  if plan.reserved() == 0 { return "No bills are set aside." }
-  "Yours to spend, with {say.money(plan.reserved())} set aside for bills."
+  if plan.left_today() == 0 {
+    if plan.kept > 0 { return "All that you could spend is kept for later." }
+    return "There's nothing to spare until more comes in."
+  }
+
+  var held = List<Text>()
+  if plan.reserved() > 0 { held.push("{say.money(plan.reserved())} set aside for bills") }
+  if plan.kept > 0 { held.push("{say.money(plan.kept)} kept for later") }
+  if held.is_empty() { return "No bills are set aside." }
+  "Yours to spend, with {held.join(" and ")}."
 }

@@ -13,7 +13,7 @@ pub view Stretches(diary: Diary) {
       <h2>"After payday"</h2>
       <p class="muted">
         if diary.is_evened {
-          "Evened out, with what the days before leave carried over"
+          "Evened out, with what's kept carried forward"
         } else {
           "Each paycheck less its bills, with nothing carried over"
         }

@@ -32,7 +32,7 @@ test "with evening on, each stretch has its level, and the caption says so" {
   tab.click("Bills & pay")
   expect shown(tab, "#stretches strong")
     == "$35.42 a day | $37.50 a day | $37.50 a day | $37.50 a day"
-  expect tab.is_visible("Evened out, with what the days before leave carried over")
+  expect tab.is_visible("Evened out, with what's kept carried forward")
   tab.click("Undo the last change")
   expect shown(tab, "#stretches strong")
     == "$3.57 a day | $71.42 a day | $3.57 a day | $71.42 a day"
