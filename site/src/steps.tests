@@ -65,7 +65,11 @@ pub fn start_with_rent() -> BrowserTab {
 }
 
 // The rent takes nearly all of the next paycheck.
-pub fn start_evened(balance: Str = "800", rent: Str = "950", due: Str = "2027-03-12") -> BrowserTab {
+pub fn start_evened(
+  balance: Str = "800",
+  rent: Str = "950",
+  due: Str = "2027-03-12",
+) -> BrowserTab {
   tab = start(balance: balance)
   add_bill(tab, "Rent", rent, due)
   tab.click("Even out my paychecks")

@@ -10,6 +10,7 @@ pub fn uncovered(bills: [Due], pay: [Due]) -> List<Due> {
   }
 
   claim just_covers(result, bills, pay)
+  claim keeps_pace(result, bills, pay)
 
   in_order = bills.sorted_by(due => due.day)
   prove every day: Date { due_by(in_order, day) == due_by(bills, day) }
@@ -20,6 +21,7 @@ pub fn uncovered(bills: [Due], pay: [Due]) -> List<Due> {
     invariant at == in_order.size or pay_spent <= due_by(pay, in_order[at].day)
     invariant at == in_order.size or every part in parts { part.day <= in_order[at].day }
     invariant just_covers(parts, in_order[..at], pay)
+    invariant keeps_pace(parts, in_order[..at], pay)
 
     pay_left = total_by(pay, bill.day) - pay_spent
     covered = min(bill.amount, pay_left)
@@ -67,6 +69,67 @@ pub spec fn just_covers(parts: [Due], bills: [Due], pay: [Due]) -> Bool {
   }
 }
 
+// By each day, the parts that have come due fill the gap, and on a part's own day they just fill
+// it.
+pub spec fn keeps_pace(parts: [Due], bills: [Due], pay: [Due]) -> Bool {
+  opaque
+  (every day: Date { gap(bills, pay, day) <= due_by(parts, day) })
+    and every part in parts { due_by(parts, part.day) <= gap(bills, pay, part.day) }
+}
+
+// Paying no more than a bill's part takes just that off what's set aside, as of the bill's day.
+pub proof fn paying_a_part_moves_no_other(
+  parts: [Due],
+  parts_after: [Due],
+  bills: [Due],
+  bills_after: [Due],
+  pay: [Due],
+  due_on: Date,
+  cleared: Int,
+) {
+  require keeps_pace(parts, bills, pay) and keeps_pace(parts_after, bills_after, pay)
+  require cleared >= 0 and is_paid_down(bills, bills_after, due_on, cleared)
+  require cleared == 0 or any part in parts { part.day == due_on and cleared <= part.amount }
+  claim is_paid_down(parts, parts_after, due_on, cleared)
+
+  prove every day: Date { is_highest_gap(parts, bills, pay, day) } by {
+    fills_highest_gap(parts, bills, pay, day)
+  }
+
+  prove every day: Date { is_highest_gap(parts_after, bills_after, pay, day) } by {
+    fills_highest_gap(parts_after, bills_after, pay, day)
+  }
+
+  prove every day: Date {
+    every earlier: Date {
+      if earlier < due_on <= day { due_by(parts, earlier) + cleared <= due_by(parts, day) }
+    }
+  }
+}
+
+spec fn is_highest_gap(parts: [Due], bills: [Due], pay: [Due], day: Date) -> Bool {
+  (every earlier: Date {
+    earlier > day or gap(bills, pay, earlier) <= due_by(parts, day)
+  })
+    and due_by(parts, day) >= 0
+    and (due_by(parts, day) == 0 or any part in parts {
+      part.day <= day and gap(bills, pay, part.day) == due_by(parts, day)
+    })
+}
+
+proof fn fills_highest_gap(parts: [Due], bills: [Due], pay: [Due], day: Date) {
+  require keeps_pace(parts, bills, pay)
+  claim is_highest_gap(parts, bills, pay, day)
+
+  prove every earlier: Date {
+    earlier > day or due_by(parts, earlier) <= due_by(parts, day)
+  }
+
+  if parts.filter(part => part.day <= day).max_by(part => part.day) is some(last) {
+    prove due_by(parts, day) == due_by(parts, last.day)
+  }
+}
+
 // Paying toward a bill frees its own part first, and never more than was paid.
 pub proof fn paying_frees_its_part(
   parts: [Due],
@@ -111,6 +174,9 @@ proof fn covers_one_more(parts: [Due], bills: [Due], pay: [Due], bill: Due, part
       - parts.sum(due => due.amount),
   )
   claim just_covers(if part.amount > 0 { parts + [part] } else { parts }, bills + [bill], pay)
+  claim if keeps_pace(parts, bills, pay) {
+    keeps_pace(if part.amount > 0 { parts + [part] } else { parts }, bills + [bill], pay)
+  }
 
   prove every day: Date {
     if day < bill.day { gap(bills + [bill], pay, day) == gap(bills, pay, day) }

@@ -21,7 +21,7 @@ test "switched off, the plan keeps nothing" {
   var diary = evened_diary()
   diary.apply(:set_evened(false))
   expect amounts(diary) == (80_00, 0, 0, 800_00)
-  expect Plan(diary, march(1)).evened(diary).kept == 445_90
+  expect Plan(diary, march(1)).evened(look_ahead(diary, march(1))).kept == 445_90
 }
 
 test "going over is measured from this morning's level" {

@@ -99,8 +99,13 @@ pub fn bills_at_risk(text: Str, price: Amount, diary: Diary, plan: Plan) -> List
   // A bill may have a year of turns here, so its name is compared just once.
   held = plan.bills_held_for()
   named = Set.of(held.map(due => due.name)).keys().filter(name => names.has_every_word(text, name))
+  prove every due in held { named.has(due.name) == names.has_every_word(text, due.name) }
+
   var found = List<Match>()
-  for due in held {
+  for at, due in held {
+    invariant found.is_empty()
+      == every it in held[..at] { it.amount != price and not named.has(it.name) }
+
     if due.amount != price and not named.has(due.name) { continue }
     if found.any(it => it.due?.turn.id == due.turn.id) { continue }
     last_settled = last_settled_on(due.turn.id, diary.entries.values())

@@ -2,7 +2,7 @@
 part of plan
 
 import ./carry { Carry }
-import ./cover { is_paid_down, paying_frees_its_part }
+import ./cover { is_paid_down, paying_a_part_moves_no_other, paying_frees_its_part }
 
 // This records any payment toward a bill that the plan has weighed, and compares the plans from
 // before and after. The page never calls it. It's here for its claim, which covers every diary and
@@ -16,6 +16,7 @@ pub fn paying_costs_nothing_more(diary: Diary, today: Date, entry: Entry) -> Boo
   paid = with_bill_paid(diary, today, bill, entry)
   after = Plan(paid, today)
   proof same_division(gather(diary, today), gather(paid, today), bill, entry)
+  proof same_allowances(diary, paid, today, bill, entry)
 
   set_aside: Int = before.set_aside_for(bill)
   cleared: Int = if payment.settles { bill.amount } else { min(entry.amount, bill.amount) }
@@ -45,28 +46,24 @@ pub fn paying_costs_nothing_more(diary: Diary, today: Date, entry: Entry) -> Boo
 pub fn carrying_costs_nothing_more(diary: Diary, today: Date, carry: Carry, day: Date) -> Bool {
   claim succeeds and result
 
-  before = divide(gather(diary, today))
+  before = Plan(diary, today)
   turns = carry.in_full + [carry.last]
   var paid = copy diary
   for at, share in carry.payments(day, false) {
-    invariant if gather(paid, today) returns facts and divide(facts) returns plan {
-      plan.allows_as(before)
-    }
+    invariant if Plan(paid, today) returns plan { plan.allows_as(before) }
 
-    facts = gather(paid, today)
-    now = divide(facts)
+    now = Plan(paid, today)
     bill = turns[at]
-    if not facts.unpaid.has(bill) or share.amount > now.set_aside_for(bill) { return true }
+    if not now.unpaid.has(bill) or share.amount > now.set_aside_for(bill) { return true }
     next = with_bill_paid(paid, today, bill, share)
-    next_facts = gather(next, today)
-    after = divide(next_facts)
-    proof same_division(facts, next_facts, bill, share)
+    after = Plan(next, today)
+    proof same_allowances(paid, next, today, bill, share)
     prove cleared_by(share, bill) == share.amount
     prove after.allows_as(now)
     paid = next
   }
 
-  divide(gather(paid, today)).allows_as(before)
+  Plan(paid, today).allows_as(before)
 }
 
 fn Plan.allows_as(self, other: Plan) -> Bool {
@@ -81,7 +78,7 @@ fn Plan.set_aside_for(self, bill: Due) -> Int {
 fn Plan.spare(self) -> Int {
   claim if @reserved() returns reserved { result == @money_left - reserved }
 
-  @allowances.sum() - @shortfall
+  @allowances.sum() + @kept - @shortfall
 }
 
 fn with_bill_paid(diary: Diary, today: Date, bill: Due, payment: Entry) -> Diary {
@@ -90,6 +87,13 @@ fn with_bill_paid(diary: Diary, today: Date, bill: Due, payment: Entry) -> Diary
   claim succeeds
   claim if succeeds and gather(result, today) returns facts {
     differ_by(gather(diary, today), facts, payment)
+  }
+
+  claim if succeeds { result.is_evened == diary.is_evened }
+  claim if succeeds
+      and look_ahead(diary, today) returns before
+      and look_ahead(result, today) returns after {
+    differ_ahead_by(before, after, payment)
   }
 
   end = gather(diary, today).end
@@ -105,6 +109,8 @@ fn with_bill_paid(diary: Diary, today: Date, bill: Due, payment: Entry) -> Diary
   proof others_stay_open(calendar(diary.paydays, pay_end), entries, payment)
   proof payments_count_in_turn(calendar(diary.bills, bills_end), entries, payment)
   proof no_day_is_charged(entries, payment, today, days_between(today, end))
+  proof payments_count_in_turn(calendar(diary.bills, pay_end), entries, payment)
+  proof no_day_is_charged(entries, payment, today, days_to_find_payday)
   paid
 }
 
@@ -116,8 +122,44 @@ spec fn differ_by(before: Facts, after: Facts, payment: Entry) -> Bool {
     and after.used == before.used
 }
 
+spec fn differ_ahead_by(before: Ahead, after: Ahead, payment: Entry) -> Bool {
+  after.bills == open_part(before.bills, [payment])
+    and after.pay == before.pay
+    and after.used == before.used
+}
+
 spec fn cleared_by(payment: Entry, bill: Due) -> Int {
   if payment.settles(bill.turn) { bill.amount } else { min(payment.amount, bill.amount) }
+}
+
+// Paying just what's set aside changes no allowance, whether the switch is on or off.
+proof fn same_allowances(diary: Diary, paid: Diary, today: Date, bill: Due, payment: Entry) {
+  require payment.turn() == bill.turn and paid.is_evened == diary.is_evened
+  require if gather(diary, today) returns before and gather(paid, today) returns after {
+    before.unpaid.has(bill) and differ_by(before, after, payment)
+  }
+
+  require if look_ahead(diary, today) returns before and look_ahead(paid, today) returns after {
+    differ_ahead_by(before, after, payment)
+  }
+
+  claim if Plan(diary, today) returns a and Plan(paid, today) returns b {
+    if a.money_left - b.money_left == cleared_by(payment, bill) <= a.set_aside_for(bill) {
+      a.allows_as(b)
+    }
+  }
+
+  if gather(diary, today) returns before and gather(paid, today) returns after {
+    same_division(before, after, bill, payment)
+    if look_ahead(diary, today) returns ahead and look_ahead(paid, today) returns ahead_after {
+      prove is_owed(bill, diary.bills, diary.entries.values())
+      prove ahead.bills.has(bill) == (days_between(today, bill.day) < 400)
+      prove every due in ahead.bills { is_owed(due, diary.bills, diary.entries.values()) }
+      prove every due in ahead.bills { due.turn != bill.turn or due == bill }
+      prove is_ahead_of(ahead, today, bill)
+      same_evening(before, after, ahead, ahead_after, bill, payment)
+    }
+  }
 }
 
 proof fn same_division(before: Facts, after: Facts, bill: Due, payment: Entry) {
@@ -152,6 +194,124 @@ proof fn same_division(before: Facts, after: Facts, bill: Due, payment: Entry) {
       prove not a.bills.has(bill)
     }
   }
+}
+
+// What's set aside falls by just what's owed does, so each later payday is as easy to reach.
+proof fn same_evening(
+  before: Facts,
+  after: Facts,
+  ahead: Ahead,
+  ahead_after: Ahead,
+  bill: Due,
+  payment: Entry,
+) {
+  require has_no_repeats(before.unpaid) and before.unpaid.has(bill) and payment.turn() == bill.turn
+  require differ_by(before, after, payment) and after.today == before.today
+  require differ_ahead_by(ahead, ahead_after, payment) and is_ahead_of(ahead, before.today, bill)
+  claim if divide(before) returns a and divide(after) returns b {
+    if cleared_by(payment, bill) <= a.set_aside_for(bill) and a.allowances == b.allowances {
+      if a.evened(ahead) returns x and b.evened(ahead_after) returns y {
+        x.allowances == y.allowances
+      }
+    }
+  }
+
+  if divide(before) returns a and divide(after) returns b {
+    if cleared_by(payment, bill) <= a.set_aside_for(bill) and a.allowances == b.allowances {
+      set_aside_is_paid_down(before, after, bill, payment)
+      if ahead.bills.has(bill) {
+        the_bill_is_paid_down(ahead.bills, bill, payment)
+      } else {
+        others_are_untouched(ahead.bills, payment)
+      }
+
+      same_level(a, b, ahead, ahead_after)
+    }
+  }
+}
+
+// The bill is among those that evening weighs, unless it's too far off.
+spec fn is_ahead_of(ahead: Ahead, today: Date, bill: Due) -> Bool {
+  has_no_repeats(ahead.bills)
+    and (every pay in ahead.pay { days_between(today, pay.day) < 400 })
+    and (ahead.bills.has(bill)
+      or (days_between(today, bill.day) >= 400
+        and every due in ahead.bills { due.turn != bill.turn }))
+}
+
+proof fn same_level(a: Plan, b: Plan, ahead: Ahead, other: Ahead) {
+  require a.today == b.today and a.payday == b.payday and a.used == b.used
+  require a.allowances == b.allowances and ahead.pay == other.pay and ahead.used == other.used
+  require a.evening is none and b.evening is none
+  require every pay in ahead.pay { days_between(a.today, pay.day) < 400 }
+  require every day: Date {
+    days_between(a.today, day) >= 400
+      or a.unreserved_by(ahead.bills, day) == b.unreserved_by(other.bills, day)
+  }
+
+  claim if a.evened(ahead) returns x and b.evened(other) returns y { x.allowances == y.allowances }
+
+  if a.goals(ahead) returns goals and b.goals(other) returns others {
+    prove goals.map(goal => goal.payday) == others.map(goal => goal.payday)
+    prove goals.size == others.size
+    prove every at in 0..goals.size { goals[at].payday == others[at].payday }
+    prove every at in 0..goals.size { goals[at] == others[at] }
+    prove goals == others
+  }
+}
+
+proof fn set_aside_is_paid_down(before: Facts, after: Facts, bill: Due, payment: Entry) {
+  spec cleared = cleared_by(payment, bill)
+
+  require has_no_repeats(before.unpaid) and before.unpaid.has(bill) and payment.turn() == bill.turn
+  require differ_by(before, after, payment)
+
+  claim if divide(before) returns a
+      and divide(after) returns b
+      and cleared <= a.set_aside_for(bill) {
+    if bill.is_before(before.end) {
+      is_paid_down(a.bills, b.bills, bill.day, cleared) and a.later_bills == b.later_bills
+    } else {
+      a.bills == b.bills and is_paid_down(a.later_bills, b.later_bills, bill.day, cleared)
+    }
+  }
+
+  if divide(before) returns a and divide(after) returns b and cleared <= a.set_aside_for(bill) {
+    if bill.is_before(before.end) {
+      only_the_bill_is_released(before.unpaid, bill, payment, before.end)
+      the_bill_is_paid_down(before.unpaid, bill, payment)
+      splits_at_payday(before.unpaid, before.end)
+      splits_at_payday(after.unpaid, before.end)
+    } else {
+      only_a_later_bill_is_paid_down(before.unpaid, bill, payment, before.end)
+      prove every part in a.later_bills { part.turn != bill.turn or part.day == bill.day }
+      prove not a.bills.has(bill)
+      paying_a_part_moves_no_other(
+        a.later_bills,
+        b.later_bills,
+        from_payday(before.unpaid, before.end),
+        from_payday(after.unpaid, before.end),
+        before.pay,
+        bill.day,
+        cleared,
+      )
+    }
+  }
+}
+
+proof fn the_bill_is_paid_down(dues: [Due], bill: Due, payment: Entry) {
+  require has_no_repeats(dues) and dues.has(bill) and payment.turn() == bill.turn
+  claim is_paid_down(dues, open_part(dues, [payment]), bill.day, cleared_by(payment, bill))
+
+  if dues.find(bill) is some(at) { one_turn_is_touched(dues, at, payment) }
+}
+
+proof fn splits_at_payday(dues: [Due], end: Date) {
+  claim every day: Date {
+    due_by(dues, day) == due_by(until_payday(dues, end), day) + due_by(from_payday(dues, end), day)
+  }
+
+  if dues.size > 0 { splits_at_payday(dues[..dues.size - 1], end) }
 }
 
 spec fn until_payday(dues: [Due], end: Date) -> [Due] { dues.filter(due => due.is_before(end)) }

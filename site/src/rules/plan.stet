@@ -1,6 +1,6 @@
 // Works out where all the money that's left goes, from today until payday.
 import time { Date, days_between }
-import ./cover { is_part_of, just_covers, uncovered }
+import ./cover { is_part_of, just_covers, keeps_pace, uncovered }
 import ./diary { Diary }
 import ./entry { Entry }
 import ./regular { Due, calendar, has_no_repeats, is_owed, open_part, open_turns, total }
@@ -116,6 +116,15 @@ pub fn Plan.new(diary: Diary, today: Date) -> Plan {
     }
   }
 
+  // It's evened just when the switch is on, which never gives a day more.
+  claim if gather(diary, today) returns facts and divide(facts) returns plain {
+    if diary.is_evened {
+      result == plain.evened(look_ahead(diary, today))
+    } else {
+      result == plain and result.kept == 0
+    }
+  }
+
   facts = gather(diary, today)
   proof filter_same(
     facts.unpaid,
@@ -123,7 +132,7 @@ pub fn Plan.new(diary: Diary, today: Date) -> Plan {
     due => days_between(today, due.day) >= facts.used.size,
   )
   plan = divide(facts)
-  if diary.is_evened { plan.evened(diary) } else { plan }
+  if diary.is_evened { plan.evened(look_ahead(diary, today)) } else { plan }
 }
 
 // These are the figures that the page shows side by side.
@@ -209,6 +218,12 @@ fn divide(facts: Facts) -> Plan {
     facts.unpaid.filter(due => not due.is_before(facts.end)),
     facts.pay,
   )
+  claim keeps_pace(
+    result.later_bills,
+    facts.unpaid.filter(due => not due.is_before(facts.end)),
+    facts.pay,
+  )
+  claim result.evening is none and result.today == facts.today
   claim if has_no_repeats(facts.unpaid) { has_no_repeats(result.bills) }
   claim result.payday == first_day(facts.pay) and result.days() == facts.used.size
 
@@ -240,6 +255,7 @@ fn first_day(dues: [Due]) -> Date? {
 pub fn expected_pay(diary: Diary, today: Date) -> List<Due> {
   spec entries = diary.entries.values()
   claim every pay in result { is_owed(pay, diary.paydays, entries) and pay.day > today }
+  claim every pay in result { days_between(today, pay.day) < 400 }
   claim every pay: Due {
     if is_owed(pay, diary.paydays, entries) and 0 < days_between(today, pay.day) < 400 {
       result.has(pay)
@@ -265,13 +281,24 @@ pub fn unpaid_bills(diary: Diary, end: Date) -> List<Due> {
 
 // Each purchase visits only its own days, so a year of days is quick even in an old diary.
 fn used_by_day(entries: [Entry], today: Date, days: Int) -> List<Int> {
-  claim result == charges(entries, today, days)
+  require today.plus_days(days) is not none
+  claim result == charges(entries, today, days) and result.size == days
+  claim is_charged(result, entries, today)
 
   var used = List.filled(days, 0)
-  for entry in entries {
+  for at, entry in entries {
+    invariant used.size == days
+    invariant every i in 0..days { used[i] == charged(entries[..at], today, i) }
+
     :purchase(spread) = entry.kind else continue
     start = days_between(today, entry.day)
     for day in max(0, start)..min(days, start + spread) {
+      invariant used.size == days
+      invariant every i in 0..days {
+        used[i]
+          == charged(entries[..at], today, i) + (if i < day { charge(entry, today, i) } else { 0 })
+      }
+
       used[day] += slice_of(entry.amount, spread, day - start)
     }
   }
@@ -289,7 +316,11 @@ spec fn is_charged(used: [Int], entries: [Entry], today: Date) -> Bool {
 
 // This is used_by_day for the proofs, whose numbers have no limit.
 spec fn charges(entries: [Entry], today: Date, days: Int) -> [Int] {
-  range_list(0, days).map(index => entries.sum(entry => charge(entry, today, index)))
+  range_list(0, days).map(index => charged(entries, today, index))
+}
+
+spec fn charged(entries: [Entry], today: Date, index: Int) -> Int {
+  entries.sum(entry => charge(entry, today, index))
 }
 
 spec fn charge(entry: Entry, today: Date, index: Int) -> Int {

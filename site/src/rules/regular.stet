@@ -142,11 +142,25 @@ fn still_open(dues: [Due], entries: [Entry]) -> List<Due> {
 
   // Going through all of the entries for every turn of a year is slow in an old diary.
   var payments = Map<Turn, List<Entry>>()
-  for entry in entries {
+  for at, entry in entries {
+    invariant every turn: Turn {
+      (payments.get(turn) else []) == payments_for(turn, entries[..at])
+    }
+
     if entry.turn() is some(turn) { payments.get_or_insert(turn, []).push(entry) }
   }
 
-  dues.filter_map(due => rest_of(due, payments.get(due.turn) else []))
+  var open = List<Due>()
+  for at, due in dues {
+    invariant open == open_part(dues[..at], entries)
+
+    spec own = payments_for(due.turn, entries)
+    prove is_open(due, own) == is_open(due, entries)
+    prove reduced(due, own) == reduced(due, entries)
+    open.push(rest_of(due, payments.get(due.turn) else []) else continue)
+  }
+
+  open
 }
 
 pub fn total(dues: [Due]) -> Int { dues.sum(due => due.amount) }
@@ -192,4 +206,8 @@ spec fn is_open(due: Due, entries: [Entry]) -> Bool {
 
 spec fn reduced(due: Due, entries: [Entry]) -> Due {
   Due { ..due, amount: max(0, due.amount - entries.sum(entry => entry.paid_toward(due.turn))) }
+}
+
+spec fn payments_for(turn: Turn, entries: [Entry]) -> [Entry] {
+  entries.filter(entry => entry.turn() == turn)
 }

@@ -78,4 +78,4 @@ pub fn cost_to_fill(used: [Int], level: Int) -> Int {
 }
 
 // This is cost_to_fill for the proofs, whose numbers have no limit.
-spec fn volume(used: [Int], level: Int) -> Int { used.sum(amount => max(0, level - amount)) }
+pub spec fn volume(used: [Int], level: Int) -> Int { used.sum(amount => max(0, level - amount)) }

@@ -1,11 +1,15 @@
 // The switch that evens out the paychecks, and what that keeps.
 import ../rules/diary { Diary }
-import ../rules/plan { Plan }
+import ../rules/plan { Plan, look_ahead }
 import ../state
 import ./say
 
 pub view EveningSwitch(diary: Diary, plan: Plan) {
-  live note = if diary.is_evened { explain(plan) } else { offer(plan.evened(diary)) }
+  live note = if diary.is_evened {
+    explain(plan)
+  } else {
+    offer(plan.evened(look_ahead(diary, plan.today)))
+  }
 
   fn set(is_on: Bool) {
     state.apply([:set_evened(is_on)], "Evening out is {if is_on { "on" } else { "off" }}.")

@@ -53,7 +53,10 @@ fn explain(plan: Plan) -> Text {
   }
 
   var held = List<Text>()
-  if plan.reserved() > 0 { held.push("{say.money(plan.reserved())} set aside for bills") }
+  if plan.reserved() > 0 {
+    held.push("{say.money(plan.reserved())} set aside for bills")
+  }
+
   if plan.kept > 0 { held.push("{say.money(plan.kept)} kept for later") }
   if held.is_empty() { return "No bills are set aside." }
   "Yours to spend, with {held.join(" and ")}."
