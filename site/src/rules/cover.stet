@@ -92,10 +92,12 @@ pub proof fn paying_a_part_moves_no_other(
   require cleared == 0 or any part in parts { part.day == due_on and cleared <= part.amount }
   claim is_paid_down(parts, parts_after, due_on, cleared)
 
+  // By any day, the parts come to the highest gap so far.
   prove every day: Date { is_highest_gap(parts, bills, pay, day) } by {
     fills_highest_gap(parts, bills, pay, day)
   }
 
+  // So they do after the payment, which lowers every gap from its bill's day.
   prove every day: Date { is_highest_gap(parts_after, bills_after, pay, day) } by {
     fills_highest_gap(parts_after, bills_after, pay, day)
   }
@@ -120,10 +122,6 @@ spec fn is_highest_gap(parts: [Due], bills: [Due], pay: [Due], day: Date) -> Boo
 proof fn fills_highest_gap(parts: [Due], bills: [Due], pay: [Due], day: Date) {
   require keeps_pace(parts, bills, pay)
   claim is_highest_gap(parts, bills, pay, day)
-
-  prove every earlier: Date {
-    earlier > day or due_by(parts, earlier) <= due_by(parts, day)
-  }
 
   if parts.filter(part => part.day <= day).max_by(part => part.day) is some(last) {
     prove due_by(parts, day) == due_by(parts, last.day)

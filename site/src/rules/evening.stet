@@ -59,6 +59,8 @@ pub fn Plan.evened(self, ahead: Ahead) -> Plan {
   evening = Evening { horizon, level, bills: ahead.bills }
   kept = @allowances.sum() - cost_to_fill(@used, level.cents)
   if kept <= 0 { return Plan { ..self, evening } }
+
+  // This is why no day gets more than it had.
   proof a_cheaper_level_is_lower(self, level.cents)
   Plan { ..self, allowances: @used.map(amount => max(0, level.cents - amount)), kept, evening }
 }

@@ -27,7 +27,10 @@ pub fn Horizon.level(self, money: Int) -> Level? {
 
   var low = 0, high = @used[0] + money + first.gain + 1, until = first.payday
   while high - low > 1 {
+    // The low level reaches every payday.
     invariant 0 <= low < high and every goal in @goals { @reaches(goal, money, low) }
+
+    // The high one doesn't, and `until` is the first that it misses.
     invariant @first_misses(until, money, high)
 
     middle = low + (high - low) / 2

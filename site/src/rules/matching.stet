@@ -102,10 +102,7 @@ pub fn bills_at_risk(text: Str, price: Amount, diary: Diary, plan: Plan) -> List
   prove every due in held { named.has(due.name) == names.has_every_word(text, due.name) }
 
   var found = List<Match>()
-  for at, due in held {
-    invariant found.is_empty()
-      == every it in held[..at] { it.amount != price and not named.has(it.name) }
-
+  for due in held {
     if due.amount != price and not named.has(due.name) { continue }
     if found.any(it => it.due?.turn.id == due.turn.id) { continue }
     last_settled = last_settled_on(due.turn.id, diary.entries.values())

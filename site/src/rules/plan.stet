@@ -287,13 +287,11 @@ fn used_by_day(entries: [Entry], today: Date, days: Int) -> List<Int> {
 
   var used = List.filled(days, 0)
   for at, entry in entries {
-    invariant used.size == days
     invariant every i in 0..days { used[i] == charged(entries[..at], today, i) }
 
     :purchase(spread) = entry.kind else continue
     start = days_between(today, entry.day)
     for day in max(0, start)..min(days, start + spread) {
-      invariant used.size == days
       invariant every i in 0..days {
         used[i]
           == charged(entries[..at], today, i) + (if i < day { charge(entry, today, i) } else { 0 })

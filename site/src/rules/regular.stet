@@ -86,10 +86,6 @@ pub fn calendar(regulars: Map<Int, Regular>, end: Date) -> List<Due> {
 
   var dues = List<Due>()
   for id, regular in regulars {
-    invariant every listed in dues {
-      regulars.has(listed.turn.id) and not _rest.has(listed.turn.id)
-    }
-
     invariant every it: Due {
       if is_scheduled(it, regulars) and it.day < end and not _rest.has(it.turn.id) { dues.has(it) }
     }
