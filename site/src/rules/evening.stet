@@ -129,6 +129,7 @@ fn Evening.level_this_morning(self, money: Int) -> Int? {
 
 // There's a goal for every later payday, soonest first, and for no other day.
 spec fn Plan.has_goals(self, goals: [Goal], ahead: Ahead) -> Bool {
+  opaque
   (every pay in ahead.pay {
     not @is_later_payday(pay.day) or any goal in goals { goal.payday == pay.day }
   })

@@ -2,6 +2,7 @@
 part of plan
 
 import ./carry { Carry }
+import ./diary { money_in }
 import ./cover { is_paid_down, paying_a_part_moves_no_other, paying_frees_its_part }
 
 // This records any payment toward a bill that the plan has weighed, and compares the plans from
@@ -56,9 +57,11 @@ pub fn carrying_costs_nothing_more(diary: Diary, today: Date, carry: Carry, day:
     bill = turns[at]
     if not now.unpaid.has(bill) or share.amount > now.set_aside_for(bill) { return true }
     next = with_bill_paid(paid, today, bill, share)
+    prove money_in(next) == money_in(paid) - share.amount
     after = Plan(next, today)
     proof same_allowances(paid, next, today, bill, share)
     prove cleared_by(share, bill) == share.amount
+    prove now.money_left - after.money_left == share.amount
     prove after.allows_as(now)
     paid = next
   }
@@ -90,6 +93,10 @@ fn with_bill_paid(diary: Diary, today: Date, bill: Due, payment: Entry) -> Diary
   }
 
   claim if succeeds { result.is_evened == diary.is_evened }
+  claim if succeeds {
+    money_in(result) == money_in(diary) + payment.effect_on_balance()
+  }
+
   claim if succeeds
       and look_ahead(diary, today) returns before
       and look_ahead(result, today) returns after {

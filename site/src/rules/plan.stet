@@ -132,7 +132,16 @@ pub fn Plan.new(diary: Diary, today: Date) -> Plan {
     due => days_between(today, due.day) >= facts.used.size,
   )
   plan = divide(facts)
-  if diary.is_evened { plan.evened(look_ahead(diary, today)) } else { plan }
+  spec later = facts.unpaid.filter(bill => days_between(today, bill.day) >= facts.used.size)
+  prove just_covers(plan.later_bills, later, facts.pay)
+  if not diary.is_evened { return plan }
+  evened = plan.evened(look_ahead(diary, today))
+
+  // Evening leaves the bills alone, so what's known of them still holds.
+  prove evened.today == today and evened.payday == plan.payday
+  prove evened.later_bills == plan.later_bills and evened.unpaid == facts.unpaid
+  prove evened.unpaid.filter(bill => days_between(today, bill.day) >= evened.days()) == later
+  evened
 }
 
 // These are the figures that the page shows side by side.
@@ -255,7 +264,7 @@ fn first_day(dues: [Due]) -> Date? {
 pub fn expected_pay(diary: Diary, today: Date) -> List<Due> {
   spec entries = diary.entries.values()
   claim every pay in result { is_owed(pay, diary.paydays, entries) and pay.day > today }
-  claim every pay in result { days_between(today, pay.day) < 400 }
+  claim has_no_repeats(result) and every pay in result { days_between(today, pay.day) < 400 }
   claim every pay: Due {
     if is_owed(pay, diary.paydays, entries) and 0 < days_between(today, pay.day) < 400 {
       result.has(pay)
@@ -267,7 +276,9 @@ pub fn expected_pay(diary: Diary, today: Date) -> List<Due> {
 
 fn unreceived_pay(diary: Diary, end: Date) -> List<Due> {
   claim result == open_part(calendar(diary.paydays, end), diary.entries.values())
+  claim has_no_repeats(result)
 
+  proof open_turns_are_listed(calendar(diary.paydays, end), diary.entries.values())
   open_turns(diary.paydays, diary.entries.values(), end)
 }
 
