@@ -4,6 +4,9 @@ import time { Date }
 import ./money { Amount }
 import ./sharing { slice_of }
 
+// A purchase that was given no name is saved with this one.
+pub const unnamed_purchase = "Purchase"
+
 // The number of days that a purchase counts across.
 pub type Spread = Int where 1 <= it <= 366, "Choose from 1 to 366 days."
 

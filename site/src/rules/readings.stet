@@ -1,7 +1,7 @@
 // Turns a jotted line into the entries that it could stand for.
 import ./carry { Carry }
 import ./diary { Diary }
-import ./entry { Entry, Kind }
+import ./entry { Entry, Kind, unnamed_purchase }
 import ./line { Line, Problem, read_line }
 import ./matching { Match, bills_at_risk, matches, plainly_pays }
 import ./money { Amount }
@@ -142,7 +142,7 @@ fn as_written(line: Line, price: Amount?) -> List<Reading> {
     none => [:purchase(1), :purchase(7)]
   }
 
-  unnamed = if line.is_income { "Money in" } else { "Purchase" }
+  unnamed = if line.is_income { "Money in" } else { unnamed_purchase }
   note: Text = if line.note.is_empty() { unnamed } else { line.note }
   kinds.map(kind => Reading { entry: Entry { day: line.day, note, amount, kind } })
 }
