@@ -1,4 +1,4 @@
-// Turns a jotted line into the entries that it could stand for.
+// Turns a jotted line, or a tap on a usual, into the entries that it could stand for.
 import ./carry { Carry }
 import ./diary { Diary }
 import ./entry { Entry, Kind, unnamed_purchase }
@@ -8,6 +8,7 @@ import ./money { Amount }
 import ./names
 import ./plan { Plan }
 import ./regular { Due }
+import ./usuals { Usual }
 
 // With a carry, the entry is the whole payment, before it's shared among the turns.
 pub data Reading { entry: Entry, due: Due? = none, carry: Carry? = none }
@@ -90,6 +91,20 @@ pub fn Readings.new(text: Str, diary: Diary, plan: Plan) -> Readings fails Probl
     and options[0].entry.amount == first.entry.amount
   doubt = if best?.likeness == :sure { none } else { best }
   Readings { options, doubt, rivals: rivals_of(doubt, leading) }
+}
+
+// A usual's name isn't read as a line, which could find an amount or a day in it.
+pub fn Readings.of_usual(usual: Usual, diary: Diary, plan: Plan) -> Readings {
+  Usual { name, price, spread, .. } = usual
+  line = Line { note: name, amount: price, day: plan.today, spread, is_income: false }
+  at_risk = bills_at_risk(name, price, diary, plan)
+  purchase = Entry { day: line.day, note: name, amount: price, kind: :purchase(spread) }
+
+  // Carrying a payment on would make several entries of one tap.
+  var options = as_regulars(line, price, at_risk, diary).filter(option => option.carry is none)
+  options.push(Reading { entry: purchase })
+  for edit option in options { option.entry.is_in_balance = line.day < diary.balance_day }
+  Readings { options, doubt: at_risk.first(), rivals: rivals_of(at_risk.first(), at_risk) }
 }
 
 pub fn Readings.chosen(self, choice: Choice?) -> Reading? {

@@ -15,7 +15,10 @@ fn readings_of(text: Str, diary: Diary, today: Date) -> Readings {
 
 // Lists a line's readings, with a question mark in front if the person has to choose.
 fn meanings(text: Str, diary: Diary = simple_diary(), today: Date = march(1)) -> Text {
-  readings = readings_of(text, diary, today)
+  listed(readings_of(text, diary, today))
+}
+
+fn listed(readings: Readings) -> Text {
   labels = readings.options.map(option => match option.entry.kind {
     :purchase(days) => "{days}d"
     :bill(_) if option.carry is not none => "{option.entries().size} of {option.entry.note}"
@@ -558,4 +561,35 @@ test "a line with a payday's name brings in pay unasked, unless it speaks of spe
     expect gained == if phrasing.is_spending { 0 } else { pay * (percent else 100) }
     expect readings.options[0].entry.kind is :pay(_)
   }
+}
+
+fn tapping(name: Str, price: Amount, diary: Diary = simple_diary(), day: Int = 1) -> Readings {
+  usual = Usual { name_key: names.key(name), name, price, spread: 7 }
+  Readings.of_usual(usual, diary, Plan(diary, march(day)))
+}
+
+test "a tap is today's purchase, whatever a line would make of its name" {
+  name = each("Bus 42", "Friday lunch", "Refund desk", "Paycheck", "Tea 2, bun 3", "2+2")
+  expect tapping(name, 1000_00).chosen(none)?.entries()
+    == [purchase(name, 1000_00, march(1), days: 7)]
+}
+
+test "a tap is in the balance only if that was given on a later day, as after flying west" {
+  expect tapping("Tea", 2_00, day: 0).options.map(it => it.entry.is_in_balance) == [true]
+  expect tapping("Tea", 2_00, day: 1).options.map(it => it.entry.is_in_balance) == [false]
+}
+
+test "a tap with a reserved bill's name or amount is asked about, and never carried on" {
+  expect listed(tapping("Rent", 500_00)) == "? all Rent, 7d"
+  expect listed(tapping("Landlord", 500_00)) == "? all Rent, 7d"
+  expect listed(tapping("Half of rent", 250_00)) == "? all Rent, part Rent, 7d"
+  expect listed(tapping("Rent", 1000_00)) == "? all Rent, 7d"
+  expect listed(tapping("Landlord", 499_99)) == "7d"
+}
+
+test "a tap is asked about only while money is set aside or kept for the bill" {
+  var diary = evened_diary()
+  expect listed(tapping("Rent", 950_00, diary: diary)) == "? all Rent, 7d"
+  diary.apply(:set_evened(false))
+  expect listed(tapping("Rent", 950_00, diary: diary)) == "7d"
 }
