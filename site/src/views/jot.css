@@ -24,3 +24,6 @@ form { max-width: none }
 }
 .chip:hover { border-color: var(--free) }
 .chip[aria-pressed="true"] { border-color: transparent; background: var(--primary); color: var(--primary-foreground) }
+
+/* One tap spends money, so these are big enough for a thumb. */
+.usual { min-height: 2.75rem; padding-inline: 1rem; border-radius: 1.375rem; font-size: 1rem; touch-action: manipulation }

@@ -1,4 +1,5 @@
-// The field for short lines. It shows what a line will do before it's added.
+// The field for short lines, with the usuals under it. It shows what a line will do before it's
+// added.
 import locale
 import ../rules/diary { Diary }
 import ../rules/entry { Entry }
@@ -6,6 +7,7 @@ import ../rules/line { Problem }
 import ../rules/matching { Match }
 import ../rules/plan { Plan }
 import ../rules/readings { Choice, Reading, Readings }
+import ../rules/usuals { Usual, find_usuals }
 import ../state
 import ./inputs { InBalanceBox }
 import ./say
@@ -25,9 +27,13 @@ var choice: Choice? = none
 var chosen_in_balance: Bool? = none
 var was_refused = false
 
+// A usual that was tapped, and may be a bill, takes the line's place until it's answered.
+var waiting_key: Text? = none
+
 // A choice that was made for one line mustn't carry over to another.
 fn start_line(line: Str) {
   (@text, @choice, @chosen_in_balance, @was_refused) = (line, none, none, false)
+  @waiting_key = none
 }
 
 task drop_the_line_with_its_diary {
@@ -37,7 +43,9 @@ task drop_the_line_with_its_diary {
 }
 
 pub view Jot(diary: Diary, plan: Plan) {
-  live understood = understand(@text, diary, plan)
+  live offered = find_usuals(diary, state.today)
+  live waiting = @offered.first_where(usual => usual.name_key == @waiting_key)
+  live understood = understand(@text, @waiting, diary, plan)
   live reading = reading_for(@understood, diary, @choice, @chosen_in_balance)
 
   fn write(line: Str) {
@@ -47,14 +55,23 @@ pub view Jot(diary: Diary, plan: Plan) {
 
   fn choose(picked: Choice) {
     @choice = picked
-    Window.focus("line")
+    if @waiting is none { Window.focus("line") }
   }
 
   fn add() {
     @was_refused = true
     added = copy @reading else return
-    notice = "Added {added.entry.note}, {say.money(added.entry.amount)}."
-    if state.record(added.entries(), notice) { write("") }
+    was_typed = @waiting is none
+    if not record(added) { return }
+    if was_typed { write("") } else { start_line("") }
+  }
+
+  fn tap(usual: Usual) {
+    start_line("")
+    match Readings.of_usual(usual, diary, plan).chosen(none) {
+      some(purchase) => _ = record(purchase)
+      none => @waiting_key = usual.name_key
+    }
   }
 
   <form class="panel" on.submit={add()}>
@@ -73,8 +90,17 @@ pub view Jot(diary: Diary, plan: Plan) {
       <button class="primary">"Add"</button>
     </div>
     <div id="reading" class.refused={@was_refused}>
+      if @text.is_blank() and not @offered.is_empty() {
+        <Usuals offered={@offered} on.tap={tap(value)}/>
+      }
+      if @waiting is some(usual) {
+        <p id="waiting">
+          "{say.usual(usual)} isn't added yet. "
+          <button type="button" class="link" on.click={start_line("")}>"Never mind"</button>
+        </p>
+      }
       match @understood {
-        :blank => <Examples on.pick={write(value)}/>
+        :blank => if @offered.is_empty() { <Examples on.pick={write(value)}/> }
         :problem(problem) => <p class="question" role="status">{problem.message}</p>
         :readings(readings) => {
           if @reading is some(reading) {
@@ -101,6 +127,18 @@ view Examples(on.pick: Text) {
     <span class="muted">"Try"</span>
     for example in examples {
       <button type="button" class="plain chip" on.click={on.pick(example)}>{example}</button>
+    }
+  </div>
+}
+
+view Usuals(offered: [Usual], on.tap: Usual) {
+  live in_order = alphabetical(offered)
+
+  <div id="usuals" class="chips" role="group" aria-label="Add one of your usuals">
+    for usual in @in_order {
+      <button type="button" class="plain chip usual" on.click={on.tap(usual)}>
+        {say.usual(usual)}
+      </button>
     }
   </div>
 }
@@ -136,7 +174,20 @@ view Choices(options: [Reading], chosen: Choice?, on.pick: Choice) {
   </div>
 }
 
-fn understand(text: Str, diary: Diary, plan: Plan) -> Understood {
+// The keys settle names that sort alike, such as "Bus 7" and "Bus 07", so no tap can swap them.
+fn alphabetical(offered: [Usual]) -> List<Usual> {
+  var sorted = offered.sorted_by(usual => usual.name_key[..])
+  locale.sort_by(edit sorted, usual => usual.name)
+  sorted
+}
+
+fn record(reading: Reading) -> Bool {
+  notice = "Added {reading.entry.note}, {say.money(reading.entry.amount)}."
+  state.record(reading.entries(), notice)
+}
+
+fn understand(text: Str, waiting: Usual?, diary: Diary, plan: Plan) -> Understood {
+  if waiting is some(usual) { return :readings(Readings.of_usual(usual, diary, plan)) }
   if text.is_blank() { return :blank }
   readings = Readings(text, diary, plan) catch problem { return :problem(problem) }
   :readings(readings)

@@ -2,6 +2,7 @@
 import locale
 import time { Date }
 import ../rules/carry { Carry }
+import ../rules/usuals { Usual }
 import ../state
 
 pub fn money(cents: Int) -> Text {
@@ -31,4 +32,9 @@ pub fn on_day(day: Date) -> Text {
 pub fn reach(carry: Carry) -> Text {
   if carry.last_paid == carry.last.amount { return "through {when(carry.last.day)}" }
   "as far as {money(carry.last_paid)} of the one due {when(carry.last.day)}"
+}
+
+pub fn usual(it: Usual) -> Text {
+  priced = "{it.name} {money(it.price)}"
+  if it.spread == 1 { priced } else { "{priced} over {it.spread} days" }
 }

@@ -1,0 +1,205 @@
+import test_tabs { BrowserTab, css, open_tab, wait }
+import ../steps { figures, jot, left_today, receipt, shown, start, start_evened, start_with_rent }
+
+with test_tabs
+
+const line = "What did you spend?"
+const coffee = "Coffee $4.50"
+
+fn buttons(tab: BrowserTab) -> Text { shown(tab, "#usuals button") }
+
+fn has_examples(tab: BrowserTab) -> Bool { tab.is_visible("Try") }
+
+fn after(lines: [Text], take tab: BrowserTab) -> BrowserTab {
+  for it in lines { jot(tab, it) }
+  tab
+}
+
+const two_coffees: List<Text> = ["coffee 4 feb 26", "Coffee 4.50 yesterday"]
+
+test "a second purchase makes a usual, which each tap adds once" {
+  tab = after(["coffee 4 feb 26"], start())
+  expect has_examples(tab) and buttons(tab) == ""
+  jot(tab, "Coffee 4.50 yesterday")
+  expect not has_examples(tab) and buttons(tab) == coffee
+  expect tab.is_focused(line) and figures(tab) == "$30.00 | $0.00 | $300.00"
+  tab.click(coffee)
+  expect figures(tab) == "$25.50 | $0.00 | $295.50" and not tab.is_focused(line)
+  tab.click(coffee)
+  expect figures(tab) == "$21.00 | $0.00 | $291.00"
+  tab.click(each("Undo", "Undo the last change"))
+  expect figures(tab) == "$25.50 | $0.00 | $295.50"
+}
+
+test "a usual goes when a purchase is 60 days old" {
+  tab = after(["coffee 4 jan 1", "coffee 4.50 yesterday"], start())
+  expect buttons(tab) == coffee
+  wait(24h)
+  expect has_examples(tab) and buttons(tab) == ""
+}
+
+test "one that's older makes no usual" {
+  tab = after(["coffee 4 dec 31", "coffee 4.50 yesterday"], start())
+  expect has_examples(tab) and buttons(tab) == ""
+}
+
+test "a usual is spread as its latest purchase was" {
+  tab = after(["groceries 70 over a week feb 15", "groceries 84 over a week feb 22"], start())
+  tab.click("Groceries $84.00 over 7 days")
+  expect figures(tab) == "$18.00 | $0.00 | $216.00"
+  expect tab.texts(css("#days .money"))
+    == List<Text>.filled(7, "$18.00") + List<Text>.filled(3, "$30.00")
+}
+
+fn with_five_usuals() -> BrowserTab {
+  tab = after(["tea 2 feb 20", "tea 2 feb 21", "tea 2 feb 22"], start())
+  others = ["soda", "lunch", "bus", "apples"]
+  for name in others { jot(tab, "{name} 2 feb 23") }
+  for i, name in others { jot(tab, "{name} 2 feb {25 + i}") }
+  tab
+}
+
+const top_four = "Apples $2.00 | Bus $2.00 | Lunch $2.00 | Tea $2.00"
+
+test "four are offered, in an order that a tap doesn't change" {
+  tab = with_five_usuals()
+  expect buttons(tab) == top_four
+  tab.click("Lunch $2.00")
+  expect buttons(tab) == top_four and left_today(tab) == "$28.00"
+}
+
+test "they follow a deletion, and its Undo" {
+  tab = with_five_usuals()
+  for button in ["Diary", "Edit Tea, Sun, Feb 21", "Delete", "Today"] { tab.click(button) }
+  expect buttons(tab) == "Apples $2.00 | Bus $2.00 | Lunch $2.00 | Soda $2.00"
+  tab.click("Undo the last change")
+  expect buttons(tab) == top_four
+}
+
+test "the alphabet ignores capitals and accents" {
+  lines: List<Text> = ["ZOO 1", "eggs 1", "éclair 1", "EXAM 1"]
+  expect buttons(after(lines + lines, start()))
+    == "éclair $1.00 | Eggs $1.00 | EXAM $1.00 | ZOO $1.00"
+}
+
+test "a usual follows a new name, in which a number is no amount" {
+  tab = after(["coffee 5 yesterday", "coffee 4 feb 20"], start())
+  expect buttons(tab) == "Coffee $5.00"
+  tab.click("Diary")
+  for day in ["yesterday", "Sat, Feb 20"] {
+    tab.click("Edit Coffee, {day}")
+    tab.type("Name", "Bus 42")
+    tab.click("Save")
+  }
+
+  tab.click("Today")
+  tab.click("Bus 42 $5.00")
+  expect tab.is_visible("Added Bus 42, $5.00.") and left_today(tab) == "$25.00"
+  tab.click("Edit Bus 42, today")
+  tab.type("Amount", "6")
+  tab.click("Save")
+  expect buttons(tab) == "Bus 42 $6.00" and left_today(tab) == "$24.00"
+}
+
+test "money in, and purchases with no name, make no usual" {
+  tab = after(["+20 from Sam", "+20 from Sam", "5", "5"], start())
+  expect figures(tab) == "$24.00 | $0.00 | $330.00"
+  expect has_examples(tab) and buttons(tab) == ""
+}
+
+test "a tap follows the evened plan" {
+  tab = after(two_coffees, start_evened())
+  tab.click(coffee)
+  expect receipt(tab) == "$30.91 | $318.69 | $0.00 | $445.90 | $795.50"
+}
+
+test "typing hides the usuals, and showing them again changes nothing" {
+  tab = after(two_coffees, start())
+  saved = tab.stored(:unsent, "diary")
+  tab.type(line, "lunch")
+  expect buttons(tab) == ""
+  tab.press_in(line, "escape")
+  expect buttons(tab) == coffee
+  tab.reload()
+  expect buttons(tab) == coffee and receipt(tab) == "$30.00 | $270.00 | $0.00 | $300.00"
+  expect saved is not none and tab.stored(:unsent, "diary") == saved
+}
+
+test "two tabs tap into one diary, each at the price that it shows" {
+  first = after(two_coffees, start())
+  second = open_tab("/")
+  first.click(coffee)
+  second.click(coffee)
+  jot(first, "coffee 5")
+  second.click("Coffee $5.00")
+  expect left_today(first) == "$11.00" and left_today(second) == "$11.00"
+}
+
+test "four long names fit a small phone" {
+  set_time_limit(120s)
+  tab = start()
+  tab.resize(340, 700)
+  for letter in ["W", "M", "Q", "O"] {
+    for _ in 0..2 { jot(tab, "{letter.repeat(40)} 1234.56 over a week") }
+  }
+
+  expect tab.count(css("#usuals button")) == 4 and not tab.overflows_horizontally(css("html"))
+}
+
+// The $500 of rent is reserved, and "Landlord" was twice bought for just that.
+fn with_landlord_tapped() -> BrowserTab {
+  tab = after(two_coffees, start_with_rent())
+  for day in ["jan 5", "feb 5"] {
+    jot(tab, "landlord 500 {day}")
+    tab.click("All on that day (a purchase, leaving the bill unpaid)")
+    tab.click("Add")
+  }
+
+  tab.double_click("Landlord $500.00")
+  tab
+}
+
+test "a usual that may be a reserved bill is asked about, and then pays it once" {
+  tab = with_landlord_tapped()
+  expect shown(tab, "#waiting") == "Landlord $500.00 isn't added yet. Never mind"
+  expect tab.is_visible("This looks like Rent. Choose how to count it.")
+  tab.click("Add")
+  expect figures(tab) == "$30.00 | $500.00 | $800.00"
+  tab.click("Settles Rent due Fri, Mar 5")
+  expect not tab.is_focused(line)
+  tab.double_click("Add")
+  expect figures(tab) == "$30.00 | $0.00 | $300.00"
+  expect shown(tab, "#waiting") == "" and not tab.is_focused(line)
+  tab.click("Undo")
+  expect figures(tab) == "$30.00 | $500.00 | $800.00"
+}
+
+test "it's a purchase once that's chosen, and the next tap asks again" {
+  tab = with_landlord_tapped()
+  tab.click("All on that day (a purchase, leaving the bill unpaid)")
+  tab.click("Add")
+  tab.click("Landlord $500.00")
+  tab.click("Add")
+  expect receipt(tab) == "$0.00 | $0.00 | $500.00 | -$200.00 | $300.00"
+}
+
+test "the question can be dropped, and its choice goes with it" {
+  tab = with_landlord_tapped()
+  tab.click("Settles Rent due Fri, Mar 5")
+  match each("button", "line", "tap") {
+    "button" => for button in ["Never mind", coffee] { tab.click(button) }
+    "line" => jot(tab, "coffee 4.50")
+    else => tab.click(coffee)
+  }
+
+  tab.click("Add")
+  expect shown(tab, "#waiting") == "" and figures(tab) == "$25.50 | $500.00 | $795.50"
+}
+
+test "a usual that has been made a bill is asked about too" {
+  tab = open_tab("/")
+  for button in ["Look around a sample diary", "Make it a bill: Climbing gym"] { tab.click(button) }
+  before = receipt(tab)
+  tab.click("Climbing gym $14.00")
+  expect tab.is_visible("Settles Climbing gym due Thu, Mar 4") and receipt(tab) == before
+}
