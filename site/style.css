@@ -68,3 +68,6 @@ h2 { font-size: 1.35rem }
 
 dialog { background: var(--sheet) }
 dialog .aside { margin-inline-end: auto; color: var(--bill) }
+
+/* A long name mustn't push Undo off a phone's screen. */
+.toast { overflow-wrap: anywhere }

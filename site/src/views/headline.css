@@ -37,6 +37,11 @@ h1 { color: inherit; font-size: 1.35rem; font-style: italic; font-weight: 400 }
 #left-today { font: 600 min(19cqi, 7rem, 130cqi / var(--length)) / 1.1 var(--font-heading); letter-spacing: -0.03em; overflow-wrap: anywhere }
 #explanation { max-width: 68cqi; margin-top: 0.25rem }
 
+/* On a phone this takes one line or two. A tap changes it, and mustn't move the usuals below. */
+@media (max-width: 30rem) {
+  #explanation { min-height: 2lh }
+}
+
 dl { display: flex; flex-wrap: wrap; gap: 0.5rem 8cqi; margin: 0; padding: 0.875rem 5cqi }
 dl div { display: block }
 dt { color: #fdf8ecb8; font-size: 0.8125rem }

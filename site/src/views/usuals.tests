@@ -144,6 +144,18 @@ test "four long names fit a small phone" {
   }
 
   expect tab.count(css("#usuals button")) == 4 and not tab.overflows_horizontally(css("html"))
+  tab.click("{"W".repeat(40)} $1,234.56 over 7 days")
+  undo = tab.bounding_box("Undo")
+  expect undo.x + undo.width <= 340.0
+}
+
+test "a tap that shortens the sentence above doesn't move the buttons on a phone" {
+  set_time_limit(120s)
+  tab = after(two_coffees, start_with_rent())
+  tab.resize(390, 800)
+  before = tab.bounding_box(coffee)
+  tab.click(coffee)
+  expect left_today(tab) == "$25.50" and tab.bounding_box(coffee) == before
 }
 
 // The $500 of rent is reserved, and "Landlord" was twice bought for just that.
