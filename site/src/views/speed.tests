@@ -1,8 +1,8 @@
 // To time each keystroke, run `stet profile site/src/views/speed.tests`.
 import test_tabs
-import ../rules/helpers { evened_diary, march, purchase, terms }
+import ../rules/helpers { evened_diary, march, purchase, simple_diary, terms }
 import ../rules/plan { unpaid_bills }
-import ../steps { open_with, shown }
+import ../steps { left_today, open_with, shown }
 
 with test_tabs
 
@@ -23,4 +23,21 @@ test "a line is previewed with evening on, 5,000 entries and 30 weekly bills" {
   tab = open_with(diary)
   tab.type("What did you spend?", "lunch 12.50")
   expect shown(tab, "#effect") == "Leaves $17.91 today, $30.41 tomorrow"
+}
+
+test "a usual is tapped with 5,000 recent purchases of 1,000 names" {
+  set_time_limit(120s)
+  var diary = simple_diary()
+  for i in 0..5000 {
+    diary.apply(:record(purchase("Snack {i % 1000}", 2_00, march(0 - i % 50))))
+  }
+
+  diary.apply(:recount(800_00, march(1)))
+  tab = open_with(diary)
+  expect shown(tab, "#usuals button")
+    == "Snack 800 $2.00 | Snack 850 $2.00 | Snack 900 $2.00 | Snack 950 $2.00"
+  tab.click("Snack 900 $2.00")
+  expect left_today(tab) == "$28.00"
+  tab.type("What did you spend?", "lunch 12.50")
+  expect shown(tab, "#effect") == "Leaves $15.50 today, $30.00 tomorrow"
 }
