@@ -21,6 +21,8 @@ pub fn Reading.choice(self) -> Choice {
 }
 
 pub fn Reading.entries(self) -> List<Entry> {
+  claim if @carry is none { result == [@entry] }
+
   @carry?.payments(@entry.day, @entry.is_in_balance) else [@entry]
 }
 
@@ -95,6 +97,26 @@ pub fn Readings.new(text: Str, diary: Diary, plan: Plan) -> Readings fails Probl
 
 // A usual's name isn't read as a line, which could find an amount or a day in it.
 pub fn Readings.of_usual(usual: Usual, diary: Diary, plan: Plan) -> Readings {
+  // However it's counted, a tap is one entry, dated today, for the amount on its button.
+  claim every option in result.options {
+    option.carry is none and option.entry.amount == usual.price and option.entry.day == plan.today
+  }
+
+  // It's added unasked just when no bill that money is held for has its name or its amount.
+  claim (result.chosen(none) is not none) == every bill in plan.bills_held_for() {
+    not names.has_every_word(usual.name, bill.name) and usual.price != bill.amount
+  }
+
+  // Then it's that purchase, and leaves the money unless the balance was given on a later day.
+  claim if result.chosen(none)?.entry is some(entry) {
+    entry.note == usual.name
+      and entry.kind == :purchase(usual.spread)
+      and entry.is_in_balance == (plan.today < diary.balance_day)
+  }
+
+  // A choice that's labeled with a bill is for that very turn.
+  claim every option in result.options { option.entry.turn() == option.due?.turn }
+
   Usual { name, price, spread, .. } = usual
   line = Line { note: name, amount: price, day: plan.today, spread, is_income: false }
   at_risk = bills_at_risk(name, price, diary, plan)
@@ -171,6 +193,9 @@ fn as_regulars(line: Line, price: Amount?, found: [Match], diary: Diary) -> List
 
   claim every option in result { option.entry.kind is not :purchase(_) }
   claim every option in result { option.entry.turn() == option.due?.turn }
+  claim every option in result {
+    option.entry.day == line.day and (price is none or option.entry.amount == price)
+  }
 
   var options = List<Reading>()
   for it in found { options.append(as_regular(line, price, it, diary)) }
@@ -184,6 +209,9 @@ fn as_regular(line: Line, price: Amount?, found: Match, diary: Diary) -> List<Re
 
   claim every option in result { option.entry.kind is not :purchase(_) }
   claim every option in result { option.entry.turn() == option.due?.turn }
+  claim every option in result {
+    option.entry.day == line.day and (price is none or option.entry.amount == price)
+  }
 
   due = found.due else return []
   amount = price else due.amount
