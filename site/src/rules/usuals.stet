@@ -39,6 +39,8 @@ pub fn find_usuals(diary: Diary, today: Date) -> List<Usual> {
 
   tallies = tally_by_name(diary.entries.values(), today)
   top = top_ranked(tallies, today)
+
+  // Each tally is true to the diary, so ranking the tallies ranks their names.
   prove every it in top { is_tally_of(it.usual.name_key, it, entries, today) }
   prove every it in top {
     every other, tally in tallies {
