@@ -1,5 +1,8 @@
 import test_tabs { BrowserTab, css, open_tab, wait }
-import ../steps { figures, jot, left_today, receipt, shown, start, start_evened, start_with_rent }
+import ../steps {
+  add_bill, days_later, figures, jot, left_today, receipt, shown, start, start_evened,
+  start_with_rent,
+}
 
 with test_tabs
 
@@ -214,4 +217,33 @@ test "a usual that has been made a bill is asked about too" {
   before = receipt(tab)
   tab.click("Climbing gym $14.00")
   expect tab.is_visible("Settles Climbing gym due Thu, Mar 4") and receipt(tab) == before
+}
+
+test "a tap that's waiting adds nothing once its bill is marked paid, and the next tap asks" {
+  tab = after(["rent 500 jan 5", "rent 500 feb 5"], start(balance: "800"))
+  for button in ["Make it a bill: Rent", "Rent $500.00"] { tab.click(button) }
+  if each(true, false) { tab.click("Settles Rent due Fri, Mar 5") }
+  for button in ["Mark paid: Rent due Fri, Mar 5", "Save", "Add"] { tab.click(button) }
+  expect figures(tab) == "$30.00 | $0.00 | $300.00"
+  tab.click("Rent $500.00")
+  expect shown(tab, ".question") == "Rent was last paid today. Choose how to count this one."
+  expect figures(tab) == "$30.00 | $0.00 | $300.00"
+  tab.click("Diary")
+  expect shown(tab, "tbody time") == "Mon, Mar 1 | Fri, Feb 5 | Tue, Jan 5"
+}
+
+test "a tap asks about a bill that has nothing set aside yet" {
+  tab = after(
+    ["rent 950 jan 12", "rent 950 feb 12", "coffee 4.50 feb 26", "coffee 4.50 yesterday"],
+    start(balance: "1300"),
+  )
+  add_bill(tab, "Rent", "950", "2027-03-12")
+  tab.click("Rent $950.00")
+  expect shown(tab, ".question") == "This looks like Rent. Choose how to count it."
+  expect left_today(tab) == "$130.00"
+  for button in ["Settles Rent due Fri, Mar 12", "Add"] { tab.click(button) }
+  expect left_today(tab) == "$35.00"
+  tab.click(coffee)
+  expect left_today(tab) == "$30.50"
+  expect figures(days_later(tab, 10)) == "$24.68 | $0.00 | $345.50"
 }
