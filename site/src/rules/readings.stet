@@ -132,6 +132,9 @@ pub fn Readings.of_usual(usual: Usual, diary: Diary, plan: Plan) -> Readings {
 pub fn Readings.chosen(self, choice: Choice?) -> Reading? {
   claim if result is some(option) { @options.has(option) }
 
+  // What was chosen is never swapped for something else, even once it's no longer offered.
+  claim if result is some(option) and choice is some(picked) { option.choice() == picked }
+
   if @options.first_where(option => option.choice() == choice) is some(option) { return option }
   if @doubt is none { @options.first() } else { none }
 }

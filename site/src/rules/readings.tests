@@ -593,3 +593,37 @@ test "a tap is asked about only while money is set aside or kept for the bill" {
   diary.apply(:set_evened(false))
   expect listed(tapping("Rent", 950_00, diary: diary)) == "7d"
 }
+
+// Some of these have a mark or a word that a line loses as it's read.
+const usual_names: List<Text> = [
+  "Car loan", "the car loan", "Car loan.", "A car loan", "Car loan today", "Loan", "Car wash",
+  "Old car loan", "Bank", "Bus 42",
+]
+
+test "a tap asks just when its name and price in a line would settle a bill or ask about one" (
+  situation: Situation,
+  settled_days_ago: Days?,
+  is_evened: Bool,
+) {
+  set_time_limit(120s)
+  var diary = situation.diary("Car loan")
+  diary.apply(:set_evened(is_evened))
+  if settled_days_ago is some(days) {
+    diary.apply(:record(diary.next_dues(:bill)[0].payment(march(1 - days))))
+  }
+
+  plan = Plan(diary, march(1))
+  for name in usual_names {
+    for percent in [10, 90, 100, 125, 200] {
+      usual = Usual { name_key: names.key(name), name, price: situation.owed * percent, spread: 1 }
+      tap = Readings.of_usual(usual, diary, plan)
+      line = Readings("{name} {plain(usual.price)}", diary, plan)
+      if line.chosen(none)?.entry.kind is some(:purchase(_)) {
+        expect tap.chosen(none)?.entry == purchase(name, usual.price, march(1))
+      } else {
+        expect tap.chosen(none) is none
+        expect tap.options[0].entry.turn() == line.options[0].entry.turn()
+      }
+    }
+  }
+}

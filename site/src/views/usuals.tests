@@ -247,3 +247,31 @@ test "a tap asks about a bill that has nothing set aside yet" {
   expect left_today(tab) == "$30.50"
   expect figures(days_later(tab, 10)) == "$24.68 | $0.00 | $345.50"
 }
+
+// Each of these leaves no bill that "Landlord" for $500 looks like.
+fn take_the_rent_away(tab: BrowserTab, way: Int) {
+  buttons: List<Text> = match way {
+    0 => ["Mark paid: Rent due Fri, Mar 5", "Save"]
+    1 => ["Mark paid: Rent due Fri, Mar 5", "Skip this one"]
+    2 => ["Bills & pay", "Edit Rent", "Delete", "Today"]
+    else => []
+  }
+
+  for button in buttons { tab.click(button) }
+  if buttons.is_empty() { jot(open_tab("/"), "paid rent") }
+}
+
+test "a tap or a line that's waiting adds nothing until a choice is made, whatever changes" {
+  set_time_limit(120s)
+  tab = with_landlord_tapped()
+  if each(false, true) { jot(tab, "landlord 500") }
+  if each(false, true) { tab.click("Settles Rent due Fri, Mar 5") }
+  take_the_rent_away(tab, each(0..4))
+  before = tab.stored(:unsent, "diary")
+  tab.click("Add")
+  expect tab.stored(:unsent, "diary") == before
+  expect shown(tab, ".question") == "Choose how to count it."
+  tab.click(css("#reading [aria-pressed]", text: "All on that day"))
+  tab.click("Add")
+  expect shown(tab, "#used-today :is(strong, .money)") == "Landlord | $500.00"
+}
