@@ -1,10 +1,11 @@
 // Turns a jotted line, or a tap on a usual, into the entries that it could stand for.
+import time { Date }
 import ./carry { Carry }
 import ./diary { Diary }
 import ./entry { Entry, Kind, unnamed_purchase }
 import ./line { Line, Problem, read_line }
 import ./matching { Match, bills_at_risk, matches, plainly_pays }
-import ./money { Amount }
+import ./money { Amount, plain }
 import ./names
 import ./plan { Plan }
 import ./regular { Due }
@@ -95,16 +96,19 @@ pub fn Readings.new(text: Str, diary: Diary, plan: Plan) -> Readings fails Probl
   Readings { options, doubt, rivals: rivals_of(doubt, leading) }
 }
 
-// A usual's name isn't read as a line, which could find an amount or a day in it.
+// A tap's entry isn't read from a line, which could find an amount or a day in the usual's name.
 pub fn Readings.of_usual(usual: Usual, diary: Diary, plan: Plan) -> Readings {
   // However it's counted, a tap is one entry, dated today, for the amount on its button.
   claim every option in result.options {
     option.carry is none and option.entry.amount == usual.price and option.entry.day == plan.today
   }
 
-  // It's added unasked just when no bill that money is held for has its name or its amount.
-  claim (result.chosen(none) is not none) == every bill in plan.bills_held_for() {
-    not names.has_every_word(usual.name, bill.name) and usual.price != bill.amount
+  // It's added unasked just when no bill that money is held for has its name or its amount, and a
+  // line would mean no other.
+  claim if bills_meant_by(usual, diary, plan.today) returns meant {
+    (result.chosen(none) is not none) == (meant.is_empty() and every bill in plan.bills_held_for() {
+      not names.has_every_word(usual.name, bill.name) and usual.price != bill.amount
+    })
   }
 
   // Then it's that purchase, and leaves the money unless the balance was given on a later day.
@@ -118,25 +122,39 @@ pub fn Readings.of_usual(usual: Usual, diary: Diary, plan: Plan) -> Readings {
   claim every option in result.options { option.entry.turn() == option.due?.turn }
 
   Usual { name, price, spread, .. } = usual
-  line = Line { note: name, amount: price, day: plan.today, spread, is_income: false }
-  at_risk = bills_at_risk(name, price, diary, plan)
+  line = as_line(usual, plan.today)
+  strong = bills_meant_by(usual, diary, plan.today)
+  leading = strong + apart_from(bills_at_risk(name, price, diary, plan), strong)
   purchase = Entry { day: line.day, note: name, amount: price, kind: :purchase(spread) }
 
   // Carrying a payment on would make several entries of one tap.
-  var options = as_regulars(line, price, at_risk, diary).filter(option => option.carry is none)
+  var options = as_regulars(line, price, leading, diary).filter(option => option.carry is none)
   options.push(Reading { entry: purchase })
   for edit option in options { option.entry.is_in_balance = line.day < diary.balance_day }
-  Readings { options, doubt: at_risk.first(), rivals: rivals_of(at_risk.first(), at_risk) }
+  Readings { options, doubt: leading.first(), rivals: rivals_of(leading.first(), leading) }
 }
 
-pub fn Readings.chosen(self, choice: Choice?) -> Reading? {
+// Once a question `was_asked`, it needs an answer, even if the bill that raised it has since gone.
+pub fn Readings.chosen(self, choice: Choice?, was_asked: Bool = false) -> Reading? {
   claim if result is some(option) { @options.has(option) }
 
   // What was chosen is never swapped for something else, even once it's no longer offered.
   claim if result is some(option) and choice is some(picked) { option.choice() == picked }
+  claim if was_asked and choice is none { result is none }
 
-  if @options.first_where(option => option.choice() == choice) is some(option) { return option }
-  if @doubt is none { @options.first() } else { none }
+  if choice is some(picked) { return @options.first_where(option => option.choice() == picked) }
+  if @doubt is none and not was_asked { @options.first() } else { none }
+}
+
+// Lists the bills that a line with this name and price would settle, or ask about for its likeness
+// to them. If that line would be refused, the name is compared as it stands.
+fn bills_meant_by(usual: Usual, diary: Diary, today: Date) -> List<Match> {
+  line = read_line("{usual.name} {plain(usual.price)}", today) catch _ { as_line(usual, today) }
+  matches(line, diary).filter(it => it.side == :bill and it.likeness != :faint)
+}
+
+fn as_line(usual: Usual, day: Date) -> Line {
+  Line { note: usual.name, amount: usual.price, day, spread: usual.spread, is_income: false }
 }
 
 spec fn pays_only_plainly(readings: Readings, line: Line, diary: Diary) -> Bool {

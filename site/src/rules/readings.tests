@@ -1,11 +1,9 @@
-import time { Date }
 import ./diary { Change }
 import ./entry { Turn }
 import ./helpers {
   date, evened_diary, march, march_rent, purchase, rent_payment, simple_diary, terms,
 }
 import ./matching { possible_payments }
-import ./money { plain }
 import ./plan { Plan }
 import ./schedule { Rhythm }
 
@@ -587,11 +585,26 @@ test "a tap with a reserved bill's name or amount is asked about, and never carr
   expect listed(tapping("Landlord", 499_99)) == "7d"
 }
 
-test "a tap is asked about only while money is set aside or kept for the bill" {
+test "a tap with a passing likeness is asked about only while money is held for the bill" {
   var diary = evened_diary()
   expect listed(tapping("Rent", 950_00, diary: diary)) == "? all Rent, 7d"
+  expect listed(tapping("Rent bike", 12_00, diary: diary)) == "? all Rent, part Rent, 7d"
   diary.apply(:set_evened(false))
-  expect listed(tapping("Rent", 950_00, diary: diary)) == "7d"
+  expect listed(tapping("Rent", 950_00, diary: diary)) == "? all Rent, 7d"
+  expect listed(tapping("Rent bike", 12_00, diary: diary)) == "7d"
+}
+
+test "a tap whose line would be refused is asked about for its name as it stands" {
+  var diary = simple_diary()
+  diary.apply(:add(:bill, terms("Tomorrow Fund", 20_00, march(20))))
+  expect listed(tapping("Tomorrow Fund", 20_00, diary: diary)) == "? all Tomorrow Fund, 7d"
+}
+
+test "a tap is asked about a one-off bill that has just been paid" {
+  var diary = simple_diary()
+  diary.apply(:add(:bill, terms("Dentist", 80_00, march(2), rhythm: :once)))
+  diary.apply(:record(diary.next_dues(:bill)[0].payment(march(1))))
+  expect listed(tapping("Dentist", 80_00, diary: diary)) == "? 7d"
 }
 
 // Some of these have a mark or a word that a line loses as it's read.

@@ -4,7 +4,6 @@ import locale
 import ../rules/diary { Diary }
 import ../rules/entry { Entry }
 import ../rules/line { Problem }
-import ../rules/matching { Match }
 import ../rules/plan { Plan }
 import ../rules/readings { Choice, Reading, Readings }
 import ../rules/usuals { Usual, find_usuals }
@@ -27,13 +26,16 @@ var choice: Choice? = none
 var chosen_in_balance: Bool? = none
 var was_refused = false
 
+// A line or a tap that was held back for a choice still needs one, whatever changes meanwhile.
+var was_asked = false
+
 // A usual that was tapped, and may be a bill, takes the line's place until it's answered.
 var waiting_key: Text? = none
 
 // A choice that was made for one line mustn't carry over to another.
 fn start_line(line: Str) {
   (@text, @choice, @chosen_in_balance, @was_refused) = (line, none, none, false)
-  @waiting_key = none
+  (@was_asked, @waiting_key) = (false, none)
 }
 
 task drop_the_line_with_its_diary {
@@ -46,7 +48,7 @@ pub view Jot(diary: Diary, plan: Plan) {
   live offered = find_usuals(diary, state.today)
   live waiting = @offered.first_where(usual => usual.name_key == @waiting_key)
   live understood = understand(@text, @waiting, diary, plan)
-  live reading = reading_for(@understood, diary, @choice, @chosen_in_balance)
+  live reading = reading_for(@understood, diary, @choice, @was_asked, @chosen_in_balance)
 
   fn write(line: Str) {
     start_line(line)
@@ -60,6 +62,7 @@ pub view Jot(diary: Diary, plan: Plan) {
 
   fn add() {
     @was_refused = true
+    if @understood is :readings(_) and @reading is none { @was_asked = true }
     added = copy @reading else return
     was_typed = @waiting is none
     if not record(added) { return }
@@ -70,7 +73,7 @@ pub view Jot(diary: Diary, plan: Plan) {
     start_line("")
     match Readings.of_usual(usual, diary, plan).chosen(none) {
       some(purchase) => _ = record(purchase)
-      none => @waiting_key = usual.name_key
+      none => (@was_asked, @waiting_key) = (true, usual.name_key)
     }
   }
 
@@ -105,8 +108,8 @@ pub view Jot(diary: Diary, plan: Plan) {
         :readings(readings) => {
           if @reading is some(reading) {
             <Preview diary={diary} reading={reading}/>
-          } else if readings.doubt is some(doubt) {
-            <p class="question" role="status">{question(doubt, readings.rivals, diary)}</p>
+          } else {
+            <p class="question" role="status">{question(readings, diary)}</p>
           }
           <Choices options={readings.options} chosen={@reading?.choice()} on.pick={choose(value)}/>
           if @reading?.entry is some(entry) and diary.may_reflect(entry) {
@@ -197,10 +200,11 @@ fn reading_for(
   understood: Understood,
   diary: Diary,
   picked: Choice?,
+  is_asked: Bool,
   is_in_balance: Bool?,
 ) -> Reading? {
   :readings(readings) = understood else return none
-  var reading = try readings.chosen(picked)
+  var reading = try readings.chosen(picked, was_asked: is_asked)
 
   // A tick counts only while its checkbox shows.
   if is_in_balance is some(is_ticked) and diary.may_reflect(reading.entry) {
@@ -223,8 +227,9 @@ fn effect(entries: [Entry], diary: Diary) -> Text {
   "{today}, {say.money(tomorrow)} tomorrow"
 }
 
-fn question(doubt: Match, rivals: [Match], diary: Diary) -> Text {
-  names = Set.of([doubt.name] + rivals.map(it => it.name)).keys()
+fn question(readings: Readings, diary: Diary) -> Text {
+  doubt = readings.doubt else return "Choose how to count it."
+  names = Set.of([doubt.name] + readings.rivals.map(it => it.name)).keys()
   plain = "This looks like {locale.list(names, list_type: :disjunction)}. Choose how to count it."
   if names.size > 1 { return plain }
   last = doubt.last_settled else return plain

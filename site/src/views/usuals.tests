@@ -271,7 +271,7 @@ test "a tap or a line that's waiting adds nothing until a choice is made, whatev
   tab.click("Add")
   expect tab.stored(:unsent, "diary") == before
   expect shown(tab, ".question") == "Choose how to count it."
-  tab.click(css("#reading [aria-pressed]", text: "All on that day"))
+  tab.click(css("#reading [aria-pressed]", showing: "All on that day"))
   tab.click("Add")
   expect shown(tab, "#used-today :is(strong, .money)") == "Landlord | $500.00"
 }
