@@ -57,6 +57,12 @@ pub fn add_bill(tab: BrowserTab, name: Str, amount: Str, due: Str, rhythm: Str =
   tab.click("Today")
 }
 
+pub fn match_bank(tab: BrowserTab, balance: Str) {
+  tab.click("My bank says otherwise")
+  tab.type("Money you have now", balance)
+  tab.click("Save")
+}
+
 // With $500 of rent due on March 5, this is still $30 a day.
 pub fn start_with_rent() -> BrowserTab {
   tab = start(balance: "800")

@@ -1,15 +1,9 @@
 import test_tabs { BrowserTab, css }
-import ../steps { add_bill, days_later, jot, receipt, shown, start, start_with_rent }
+import ../steps { add_bill, days_later, jot, match_bank, receipt, shown, start, start_with_rent }
 
 with test_tabs
 
 const already_reflected = "The balance I gave today already reflects this"
-
-fn match_bank(tab: BrowserTab, balance: Str) {
-  tab.click("My bank says otherwise")
-  tab.type("Money you have now", balance)
-  tab.click("Save")
-}
 
 test "a new balance is shared over the days, and today's purchases still count today" {
   tab = start_with_rent()
