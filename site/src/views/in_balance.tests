@@ -1,6 +1,9 @@
 // Pay or a bill that was due by the last balance, which may already have it.
 import test_tabs { BrowserTab, css }
-import ../steps { days_later, figures, jot, match_bank, shown, start, start_with_rent }
+import time { Date }
+import ../rules/diary { Diary, Side }
+import ../rules/helpers { march, purchase, terms }
+import ../steps { days_later, figures, jot, match_bank, open_with, shown, start, start_with_rent }
 
 with test_tabs
 
@@ -76,4 +79,91 @@ test "the reminder says that pay is left out only if it was due after the balanc
   expect shown(days_later(tab, 14), ".nudge > p")
     == "The balance you gave on Thu, Mar 11 may already have the pay that was due by then. "
       + "Later pay counts once you say so."
+}
+
+// These are all the ways to record pay or a bill. `counted` is the money once it has moved.
+table Way        | is_pay: Bool | amount: Str | counted: Str {
+  pay_line       | true         | "100"       | "$900.00"
+  got_it         | true         | "100"       | "$900.00"
+  bill_line      | false        | "100"       | "$700.00"
+  part_line      | false        | "40"        | "$760.00"
+  carried_line   | false        | "200"       | "$600.00"
+  tap            | false        | "100"       | "$700.00"
+  mark_paid      | false        | "100"       | "$700.00"
+  marked_carried | false        | "200"       | "$600.00"
+}
+
+// The balance of $800 was given yesterday, and "Club" is $100 a week.
+fn with_club(way: Way, due: Date) -> BrowserTab {
+  var diary = Diary(0, march(0))
+  for day in [-30, -29] { diary.apply(:record(purchase("Club", 100_00, march(day)))) }
+  diary.apply(:recount(800_00, march(0)))
+  side = if way.is_pay { Side.payday } else { Side.bill }
+  diary.apply(:add(side, terms("Club", 100_00, due, rhythm: :weekly)))
+  open_with(diary)
+}
+
+// Does all but the last press, and returns the button for that.
+fn fill_in(tab: BrowserTab, way: Way, day: Date) -> Text {
+  if way is :got_it | :mark_paid | :marked_carried {
+    tab.click(css(":is(#awaited, #set-aside) li:first-child > button"))
+    tab.type("Amount", way.amount)
+    tab.type("Paid on", "{day}")
+    if way == :marked_carried { tab.click(css("label", showing: "Carry the other")) }
+    return "Save"
+  }
+
+  if way == :tap {
+    tab.click("Club $100.00")
+  } else {
+    tab.type("What did you spend?", "club {way.amount} {day}")
+  }
+
+  if way == :tap { tab.click(css("#reading .chip", showing: "Settles")) }
+  if way == :part_line { tab.click(css("#reading .chip", showing: "Part of")) }
+  if way == :carried_line {
+    tab.click(css("#reading .chip", showing: "carries the rest"))
+  }
+
+  "Add"
+}
+
+test "however it's recorded, what the balance may have moves the money only as it's told to" {
+  set_time_limit(5m)
+  way = Way.all[each(0..Way.all.size)]
+  due = march(each(-1, 0, 1))
+  tab = with_club(way, due)
+  for day in [march(-1), march(0), march(1)] {
+    if way == :tap and day != march(1) { continue }
+    if not (due <= march(0) <= day) {
+      tab.click(fill_in(tab, way, day))
+      expect money_left(tab) == if day < march(0) { "$800.00" } else { way.counted }
+      tab.click("Undo the last change")
+      continue
+    }
+
+    for answer in [has_it, lacks_it] {
+      before = tab.stored(:unsent, "diary")
+      last_press = fill_in(tab, way, day)
+      tab.click(last_press)
+      expect tab.stored(:unsent, "diary") == before
+      for button in [answer, last_press] { tab.click(button) }
+      expect money_left(tab) == if answer == has_it { "$800.00" } else { way.counted }
+      change_each_answer(tab)
+      expect money_left(tab) == if answer == has_it { way.counted } else { "$800.00" }
+      while tab.is_visible("Undo the last change") { tab.click("Undo the last change") }
+    }
+  }
+}
+
+// A payment that was carried on has an entry for each turn. They come before the two purchases.
+fn change_each_answer(tab: BrowserTab) {
+  tab.click("Diary")
+  for row in 1..=tab.count(css("tbody tr")) - 2 {
+    tab.click(css("tbody tr:nth-child({row}) button"))
+    tab.click("The balance I gave yesterday already reflects this")
+    tab.click("Save")
+  }
+
+  tab.click("Today")
 }
