@@ -3,6 +3,10 @@ import json
 import test_tabs { BrowserTab, css, open_blank_tab, open_tab, wait }
 import ./rules/diary { Diary }
 
+// These answer whether the last balance has some pay or a bill.
+pub const has_it = "Yes, it already has it"
+pub const lacks_it = "No, it doesn't"
+
 // Payday is ten days off, so $300 makes $30 a day.
 pub fn start(
   balance: Str = "300",

@@ -5,6 +5,7 @@ import ./money { Amount, Balance, Currency }
 import ./regular { Due, Regular }
 import ./schedule { Schedule }
 
+part in_balance
 part stored
 
 pub type Side = bill | payday
@@ -64,27 +65,6 @@ pub fn Diary.money_left(self) -> Int {
 
 pub fn Diary.regulars(self, side: Side) -> read Map<Int, Regular> {
   if side == :bill { @bills } else { @paydays }
-}
-
-// Whether it's worth asking if the last balance reflects a new entry. It may if the entry is older.
-pub fn Diary.may_reflect(self, entry: Entry) -> Bool {
-  if entry.day < @balance_day { return true }
-  turn = entry.turn() else return false
-  regular = @bills.get(turn.id) else @paydays.get(turn.id) else return false
-  regular.due(turn) is some(due) and @may_reflect_payment(due, entry.day)
-}
-
-// The last balance may reflect a bill or pay that was paid by its day, or was due by then.
-pub fn Diary.may_reflect_payment(self, due: Due, paid_on: Date) -> Bool {
-  paid_on <= @balance_day or due.day <= @balance_day
-}
-
-// An entry that's moved to before the last balance is taken to be in it, and one that's moved to
-// after it isn't. The balance's own day could be either, so a move to that changes nothing.
-pub fn Diary.reflects_if_moved(self, entry: Entry, day: Date) -> Bool {
-  if day < @balance_day <= entry.day { return true }
-  if entry.day <= @balance_day < day { return false }
-  entry.is_in_balance
 }
 
 // Lists the oldest open turn of each bill or each payday, soonest first.

@@ -3,12 +3,9 @@ import test_tabs { BrowserTab, css }
 import time { Date }
 import ../rules/diary { Diary, Side }
 import ../rules/helpers { march, purchase, terms }
-import ../steps { days_later, figures, jot, match_bank, open_with, shown, start, start_with_rent }
+import ../steps { days_later, figures, has_it, jot, lacks_it, match_bank, open_with, shown, start, start_with_rent }
 
 with test_tabs
-
-const has_it = "Yes, it already has it"
-const lacks_it = "No, it doesn't"
 
 fn money_left(tab: BrowserTab) -> Text { shown(tab, ".total dd") }
 
@@ -166,4 +163,55 @@ fn change_each_answer(tab: BrowserTab) {
   }
 
   tab.click("Today")
+}
+
+test "a line shows what it will leave only once it's answered" {
+  tab = matched_on_payday()
+  tab.type("What did you spend?", "got paid")
+  expect shown(tab, "#understood") == "Paycheck, $1,000.00, today" and shown(tab, "#effect") == ""
+  tab.click(has_it)
+  expect shown(tab, "#effect") == "Leaves $78.58 today, $78.58 tomorrow"
+}
+
+test "a skip isn't asked about" {
+  tab = matched_on_payday()
+  for button in ["Got it: Paycheck due today", "Skip this one"] { tab.click(button) }
+  expect money_left(tab) == "$1,100.00" and not tab.is_visible("Has your pay come in?")
+}
+
+test "an answer about one balance isn't taken for the next" {
+  tab = days_later(start(), 10)
+  match_bank(tab, "100")
+  jot(tab, "got paid")
+  tab.click(lacks_it)
+  match_bank(tab, "1100")
+  tab.click("Add")
+  expect money_left(tab) == "$1,100.00" and not tab.is_checked(lacks_it)
+}
+
+test "correcting the date to a later one keeps the answer" {
+  tab = days_later(matched_on_payday(), 1)
+  jot(tab, "got paid yesterday")
+  for button in [has_it, "Add", "Diary", "Edit Paycheck, yesterday"] { tab.click(button) }
+  tab.type("Date", "2027-03-12")
+  for button in ["Save", "Today"] { tab.click(button) }
+  expect money_left(tab) == "$1,100.00"
+}
+
+test "the answer can still be changed once the payday has been moved or deleted" {
+  tab = days_later(matched_on_payday(), 1)
+  jot(tab, "got paid")
+  for button in [lacks_it, "Add", "Bills & pay", "Edit Paycheck"] { tab.click(button) }
+  tab.type("Next due", "2027-03-26")
+  for button in [each("Save", "Delete"), "Diary", "Edit Paycheck, today"] { tab.click(button) }
+  tab.click("The balance I gave yesterday already reflects this")
+  for button in ["Save", "Today"] { tab.click(button) }
+  expect money_left(tab) == "$1,100.00"
+}
+
+test "pay that was due and came after the balance has no checkbox in its Edit form" {
+  tab = days_later(start(), 10)
+  jot(tab, "got paid")
+  for button in ["Diary", "Edit Paycheck, today"] { tab.click(button) }
+  expect tab.count(css("dialog [type=checkbox]")) == 0
 }

@@ -2,7 +2,8 @@
 import time { Date }
 import unicode
 import widgets/dialog
-import ../rules/diary { Diary }
+import ../rules/diary { Answer, Diary }
+import ../rules/entry { Entry }
 import ../rules/money { Amount, Balance, read_amount, read_balance }
 import ../rules/schedule { Rhythm, Schedule }
 import ../state
@@ -69,6 +70,36 @@ pub view RhythmField(edit rhythm: Rhythm) {
 
 pub view Complaint(text: Str) {
   if text != "" { <p class="alert danger" role="alert">{text}</p> }
+}
+
+// For a new entry, this is a question that has to be answered, a checkbox, or nothing.
+pub view InBalanceField(diary: Diary, entry: Entry, edit answer: Answer?) {
+  live is_in_balance = diary.reflects(entry, @answer)
+
+  if diary.must_ask_about(entry) {
+    <fieldset>
+      <legend class="question">
+        "Does the balance you gave {say.on_day(diary.balance_day)} already have this?"
+      </legend>
+      for has_it in [true, false] {
+        <label>
+          <input
+            type="radio"
+            name="in-balance"
+            checked={@is_in_balance == has_it}
+            on.change={@answer = diary.answer(has_it)}
+          />
+          if has_it { "Yes, it already has it" } else { "No, it doesn't" }
+        </label>
+      }
+    </fieldset>
+  } else if diary.may_reflect(entry) {
+    <InBalanceBox
+      diary={diary}
+      is_on={@is_in_balance == true}
+      on.toggle={@answer = diary.answer(value)}
+    />
+  }
 }
 
 pub view InBalanceBox(diary: Diary, is_on: Bool, on.toggle: Bool) {

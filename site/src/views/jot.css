@@ -9,7 +9,7 @@ form { max-width: none }
 .preview { display: flex; flex-wrap: wrap; justify-content: space-between; gap: 0 1rem }
 #effect { color: var(--primary-text); font-weight: 600 }
 
-.refused .question { color: var(--bill); font-weight: 600 }
+.refused :global(.question) { color: var(--bill); font-weight: 600 }
 
 .chips { display: flex; flex-wrap: wrap; align-items: center; gap: 0.375rem; font-size: 0.875rem }
 

@@ -1,14 +1,14 @@
 // The field for short lines, with the usuals under it. It shows what a line will do before it's
 // added.
 import locale
-import ../rules/diary { Diary }
+import ../rules/diary { Answer, Diary }
 import ../rules/entry { Entry }
 import ../rules/line { Problem }
 import ../rules/plan { Plan }
 import ../rules/readings { Choice, Reading, Readings }
 import ../rules/usuals { Usual, find_usuals }
 import ../state
-import ./inputs { InBalanceBox }
+import ./inputs { InBalanceField }
 import ./say
 
 const examples: List<Text> = [
@@ -23,7 +23,7 @@ type Understood = blank | problem(Problem) | readings(Readings)
 // These are outside the view, so that a line outlasts a look at another screen.
 var text = ""
 var choice: Choice? = none
-var chosen_in_balance: Bool? = none
+var answer: Answer? = none
 var was_refused = false
 
 // A line or a tap that was held back for a choice still needs one, whatever changes meanwhile.
@@ -34,7 +34,7 @@ var waiting_key: Text? = none
 
 // A choice that was made for one line mustn't carry over to another.
 fn start_line(line: Str) {
-  (@text, @choice, @chosen_in_balance, @was_refused) = (line, none, none, false)
+  (@text, @choice, @answer, @was_refused) = (line, none, none, false)
   (@was_asked, @waiting_key) = (false, none)
 }
 
@@ -48,7 +48,8 @@ pub view Jot(diary: Diary, plan: Plan) {
   live offered = find_usuals(diary, state.today)
   live waiting = @offered.first_where(usual => usual.name_key == @waiting_key)
   live understood = understand(@text, @waiting, diary, plan)
-  live reading = reading_for(@understood, diary, @choice, @was_asked, @chosen_in_balance)
+  live reading = if @understood is :readings(readings) { readings.chosen(@choice, was_asked: @was_asked) } else { none }
+  live ready = if @reading is some(reading) { as_answered(reading, diary, @answer) } else { none }
 
   fn write(line: Str) {
     start_line(line)
@@ -63,7 +64,7 @@ pub view Jot(diary: Diary, plan: Plan) {
   fn add() {
     @was_refused = true
     if @understood is :readings(_) and @reading is none { @was_asked = true }
-    added = copy @reading else return
+    added = copy @ready else return
     was_typed = @waiting is none
     if not record(added) { return }
     if was_typed { write("") } else { start_line("") }
@@ -107,17 +108,13 @@ pub view Jot(diary: Diary, plan: Plan) {
         :problem(problem) => <p class="question" role="status">{problem.message}</p>
         :readings(readings) => {
           if @reading is some(reading) {
-            <Preview diary={diary} reading={reading}/>
+            <Preview diary={diary} entry={reading.entry} ready={@ready}/>
           } else {
             <p class="question" role="status">{question(readings, diary)}</p>
           }
           <Choices options={readings.options} chosen={@reading?.choice()} on.pick={choose(value)}/>
-          if @reading?.entry is some(entry) and diary.may_reflect(entry) {
-            <InBalanceBox
-              diary={diary}
-              is_on={entry.is_in_balance}
-              on.toggle={@chosen_in_balance = value}
-            />
+          if @reading?.entry is some(entry) {
+            <InBalanceField diary={diary} entry={entry} answer={edit @answer}/>
           }
         }
       }
@@ -146,14 +143,12 @@ view Usuals(offered: [Usual], on.tap: Usual) {
   </div>
 }
 
-view Preview(diary: Diary, reading: Reading) {
-  entry = reading.entry
-
+view Preview(diary: Diary, entry: Entry, ready: Reading?) {
   <p class="preview">
     <span id="understood">
       <strong>{entry.note}</strong> ", {say.money(entry.amount)}, {say.when(entry.day)}"
     </span>
-    <span id="effect">{effect(reading.entries(), diary)}</span>
+    if ready is some(reading) { <span id="effect">{effect(reading.entries(), diary)}</span> }
   </p>
 }
 
@@ -196,22 +191,10 @@ fn understand(text: Str, waiting: Usual?, diary: Diary, plan: Plan) -> Understoo
   :readings(readings)
 }
 
-fn reading_for(
-  understood: Understood,
-  diary: Diary,
-  picked: Choice?,
-  is_asked: Bool,
-  is_in_balance: Bool?,
-) -> Reading? {
-  :readings(readings) = understood else return none
-  var reading = try readings.chosen(picked, was_asked: is_asked)
-
-  // A tick counts only while its checkbox shows.
-  if is_in_balance is some(is_ticked) and diary.may_reflect(reading.entry) {
-    reading.entry.is_in_balance = is_ticked
-  }
-
-  reading
+// Gives none while the question about the balance is unanswered.
+fn as_answered(reading: Reading, diary: Diary, said: Answer?) -> Reading? {
+  is_in_balance = try diary.reflects(reading.entry, said)
+  Reading { ..reading, entry: Entry { ..reading.entry, is_in_balance } }
 }
 
 fn effect(entries: [Entry], diary: Diary) -> Text {

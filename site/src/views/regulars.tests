@@ -1,5 +1,5 @@
 import test_tabs
-import ../steps { add_bill, jot, left_today, receipt, shown, start, start_with_rent }
+import ../steps { add_bill, jot, lacks_it, left_today, receipt, shown, start, start_with_rent }
 
 with test_tabs
 
@@ -81,11 +81,12 @@ test "changing the amount of a bill in a short month keeps its day of the month"
   tab = start()
   add_bill(tab, "Loan", "20", "2027-01-31")
   jot(tab, "loan")
-  tab.click("Bills & pay")
+  for button in [lacks_it, "Add", "Bills & pay"] { tab.click(button) }
   tab.click("Edit Loan")
   tab.type("Amount", "25")
   tab.click("Save")
   tab.click("Mark paid: Loan due yesterday")
+  tab.click(lacks_it)
   tab.click("Save")
   expect shown(tab, "#all-bills small") == "Every month | Due Wed, Mar 31"
 }

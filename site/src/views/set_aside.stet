@@ -1,6 +1,8 @@
 // Lists the bills that money is reserved for, and the pay that's waiting to be confirmed.
+import time { Date }
 import ../rules/diary { Diary }
 import ../rules/plan { Plan, awaited_pay }
+import ../rules/regular { Due }
 import ../state
 import ./regulars { AddButton }
 import ./say
@@ -53,7 +55,7 @@ pub view AwaitedPay(diary: Diary) {
   if @dues.is_empty() { return }
   <section class="panel nudge">
     <h2>"Has your pay come in?"</h2>
-    <p>"Your number leaves it out until you say so."</p>
+    <p>{reminder(@dues, diary.balance_day)}</p>
     <ul class="rows" id="awaited">
       for due in @dues {
         <li>
@@ -64,4 +66,14 @@ pub view AwaitedPay(diary: Diary) {
       }
     </ul>
   </section>
+}
+
+fn reminder(dues: [Due], balance_day: Date) -> Text {
+  if dues.all(due => due.day > balance_day) { return "Your number leaves it out until you say so." }
+  may_have = "The balance you gave {say.on_day(balance_day)} may already have"
+  if dues.all(due => due.day <= balance_day) {
+    return "{may_have} it. Press “Got it” to say whether it does."
+  }
+
+  "{may_have} the pay that was due by then. Later pay counts once you say so."
 }

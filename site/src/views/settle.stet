@@ -1,13 +1,13 @@
 // The dialog that marks a bill as paid, or pay as received.
 import time { Date }
 import ../rules/carry { Carry }
-import ../rules/diary { Diary, Side }
+import ../rules/diary { Answer, Diary, Side }
 import ../rules/entry { Entry }
 import ../rules/matching { possible_payments }
 import ../rules/money { Amount, plain, read_amount }
 import ../rules/regular { Due }
 import ../state
-import ./inputs { Complaint, FormDialog, InBalanceBox, MoneyField }
+import ./inputs { Complaint, FormDialog, InBalanceField, Mistake, MoneyField }
 import ./say
 
 pub view SettleButton(diary: Diary, side: Side, due: Due) {
@@ -31,36 +31,33 @@ view Settle(diary: Diary, side: Side, due: Due, on.close) {
   var day: Date? = state.today
   var is_all = false
   var is_carried = false
-  var chosen_in_balance: Bool? = none
+  var answer: Answer? = none
   var complaint = ""
 
   live typed = read_amount(@amount) else due.amount
   live rest = due.amount - @typed
   live carry = Carry.of(due, @typed, diary)
-  live paid_on = @day else state.today
-  live may_be_in_balance = diary.may_reflect_payment(due, @paid_on)
-  live is_in_balance =
-    @may_be_in_balance and (@chosen_in_balance else (@paid_on < diary.balance_day))
 
   fn entry(cents: Amount, on_day: Date, is_whole: Bool) -> Entry {
     // For a bill, this is a payment toward its turn, so the proof about paying covers it.
     claim result.turn() == due.turn and result.amount == cents
     claim (result.kind is :bill(_)) == (side == :bill)
 
-    paid = match side {
+    match side {
       :bill => due.payment(on_day, amount: cents, is_all: is_whole)
       :payday => due.arrival(on_day, amount: cents)
     }
-
-    Entry { ..paid, is_in_balance: @is_in_balance }
   }
 
   fn save() {
     cents = inputs.amount_from(@amount, "the amount")
     on_day = inputs.past_day_from(@day)
+    paid = entry(cents, on_day, @is_all)
+    is_in_balance = diary.reflects(paid, @answer)
+      else fail Mistake { message: "Say whether that balance already has it." }
     entries: List<Entry> = match @carry {
-      some(carry) if @is_carried => carry.payments(on_day, @is_in_balance)
-      else => [entry(cents, on_day, @is_all)]
+      some(carry) if @is_carried => carry.payments(on_day, is_in_balance)
+      else => [Entry { ..paid, is_in_balance }]
     }
 
     state.record(entries, "Added {due.name}, {say.money(cents)}.")
@@ -88,9 +85,7 @@ view Settle(diary: Diary, side: Side, due: Due, on.close) {
         "Carry the other {say.money(0 - @rest)} {say.reach(carry)}"
       </label>
     }
-    if @may_be_in_balance {
-      <InBalanceBox diary={diary} is_on={@is_in_balance} on.toggle={@chosen_in_balance = value}/>
-    }
+    <InBalanceField diary={diary} entry={entry(@typed, @day else state.today, @is_all)} answer={edit @answer}/>
     <Complaint text={@complaint}/>
     view extra_button() {
       <button
