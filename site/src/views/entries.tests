@@ -1,5 +1,5 @@
-import test_tabs { css, role }
-import ../steps { days_later, jot, left_today, receipt, shown, start, start_with_rent }
+import test_tabs { BrowserTab, css, role }
+import ../steps { days_later, figures, jot, left_today, receipt, shown, start, start_with_rent }
 
 with test_tabs
 
@@ -154,4 +154,51 @@ test "a move that stays before the balance, or stops on its day, keeps what was 
   tab.click("Save")
   tab.click("Today")
   expect shown(tab, ".total dd") == if is_unticked { "$280.00" } else { "$300.00" }
+}
+
+fn with_part_paid() -> BrowserTab {
+  tab = start_with_rent()
+  jot(tab, "rent 200")
+  for button in ["Part of Rent due Fri, Mar 5", "Add"] { tab.click(button) }
+  tab
+}
+
+// Deletes the oldest entry, if there's no amount to correct it to.
+fn change_oldest(tab: BrowserTab, amount: Str? = none) {
+  tab.click("Diary")
+  tab.click(css("tbody tr:last-child button"))
+  if amount is some(typed) { tab.type("Amount", typed) }
+  tab.click(if amount is none { "Delete" } else { "Save" })
+  tab.click("Today")
+}
+
+test "deleting or lowering a part payment of a settled bill sets the rest aside again" {
+  tab = with_part_paid()
+  jot(tab, "paid rent")
+  change_oldest(tab)
+  expect figures(tab) == "$30.00 | $200.00 | $500.00"
+  tab.click("Undo")
+  expect figures(tab) == "$30.00 | $0.00 | $300.00"
+  change_oldest(tab, amount: "20")
+  expect figures(tab) == "$30.00 | $180.00 | $480.00"
+  jot(tab, "paid rent")
+  expect tab.is_visible("Added Rent, $180.00.") and figures(tab) == "$30.00 | $0.00 | $300.00"
+}
+
+test "so it does if the bill was settled for less, though raising the part doesn't" {
+  tab = with_part_paid()
+  jot(tab, "rent 250")
+  for button in ["Settles Rent due Fri, Mar 5", "Add"] { tab.click(button) }
+  expect left_today(tab) == "$35.00"
+  change_oldest(tab, amount: "210")
+  expect figures(tab) == "$34.00 | $0.00 | $340.00"
+  change_oldest(tab)
+  expect figures(tab) == "$30.00 | $250.00 | $550.00"
+}
+
+test "a turn that was skipped stays skipped when its part payment is deleted" {
+  tab = with_part_paid()
+  for button in ["Mark paid: Rent due Fri, Mar 5", "Skip this one"] { tab.click(button) }
+  change_oldest(tab)
+  expect figures(tab) == "$80.00 | $0.00 | $800.00"
 }
