@@ -98,6 +98,16 @@ pub fn Diary.apply(edit self, change: Change) fails Refusal {
     is_about(change, id) or @entries.get(id) == Entry { ..entry, is_in_balance }
   }
 
+  // Deleting or lowering a part payment never frees money that's still owed. If another payment
+  // still settles its turn, then the bill is paid in full, or that one was a skip.
+  claim if succeeds and cut_part(old self, change) is some(turn) and bill_for(self, turn) is some(bill) {
+    every id, entry in @entries {
+      if entry.kind == :bill(Payment { turn }) and not is_about(change, id) {
+        paid_for(self, turn) >= bill.amount or (entry.amount == 0 and paid_for(old self, turn) < bill.amount)
+      }
+    }
+  }
+
   // After an edit, what's next due is on the very day that was given.
   claim if succeeds and change is :revise(side, id, terms) {
     @regulars(side)[id].next_due(id, @entries.values())?.day == terms.schedule.start
@@ -251,6 +261,24 @@ spec fn is_about(change: Change, id: Int) -> Bool {
     :correct(named, _) | :erase(named) | :revise(_, named, _) | :remove(_, named) => named == id
     else => false
   }
+}
+
+// Gives the turn of the part payment that a change deletes or lowers.
+spec fn cut_part(diary: Diary, change: Change) -> Turn? {
+  (:erase(id) | :correct(id, _)) = change else return none
+  entry = try diary.entries.get(id)
+  :bill(Payment { turn, settles: false }) = entry.kind else return none
+  if change is :correct(_, now) and now.paid_toward(turn) >= entry.amount { none } else { turn }
+}
+
+// Gives none if the bill has been deleted, or a new schedule has left the turn behind.
+spec fn bill_for(diary: Diary, turn: Turn) -> Regular? {
+  bill = try diary.bills.get(turn.id)
+  if turn.number >= bill.first_turn { bill } else { none }
+}
+
+spec fn paid_for(diary: Diary, turn: Turn) -> Int {
+  diary.entries.values().sum(entry => entry.paid_toward(turn))
 }
 
 // If the turn still comes round, it has moved by less than half of the gap that it had.

@@ -90,6 +90,31 @@ test "so it does after any four steps on one turn of a bill" {
   live_through(800_00, steps)
 }
 
+// The turn is settled in full, for less or by a skip, or is closed after its parts have paid it.
+test "so it does after any two changes to a turn that was paid in parts" {
+  set_time_limit(120s)
+  choices: List<Step> = [
+    :erase(0),
+    :erase(2),
+    :correct(0, 20_00, false),
+    :correct(0, 200_00, false),
+    :correct(1, 700_00, false),
+    :correct(2, 50_00, true),
+    :reprice(0, 400_00),
+    :reschedule(0, Draft { cents: 500_00, starts_in: 20, rhythm: :monthly }),
+  ]
+  (second, last) =
+    each((100_00, 200_00), (100_00, 150_00), (100_00, 0), (300_00, 0), (400_00, 100_00))
+  var steps: List<Step> = [
+    :add(:bill, Draft { cents: 500_00, starts_in: 2, rhythm: :monthly }),
+    :pay(0, 0, 200_00, false, false),
+    :pay(0, 0, second, false, false),
+    :pay(0, 0, last, true, false),
+  ]
+  for _ in 0..2 { steps.push(choices[each(0..choices.size)]) }
+  live_through(800_00, steps)
+}
+
 fn live_through(balance: Cents, steps: [Step]) {
   // Even short waits from here reach the end of a month, and a leap day.
   var model = Model { today: date("2028-01-27"), money: balance }
@@ -120,6 +145,7 @@ fn expect_same(diary: Diary, model: Model) {
   payday = coming.map(due => due.day).min()
   days = days_between(model.today, payday else model.day(30))
 
+  expect diary.entries.values() == model.notes.map(it => it.entry)
   expect plan.money_left == model.money
   expect plan.payday == payday and plan.days() == days
   expect plan.bills == bills.filter(due => due.day < model.day(days))
@@ -266,12 +292,19 @@ fn Model.follow(edit self, change: Change) {
       @notes.push(Noted { id: @next_id, entry })
       @next_id += 1
     }
-    :correct(id, entry) => for edit noted in @notes {
-      if noted.id != id { continue }
-      @money += gain(entry) - gain(noted.entry)
-      noted.entry = entry
+    :correct(id, entry) => {
+      if @notes.any(it => it.id == id and entry.amount < it.entry.amount) {
+        @owe_again(id, entry.amount)
+      }
+
+      for edit noted in @notes {
+        if noted.id != id { continue }
+        @money += gain(entry) - gain(noted.entry)
+        noted.entry = entry
+      }
     }
     :erase(id) => {
+      @owe_again(id, 0)
       @money -= @notes.filter(it => it.id == id).sum(it => gain(it.entry))
       @notes.retain(it => it.id != id)
     }
@@ -288,6 +321,20 @@ fn Model.follow(edit self, change: Change) {
     :remove(_, id) => @items.retain(it => it.id != id)
     :set_evened(is_on) => @is_evened = is_on
     :stop_suggesting(_) | :set_currency(_) => {}
+  }
+}
+
+// An entry is about to be cut down to `cents`.
+fn Model.owe_again(edit self, id: Int, cents: Int) {
+  cut = @notes.first_where(it => it.id == id)?.entry else return
+  :bill(Payment { turn, settles: false }) = cut.kind else return
+  bill =
+    @items.first_where(it => it.id == turn.id and it.first_turn <= turn.number)?.terms else return
+  (part, paid) = (cut.kind, @notes.filter(it => it.entry.turn() == turn).sum(it => it.entry.amount))
+  if paid - cut.amount + cents >= bill.amount { return }
+  for edit noted in @notes {
+    is_skip = noted.entry.amount == 0 and paid < bill.amount
+    if noted.entry.turn() == turn and not is_skip { noted.entry.kind = part }
   }
 }
 
