@@ -10,11 +10,14 @@ pub fn Diary.answer(self, has_it: Bool) -> Answer {
 
 // Whether the last balance reflects a new entry. It's none until that's answered, if it has to be.
 pub fn Diary.reflects(self, entry: Entry, answer: Answer?) -> Bool? {
-  spec is_asked = entry.amount > 0 and @due_day(entry) is some(due) and due <= @balance_day <= entry.day
+  spec is_asked =
+    entry.amount > 0 and @due_day(entry) is some(due) and due <= @balance_day <= entry.day
   spec is_answered = answer?.balance == @balance and answer?.balance_day == @balance_day
 
   // For pay or a bill that was due by the balance, and is dated then or later, nothing is guessed.
-  claim if is_asked { result == if is_answered { answer?.has_it } else { none } }
+  claim if is_asked {
+    result == if is_answered { answer?.has_it } else { none }
+  }
 
   // Nothing else waits for an answer. With none, it's in the balance just if it's older.
   claim if not is_asked { result is not none }
@@ -51,8 +54,8 @@ pub fn Diary.may_have_been_due(self, entry: Entry) -> Bool {
 }
 
 // An entry that's moved to before the last balance is taken to be in it, and one that's moved to
-// after it isn't. The balance's own day could be either, so a move to that changes nothing. Nor does
-// a move from it, if that would overrule an answer.
+// after it isn't. The balance's own day could be either, so a move to that changes nothing. Nor
+// does a move from it, if that would overrule an answer.
 pub fn Diary.reflects_if_moved(self, entry: Entry, day: Date) -> Bool {
   if day < @balance_day <= entry.day { return true }
   is_answered = entry.day == @balance_day and @may_have_been_due(entry)

@@ -106,9 +106,10 @@ pub fn Readings.of_usual(usual: Usual, diary: Diary, plan: Plan) -> Readings {
   // It's added unasked just when no bill that money is held for has its name or its amount, and a
   // line would mean no other.
   claim if bills_meant_by(usual, diary, plan.today) returns meant {
-    (result.chosen(none) is not none) == (meant.is_empty() and every bill in plan.bills_held_for() {
-      not names.has_every_word(usual.name, bill.name) and usual.price != bill.amount
-    })
+    (result.chosen(none) is not none)
+      == (meant.is_empty() and every bill in plan.bills_held_for() {
+        not names.has_every_word(usual.name, bill.name) and usual.price != bill.amount
+      })
   }
 
   // Then it's that purchase, and leaves the money unless the balance was given on a later day.
@@ -142,7 +143,10 @@ pub fn Readings.chosen(self, choice: Choice?, was_asked: Bool = false) -> Readin
   claim if result is some(option) and choice is some(picked) { option.choice() == picked }
   claim if was_asked and choice is none { result is none }
 
-  if choice is some(picked) { return @options.first_where(option => option.choice() == picked) }
+  if choice is some(picked) {
+    return @options.first_where(option => option.choice() == picked)
+  }
+
   if @doubt is none and not was_asked { @options.first() } else { none }
 }
 

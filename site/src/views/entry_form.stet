@@ -35,7 +35,8 @@ view EditEntry(diary: Diary, id: Int, entry: Entry, on.close) {
   var complaint = ""
 
   live new_day = @day else entry.day
-  live may_be_in_balance = entry.is_in_balance or @new_day <= diary.balance_day or diary.may_have_been_due(entry)
+  live may_be_in_balance =
+    entry.is_in_balance or @new_day <= diary.balance_day or diary.may_have_been_due(entry)
   live is_in_balance =
     @may_be_in_balance and (@chosen_in_balance else diary.reflects_if_moved(entry, @new_day))
 

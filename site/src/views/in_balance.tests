@@ -3,7 +3,9 @@ import test_tabs { BrowserTab, css }
 import time { Date }
 import ../rules/diary { Diary, Side }
 import ../rules/helpers { march, purchase, terms }
-import ../steps { days_later, figures, has_it, jot, lacks_it, match_bank, open_with, shown, start, start_with_rent }
+import ../steps {
+  days_later, figures, has_it, jot, lacks_it, match_bank, open_with, shown, start, start_with_rent,
+}
 
 with test_tabs
 

@@ -48,7 +48,12 @@ pub view Jot(diary: Diary, plan: Plan) {
   live offered = find_usuals(diary, state.today)
   live waiting = @offered.first_where(usual => usual.name_key == @waiting_key)
   live understood = understand(@text, @waiting, diary, plan)
-  live reading = if @understood is :readings(readings) { readings.chosen(@choice, was_asked: @was_asked) } else { none }
+  live reading = if @understood is :readings(readings) {
+    readings.chosen(@choice, was_asked: @was_asked)
+  } else {
+    none
+  }
+
   live ready = if @reading is some(reading) { as_answered(reading, diary, @answer) } else { none }
 
   fn write(line: Str) {
@@ -148,7 +153,9 @@ view Preview(diary: Diary, entry: Entry, ready: Reading?) {
     <span id="understood">
       <strong>{entry.note}</strong> ", {say.money(entry.amount)}, {say.when(entry.day)}"
     </span>
-    if ready is some(reading) { <span id="effect">{effect(reading.entries(), diary)}</span> }
+    if ready is some(reading) {
+      <span id="effect">{effect(reading.entries(), diary)}</span>
+    }
   </p>
 }
 

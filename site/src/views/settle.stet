@@ -85,7 +85,11 @@ view Settle(diary: Diary, side: Side, due: Due, on.close) {
         "Carry the other {say.money(0 - @rest)} {say.reach(carry)}"
       </label>
     }
-    <InBalanceField diary={diary} entry={entry(@typed, @day else state.today, @is_all)} answer={edit @answer}/>
+    <InBalanceField
+      diary={diary}
+      entry={entry(@typed, @day else state.today, @is_all)}
+      answer={edit @answer}
+    />
     <Complaint text={@complaint}/>
     view extra_button() {
       <button
