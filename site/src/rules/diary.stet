@@ -5,6 +5,7 @@ import ./money { Amount, Balance, Currency }
 import ./regular { Due, Regular }
 import ./schedule { Schedule }
 
+part corrections
 part in_balance
 part stored
 
@@ -90,22 +91,22 @@ pub fn Diary.apply(edit self, change: Change) fails Refusal {
   claim change is :add(:bill, _) | :revise(:bill, _, _) | :remove(:bill, _)
     or identical(@bills, old @bills)
 
-  // A change loses no bill, payday or entry but the one that it names.
+  // A change loses no bill, payday or entry but the one that it names. It alters no other, except
+  // that a payment becomes a part if the change leaves its turn short.
   claim every id, bill in old @bills { is_about(change, id) or @bills.get(id) == bill }
   claim every id, payday in old @paydays { is_about(change, id) or @paydays.get(id) == payday }
-  claim every id, entry in old @entries {
-    is_in_balance = entry.is_in_balance or change is :recount(_, _)
-    is_about(change, id) or @entries.get(id) == Entry { ..entry, is_in_balance }
+  claim if fails or change is not :erase(_) | :correct(_, _) {
+    every id, entry in old @entries {
+      is_in_balance = entry.is_in_balance or change is :recount(_, _)
+      @entries.get(id) == Entry { ..entry, is_in_balance }
+    }
+  } else {
+    keeps_the_others(old self, self, change)
   }
 
-  // Deleting or lowering a part payment never frees money that's still owed. If another payment
-  // still settles its turn, then the bill is paid in full, or that one was a skip.
-  claim if succeeds and cut_part(old self, change) is some(turn) and bill_for(self, turn) is some(bill) {
-    every id, entry in @entries {
-      if entry.kind == :bill(Payment { turn }) and not is_about(change, id) {
-        paid_for(self, turn) >= bill.amount or (entry.amount == 0 and paid_for(old self, turn) < bill.amount)
-      }
-    }
+  // Deleting or lowering a part payment never frees money that's still owed.
+  claim if succeeds and change is :erase(_) | :correct(_, _) {
+    frees_nothing_owed(old self, self, change)
   }
 
   // After an edit, what's next due is on the very day that was given.
@@ -184,9 +185,9 @@ pub fn Diary.apply(edit self, change: Change) fails Refusal {
       starts_to_settle = entry.settled_turn() is some(turn) and not before.settles(turn)
       is_new_payment = entry.turn() != before.turn() or starts_to_settle
       if is_new_payment and @is_repeat(entry) { fail Refusal.already_settled }
-      @entries[id] = entry
+      @correct(id, entry)
     }
-    :erase(id) => @entries.retain((other, _) => other != id)
+    :erase(id) => @erase(id)
     :add(side, terms) => @add(side, terms)
     :revise(side, id, terms) => @revise(side, id, terms)
     :remove(:bill, id) => @bills.retain((other, _) => other != id)
@@ -261,24 +262,6 @@ spec fn is_about(change: Change, id: Int) -> Bool {
     :correct(named, _) | :erase(named) | :revise(_, named, _) | :remove(_, named) => named == id
     else => false
   }
-}
-
-// Gives the turn of the part payment that a change deletes or lowers.
-spec fn cut_part(diary: Diary, change: Change) -> Turn? {
-  (:erase(id) | :correct(id, _)) = change else return none
-  entry = try diary.entries.get(id)
-  :bill(Payment { turn, settles: false }) = entry.kind else return none
-  if change is :correct(_, now) and now.paid_toward(turn) >= entry.amount { none } else { turn }
-}
-
-// Gives none if the bill has been deleted, or a new schedule has left the turn behind.
-spec fn bill_for(diary: Diary, turn: Turn) -> Regular? {
-  bill = try diary.bills.get(turn.id)
-  if turn.number >= bill.first_turn { bill } else { none }
-}
-
-spec fn paid_for(diary: Diary, turn: Turn) -> Int {
-  diary.entries.values().sum(entry => entry.paid_toward(turn))
 }
 
 // If the turn still comes round, it has moved by less than half of the gap that it had.

@@ -54,8 +54,9 @@ fn describe(entry: Entry) -> Text {
   match entry.kind {
     :purchase(1) => "Purchase"
     :purchase(days) => "Across {days} days"
+    :bill(payment) if not payment.settles => "Part of a bill"
     :bill(_) | :pay(_) if entry.amount == 0 => "Skipped"
-    :bill(payment) => if payment.settles { "Bill" } else { "Part of a bill" }
+    :bill(_) => "Bill"
     :pay(_) => "Pay"
     :income => "Money in"
   }

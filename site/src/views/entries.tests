@@ -202,3 +202,13 @@ test "a turn that was skipped stays skipped when its part payment is deleted" {
   change_oldest(tab)
   expect figures(tab) == "$80.00 | $0.00 | $800.00"
 }
+
+test "one that was closed after its parts had paid it is no skip, and is owed again" {
+  tab = with_part_paid()
+  change_oldest(tab, amount: "500")
+  for button in ["Mark paid: Rent due Fri, Mar 5", "Save"] { tab.click(button) }
+  change_oldest(tab, amount: "200")
+  expect figures(tab) == "$30.00 | $300.00 | $600.00"
+  tab.click("Diary")
+  expect shown(tab, "tbody .muted") == "Part of a bill | Part of a bill"
+}
