@@ -1,9 +1,9 @@
-import test_tabs { css, open_tab, wait }
+import test_tabs { BrowserTab, css, open_tab, wait }
 import ../rules/entry { Payment }
 import ../rules/helpers { march, simple_diary, terms }
 import ../rules/money { read_amount }
 import ../steps {
-  add_bill, figures, jot, left_today, open_with, receipt, shown, start, start_with_rent,
+  add_bill, days_later, figures, jot, left_today, open_with, receipt, shown, start, start_with_rent,
 }
 
 with test_tabs
@@ -401,4 +401,43 @@ test "it does so however they tie, and leaves out one that fits less well" {
     tab.type("What did you spend?", line)
     expect shown(tab, ".question") == "This looks like {named}. Choose how to count it."
   }
+}
+
+fn on_march_12() -> BrowserTab {
+  tab = days_later(start(), 11)
+  jot(tab, "coffee 4")
+  tab
+}
+
+test "a date is read with its weekday, and a number after it may be the amount" {
+  tab = on_march_12()
+  for (line, understood) in [
+    ("got paid Thu, Mar 11", "Paycheck, $1,000.00, yesterday"),
+    ("taxi 9.50 tue mar 2", "Taxi, $9.50, Tue, Mar 2"),
+    ("taxi 9.50 mar 2, tue", "Taxi, $9.50, Tue, Mar 2"),
+    ("taxi 9.50 on tuesday march 2nd", "Taxi, $9.50, Tue, Mar 2"),
+    ("a coffee tue mar 2", "Coffee, $4.00, Tue, Mar 2"),
+    ("laptop feb 26 1200", "Laptop, $1,200.00, Fri, Feb 26"),
+    ("laptop feb 26 2027.00", "Laptop, $2,027.00, Fri, Feb 26"),
+  ] {
+    tab.type("What did you spend?", line)
+    expect shown(tab, "#understood") == understood
+    tab.click("Add")
+  }
+
+  expect figures(tab).ends_with("| $1,263.50") and not tab.is_visible("Has your pay come in?")
+}
+
+test "a date with the wrong weekday, or with a year after it, is refused" {
+  tab = on_march_12()
+  (line, reason) = each(
+    ("taxi 9.50 wed mar 2", "That date isn't on that weekday. Correct one, or leave one out."),
+    (
+      "a coffee feb 26 2027",
+      "That looks like a year after the date. Leave it out, or if it's the amount, add its cents.",
+    ),
+  )
+  jot(tab, line)
+  expect tab.value("What did you spend?") == line and figures(tab).ends_with("| $296.00")
+  expect shown(tab, ".question") == reason
 }
