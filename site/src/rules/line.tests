@@ -272,3 +272,91 @@ test "“the next” is a spread only after “over” or “across”, and with
     each("food 84 over the next 0 days", "food 84 over the next 367 days")
   ) fails Problem.bad_spread
 }
+
+type DaysAgo = Int where 0 <= it <= 170
+type Weekday = Int where 0 <= it <= 6
+
+const weekdays: List<Text> = [
+  "Monday", "Tuesday", "Wednesday", "Thursday", "Friday", "Saturday", "Sunday",
+]
+
+const commas: List<Text> = [" ", ", ", ",", " , "]
+
+fn spellings(day: Date) -> List<Text> {
+  month = time.month_names[day.month - 1]
+  ["{month[..3]} {day.day}", "{day.day} {month}", "{month.lower_ascii()} {day.day}th", "{day}"]
+}
+
+fn with_weekday(date: Str, weekday: Weekday, comma: Str) -> List<Text> {
+  (long, short) = (weekdays[weekday], weekdays[weekday][..3])
+  [
+    "{short}{comma}{date}",
+    "on {long}{comma}{date}",
+    "last {long}{comma}{date}",
+    "{date}{comma}{short}",
+    "{short} {date}{comma}{long}",
+  ]
+}
+
+// The day goes at the end, at the start and in the middle, and the amount may be left out. A word
+// follows it, since a month goes with a number straight after it.
+fn lines_with(day: Str, thing: Thing, price: Price) -> List<Text> {
+  [
+    "{thing.words} {price.words} {day}",
+    "{day} bought {thing.words} {price.words}",
+    "{thing.words} {day}, for {price.words} over a week",
+    "got paid {day}",
+  ]
+}
+
+test "a date's own weekday changes nothing about a line, and any other refuses it" (
+  days_ago: DaysAgo,
+  other: Weekday,
+  thing: Thing,
+  price: Price,
+  comma: u8,
+) {
+  set_time_limit(120s)
+  day = march(10 - days_ago)
+  expected = lines_with("{days_ago} days ago", thing, price).map(text => jot(text))
+  for date in spellings(day) {
+    for weekday in [day.weekday() - 1, other] {
+      for written in with_weekday(date, weekday, commas[comma % commas.size]) {
+        for at, text in lines_with(written, thing, price) {
+          if weekday == day.weekday() - 1 {
+            expect jot(text) == expected[at]
+          } else {
+            expect jot(text) fails Problem
+          }
+        }
+      }
+    }
+  }
+}
+
+test "a bare number after a date is the amount, unless it's within a year of this one" (
+  days_ago: DaysAgo,
+  comma: u8,
+) {
+  set_time_limit(120s)
+  day = march(10 - days_ago)
+  for date in spellings(day) {
+    for written in [date, "{date} {weekdays[day.weekday() - 1]}"] {
+      for year in 2026..=2028 {
+        dated = "{written}{commas[comma % commas.size]}{year}"
+        for text in ["laptop {dated}", "laptop 9.50 {dated}.", "{dated} laptop"] {
+          expect jot(text) fails Problem
+        }
+      }
+
+      for (number, dollars) in [
+        ("2025", 2025), ("2029", 2029), ("2027.00", 2027), ("$2027", 2027), ("2027€", 2027),
+        ("2027 €", 2027), ("$ 2027", 2027), ("2,027", 2027), ("for 2027", 2027),
+        ("over a week 2027", 2027),
+      ] {
+        line = jot("laptop {written} {number}")
+        expect line.note == "Laptop" and line.amount == dollars * 100 and line.day == day
+      }
+    }
+  }
+}
