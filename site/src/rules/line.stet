@@ -27,13 +27,16 @@ pub table Problem   | message: Str {
   not_yet           | "That day hasn't come yet. To set money aside for it, add it as a bill."
   bad_spread        | "A purchase can count across 1 to 366 days."
   bad_day           | "That day isn't in the calendar."
+  wrong_weekday     | "That date isn't on that weekday. Correct one, or leave one out."
+  year              | "That looks like a year after the date. Leave it out, or if it's the amount, add its cents."
 }
 
 pub fn read_line(text: Str, today: Date) -> Line fails Problem {
   if has_sum(text) { fail Problem.sum }
   if count_purchases(text, today) > 1 { fail Problem.several_purchases }
 
-  var words = text.words().list().map(word => without_punctuation(word))
+  var words = bare_words(without_commas_in_dates(text, today))
+  if has_phrase(words, rest => phrases.is_date_with_year(rest, today)) { fail Problem.year }
   spread = take_spread(edit words)
   day = take_day(edit words, today)
   has_plus = take_plus(edit words)
@@ -45,6 +48,27 @@ pub fn read_line(text: Str, today: Date) -> Line fails Problem {
   is_spending =
     not is_income and words.any(word => word.lower_ascii() is "paid" | "spent" | "bought" | "bill")
   Line { note, amount, day, spread, is_income, is_spending }
+}
+
+fn bare_words(text: Str) -> List<Text> {
+  text.words().list().map(word => without_punctuation(word))
+}
+
+// The comma in "tue, mar 2" may have no space after it, or one on both sides.
+fn without_commas_in_dates(text: Str, today: Date) -> Text {
+  lowercase = bare_words(text.replace(",", " ").lower_ascii()).join(" ")
+  keys = lowercase.words().list()
+  var changed = "", at = 0
+  for index, side in text.split(',').list() {
+    if index > 0 {
+      changed.add(if phrases.meet_in_date(keys[..at], keys[at..], today) { " " } else { "," })
+    }
+
+    changed.add(side)
+    at += side.words().list().size
+  }
+
+  changed
 }
 
 // Whether a + is directly between two numbers, each of which may have its currency sign set apart.
@@ -67,7 +91,7 @@ fn has_sum(text: Str) -> Bool {
 fn count_purchases(text: Str, today: Date) -> Int {
   var count = 0
   for index, piece in pieces(text.lower_ascii()) {
-    from = if index == 0 { first_place_for_day(piece) } else { 0 }
+    from = if index == 0 { first_place_for_day(piece, today) } else { 0 }
     words = without_phrases(piece, from, today).filter(word => not is_filler(word))
     last = words.last() else continue
     if is_number(last) and words.any(word => not is_number(word)) { count += 1 }
@@ -118,15 +142,32 @@ fn take_spread(edit words: List<Text>) -> Spread? {
 }
 
 fn take_day(edit words: List<Text>, today: Date) -> Date {
-  from = first_place_for_day(words)
+  if has_phrase(words, rest => phrases.is_date_with_wrong_weekday(rest, today)) {
+    fail Problem.wrong_weekday
+  }
+
+  from = first_place_for_day(words, today)
   days_ago = take_phrase(edit words, from, rest => phrases.days_ago(rest, today)) else 0
   if days_ago < 0 { fail Problem.not_yet }
   today.plus_days(0 - days_ago) else fail Problem.bad_day
 }
 
-// A line that opens with "sun" or "sat" is likelier to be about sun cream or a sat nav.
-fn first_place_for_day(words: [Text]) -> Int {
-  if words.first()?.lower_ascii() is some("sun" | "sat") { 1 } else { 0 }
+// A line that opens with "sun" or "sat" is likelier to be about sun cream or a sat nav, unless a
+// date follows.
+fn first_place_for_day(words: [Text], today: Date) -> Int {
+  lowercase = words.join(" ").lower_ascii()
+  keys = lowercase.words().list()
+  if keys.first() is some("sun" | "sat") and phrases.date(keys, today) is none { 1 } else { 0 }
+}
+
+fn has_phrase(words: [Text], is_phrase: fn([Str]) -> Bool) -> Bool {
+  lowercase = words.join(" ").lower_ascii()
+  keys = lowercase.words().list()
+  for at in 0..keys.size {
+    if is_phrase(keys[at..]) { return true }
+  }
+
+  false
 }
 
 // Removes the first phrase that `find` knows, and returns its number of days.

@@ -318,15 +318,15 @@ test "a date's own weekday changes nothing about a line, and any other refuses i
 ) {
   set_time_limit(120s)
   day = march(10 - days_ago)
-  expected = lines_with("{days_ago} days ago", thing, price).map(text => jot(text))
+  expected = lines_with("{days_ago} days ago", thing, price).map(text => outcome(text))
   for date in spellings(day) {
     for weekday in [day.weekday() - 1, other] {
       for written in with_weekday(date, weekday, commas[comma % commas.size]) {
         for at, text in lines_with(written, thing, price) {
           if weekday == day.weekday() - 1 {
-            expect jot(text) == expected[at]
+            expect outcome(text) == expected[at]
           } else {
-            expect jot(text) fails Problem
+            expect jot(text) fails Problem.wrong_weekday
           }
         }
       }
@@ -345,7 +345,7 @@ test "a bare number after a date is the amount, unless it's within a year of thi
       for year in 2026..=2028 {
         dated = "{written}{commas[comma % commas.size]}{year}"
         for text in ["laptop {dated}", "laptop 9.50 {dated}.", "{dated} laptop"] {
-          expect jot(text) fails Problem
+          expect jot(text) fails Problem.year
         }
       }
 

@@ -1,6 +1,7 @@
 // Reads the phrases that say when a purchase was made, and how long it should count for. Each
 // function looks at the start of some lowercase words.
 import time { Date }
+import ./money { is_symbol }
 
 const weekday_names: List<Text> = [
   "monday", "tuesday", "wednesday", "thursday", "friday", "saturday", "sunday",
@@ -41,7 +42,45 @@ pub fn days_ago(words: [Str], today: Date) -> Phrase? {
   bare_days_ago(words, today)
 }
 
+// Reads a date, with any weekday that's straight before or after it.
+pub fn date(words: [Str], today: Date) -> Phrase? {
+  start = match words {
+    ["last", name, ..] if is_weekday(name) => 2
+    [name, ..] if is_weekday(name) => 1
+    else => 0
+  }
+
+  var phrase = try calendar_date(words[start..], today)
+  phrase.size += start
+  if words.get(phrase.size) is some(name) and is_weekday(name) { phrase.size += 1 }
+  phrase
+}
+
+pub fn is_date_with_wrong_weekday(words: [Str], today: Date) -> Bool {
+  phrase = date(words, today) else return false
+  words[..phrase.size].any(
+    word => days_since(word, today) is some(days) and days != phrase.days.floor_mod(7)
+  )
+}
+
+// A currency sign makes the number an amount, even if it's set apart.
+pub fn is_date_with_year(words: [Str], today: Date) -> Bool {
+  rest = words[(date(words, today) else return false).size..]
+  rest is [number, ..] and is_near_year(number, today) and not is_symbol(rest.get(1) else "")
+}
+
+// Whether all that a comma between these words parts is a date from its weekday or its year.
+pub fn meet_in_date(before: [Str], after: [Str], today: Date) -> Bool {
+  (last, next) = (before.last() else return false, after.first() else return false)
+  if is_weekday(last) and calendar_date(after, today) is not none { return true }
+  (is_weekday(next) or is_near_year(next, today))
+    and [1, 2, 3].any(
+      size => size <= before.size and date(before[before.size - size..], today)?.size == size
+    )
+}
+
 fn bare_days_ago(words: [Str], today: Date) -> Phrase? {
+  if date(words, today) is some(phrase) { return phrase }
   match words {
     ["today" | "tonight", ..] => Phrase { size: 1, days: 0 }
     ["this", "morning" | "afternoon" | "evening", ..] => Phrase { size: 2, days: 0 }
@@ -54,8 +93,7 @@ fn bare_days_ago(words: [Str], today: Date) -> Phrase? {
     ["next", name, ..] => Phrase { size: 2, days: (try days_since(name, today)) - 7 }
     ["last", name, ..] => Phrase { size: 2, days: ((try days_since(name, today)) + 6) % 7 + 1 }
     [count, unit, "ago", ..] => Phrase { size: 3, days: try days_in(count, unit) }
-    [word, ..] => calendar_date(words, today)
-      else Phrase { size: 1, days: try days_since(word, today) }
+    [word, ..] => Phrase { size: 1, days: try days_since(word, today) }
     [] => none
   }
 }
@@ -93,6 +131,12 @@ fn without_ordinal(word: Str) -> Str {
 fn days_since(weekday: Str, today: Date) -> Int? {
   index = try weekday_names.find_where(name => is_short_for(weekday, name))
   (today.weekday() - 1 - index).floor_mod(7)
+}
+
+fn is_weekday(word: Str) -> Bool { weekday_names.any(name => is_short_for(word, name)) }
+
+fn is_near_year(word: Str, today: Date) -> Bool {
+  [-1, 0, 1].any(years => word == "{today.year + years}")
 }
 
 fn is_short_for(word: Str, name: Str) -> Bool { word.size >= 3 and name.starts_with(word) }
