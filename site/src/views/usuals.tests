@@ -275,3 +275,17 @@ test "a tap or a line that's waiting adds nothing until a choice is made, whatev
   tab.click("Add")
   expect shown(tab, "#used-today :is(strong, .money)") == "Landlord | $500.00"
 }
+
+test "a line with no amount takes the latest purchase's price, whatever day it gives" {
+  tab = after(["coffee 5 yesterday", "coffee 4 feb 20", "a coffee"], start())
+  expect left_today(tab) == "$25.00" and buttons(tab) == "Coffee $5.00"
+  jot(tab, "a coffee feb 21")
+  expect tab.is_visible("Added Coffee, $5.00.")
+}
+
+test "on one date that's the one entered last, and it may be too old for a usual" {
+  (first, second, price) =
+    each(("coffee 5 yesterday", "coffee 4.75 yesterday", "$4.75"), ("coffee 4 dec 1", "", "$4.00"))
+  tab = after([first, second, "a coffee"], start())
+  expect shown(tab, "#used-today .money") == price
+}
