@@ -6,6 +6,7 @@ import ./helpers {
 import ./matching { possible_payments }
 import ./plan { Plan }
 import ./schedule { Rhythm }
+import ./usuals { find_usuals }
 
 fn readings_of(text: Str, diary: Diary, today: Date) -> Readings {
   Readings(text, diary, Plan(diary, today))
@@ -639,4 +640,35 @@ test "a tap asks just when its name and price in a line would settle a bill or a
       }
     }
   }
+}
+
+data Cup { age: u8, cents: u8, is_coffee: Bool }
+
+// A purchase may be dated tomorrow, after flying west.
+const ages: List<Int> = [-1, 0, 1, 59, 60, 400]
+
+test "a line with no amount has the price of the latest purchase, as a usual does" (
+  cups: List<Cup>,
+  line_age: Days,
+) {
+  var diary = Diary(800_00, march(1))
+  for cup in cups {
+    name = if cup.is_coffee { "My COFFEE" } else { "Tea" }
+    diary.apply(:record(purchase(name, cup.cents, march(1 - ages[cup.age % ages.size]))))
+  }
+
+  var newest_first = List<Cup>()
+  for age in [0, 1, 59, 60, 400, -1] {
+    newest_first += cups.reversed().filter(it => it.is_coffee and ages[it.age % ages.size] == age)
+  }
+
+  text = "a coffee {line_age} days ago"
+  latest = newest_first.first() else {
+    expect readings_of(text, diary, march(1)) fails Problem.no_amount
+    return
+  }
+
+  price = readings_of(text, diary, march(1)).options[0].entry.amount
+  expect price == latest.cents
+  expect find_usuals(diary, march(1)).all(usual => usual.name == "Tea" or usual.price == price)
 }
