@@ -63,7 +63,7 @@ pub fn Readings.new(text: Str, diary: Diary, plan: Plan) -> Readings fails Probl
   found = matches(line, diary)
   strong = found.filter(it => it.likeness != :faint)
   price = if line.amount is none and strong.is_empty() {
-    last_price(line, diary)
+    last_price(line, diary, plan.today)
   } else {
     line.amount
   }
@@ -181,12 +181,16 @@ fn apart_from(found: [Match], others: [Match]) -> List<Match> {
   found.filter(it => others.all(other => other.due != it.due))
 }
 
-// "A coffee yesterday" needs no amount if there has been a coffee before.
-fn last_price(line: Line, diary: Diary) -> Amount? {
+// "A coffee yesterday" needs no amount if there has been a coffee before. The latest has the last
+// date, and was entered last on it. Usuals pass over one that's dated after today, so here that's
+// only a last resort.
+fn last_price(line: Line, diary: Diary, today: Date) -> Amount? {
   name = names.key(line.note)
   if line.is_income or name == "" { return none }
   diary.entries.values()
-    .last_where(entry => entry.kind is :purchase(_) and names.key(entry.note) == name)?.amount
+    .filter(entry => entry.kind is :purchase(_) and names.key(entry.note) == name)
+    .sorted_by(entry => (entry.day <= today, entry.day))
+    .last()?.amount
 }
 
 fn as_written(line: Line, price: Amount?) -> List<Reading> {

@@ -1,8 +1,8 @@
 // To time each keystroke, run `stet profile site/src/views/speed.tests`.
-import test_tabs
-import ../rules/helpers { evened_diary, march, purchase, simple_diary, terms }
+import test_tabs { css }
+import ../rules/helpers { evened_diary, march, purchase, rent_payment, simple_diary, terms }
 import ../rules/plan { unpaid_bills }
-import ../steps { left_today, open_with, shown }
+import ../steps { figures, left_today, open_with, shown }
 
 with test_tabs
 
@@ -40,4 +40,23 @@ test "a usual is tapped with 5,000 recent purchases of 1,000 names" {
   expect left_today(tab) == "$28.00"
   tab.type("What did you spend?", "lunch 12.50")
   expect shown(tab, "#effect") == "Leaves $15.50 today, $30.00 tomorrow"
+}
+
+test "with 5,000 entries of one name, a price is found and a part payment is deleted" {
+  set_time_limit(120s)
+  var diary = simple_diary()
+  for i in 0..5000 {
+    diary.apply(:record(purchase("Snack", i, march(-7 - i % 300))))
+  }
+
+  diary.apply(:recount(800_00, march(1)))
+  diary.apply(:record(rent_payment(300_00, settles: false)))
+  diary.apply(:record(rent_payment(200_00)))
+  tab = open_with(diary)
+  tab.type("What did you spend?", "a snack mon, mar 1")
+  expect shown(tab, "#understood") == "Snack, $48.00, today"
+  tab.click("Diary")
+  tab.click(css("tbody tr:nth-child(2) button"))
+  for button in ["Delete", "Today"] { tab.click(button) }
+  expect figures(tab) == "$30.00 | $300.00 | $600.00"
 }
