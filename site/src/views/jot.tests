@@ -295,7 +295,12 @@ test "nor does it stop a line from settling the bill, or make a bill of another 
 
 test "a line with a sum is refused, and asks for the total" {
   tab = start_with_rent()
-  for line in ["dinner 20 +3.50 tip", "dinner 20 + 3.50 tip", "dinner 20+3.50"] {
+  for line in [
+    "dinner 20 +3.50 tip",
+    "dinner 20 + 3.50 tip",
+    "dinner 20+3.50",
+    "dinner 20, +3.50 tip",
+  ] {
     jot(tab, line)
     expect figures(tab) == "$30.00 | $500.00 | $800.00"
     expect tab.value("What did you spend?") == line

@@ -1,6 +1,7 @@
 import test_tabs { BrowserTab, css, open_tab, wait }
+import ../rules/helpers { march, purchase, simple_diary }
 import ../steps {
-  add_bill, days_later, figures, jot, left_today, receipt, shown, start, start_evened,
+  add_bill, days_later, figures, jot, left_today, open_with, receipt, shown, start, start_evened,
   start_with_rent,
 }
 
@@ -263,8 +264,14 @@ fn take_the_rent_away(tab: BrowserTab, way: Int) {
 
 test "a tap or a line that's waiting adds nothing until a choice is made, whatever changes" {
   set_time_limit(120s)
-  tab = with_landlord_tapped()
-  if each(false, true) { jot(tab, "landlord 500") }
+  var diary = simple_diary()
+  for day in [-54, -23] {
+    diary.apply(:record(purchase("Landlord", 500_00, march(day))))
+  }
+
+  diary.apply(:recount(800_00, march(1)))
+  tab = open_with(diary)
+  if each(false, true) { jot(tab, "landlord 500") } else { tab.click("Landlord $500.00") }
   if each(false, true) { tab.click("Settles Rent due Fri, Mar 5") }
   take_the_rent_away(tab, each(0..4))
   before = tab.stored(:unsent, "diary")
