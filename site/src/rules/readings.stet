@@ -93,6 +93,12 @@ pub fn Readings.new(text: Str, diary: Diary, plan: Plan) -> Readings fails Probl
     and options[0].entry.kind == first.entry.kind
     and options[0].entry.amount == first.entry.amount
   doubt = if best?.likeness == :sure { none } else { best }
+
+  // With no doubt, the first reading is the one that's used, so that's the one that must be plain.
+  prove if doubt is none and options[0].entry.kind is :bill(_) {
+    options[0].due is some(due) and plainly_pays(line, due, diary)
+  }
+
   Readings { options, doubt, rivals: rivals_of(doubt, leading) }
 }
 
@@ -141,7 +147,11 @@ pub fn Readings.chosen(self, choice: Choice?, was_asked: Bool = false) -> Readin
 
   // What was chosen is never swapped for something else, even once it's no longer offered.
   claim if result is some(option) and choice is some(picked) { option.choice() == picked }
-  claim if was_asked and choice is none { result is none }
+
+  // With no choice, it's the first, and only if there has been no question.
+  claim if choice is none {
+    result == if @doubt is none and not was_asked { @options.first() } else { none }
+  }
 
   if choice is some(picked) {
     return @options.first_where(option => option.choice() == picked)
