@@ -1,6 +1,6 @@
 import test_tabs { css, open_tab, wait }
 import ./rules/helpers { rent_settled_twice }
-import ./steps { add_bill, jot, left_today, receipt, shown, start }
+import ./steps { add_bill, jot, left_today, receipt, shown, start, start_with_rent }
 
 with test_tabs
 
@@ -11,6 +11,20 @@ test "three answers give a number, which outlasts a reload" {
   expect shown(tab, ".headline dd") == "$30.00 | Thu, Mar 11 | 10 days"
   expect shown(tab, "#receipt dt") == "Left today | 9 more days | Set aside for bills | Money left"
   expect receipt(tab) == "$30.01 | $270.00 | $0.00 | $300.01"
+}
+
+test "the example in README.md runs as shown" {
+  tab = start_with_rent()
+  expect left_today(tab) == "$30.00"
+  jot(tab, "coffee 4.50")
+  expect left_today(tab) == "$25.50" and shown(tab, "#tomorrow") == "$30.00"
+  for line in ["groceries 84 over a week", "paid rent"] {
+    jot(tab, line)
+    expect left_today(tab) == "$13.50" and shown(tab, "#tomorrow") == "$18.00"
+  }
+
+  expect shown(tab, "#receipt dt") == "Left today | 9 more days | Set aside for bills | Money left"
+  expect receipt(tab) == "$13.50 | $198.00 | $0.00 | $211.50"
 }
 
 test "a half-filled welcome says what's missing" {

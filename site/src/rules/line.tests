@@ -172,8 +172,8 @@ test "a semicolon between any two words is read as a comma there is" (bought: Bo
   expect outcome("{before}; {after}") == outcome("{before}, {after}")
 }
 
-fn outcome(text: Str) -> (Line?, Problem?) {
-  (jot(text) catch problem { return (none, problem) }, none)
+fn outcome(text: Str, today: Date = march(10)) -> (Line?, Problem?) {
+  (read_line(text, today) catch problem { return (none, problem) }, none)
 }
 
 test "a + between two numbers is refused however it's written, and one beside a word isn't" (
@@ -359,4 +359,17 @@ test "a bare number after a date is the amount, unless it's within a year of thi
       }
     }
   }
+}
+
+test "a line with two things wrong is refused for the one that's looked for first" {
+  (text, problem) = each(
+    ("tea 2 +1, bus 3", Problem.sum),
+    ("tea 2, bus 3 feb 26 2027", Problem.several_purchases),
+    ("taxi 9 wed mar 2 2027", Problem.year),
+    ("taxi 9 mar 2 2027 over 400 days", Problem.year),
+    ("taxi 9 wed mar 2 over 400 days", Problem.bad_spread),
+    ("taxi 9 wed mar 20", Problem.wrong_weekday),
+    ("tea 4 bagel 3 tomorrow", Problem.not_yet),
+  )
+  expect outcome(text, today: march(12)) == (none, problem)
 }

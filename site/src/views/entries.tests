@@ -212,3 +212,25 @@ test "one that was closed after its parts had paid it is no skip, and is owed ag
   tab.click("Diary")
   expect shown(tab, "tbody .muted") == "Part of a bill | Part of a bill"
 }
+
+test "the $0 that closes a bill which its parts have paid is listed as a skip, though it was paid" {
+  tab = with_part_paid()
+  change_oldest(tab, amount: "500")
+  for button in ["Mark paid: Rent due Fri, Mar 5", "Save"] { tab.click(button) }
+  jot(tab, "rent 500")
+  expect shown(tab, ".question") == "Rent was last paid today. Choose how to count this one."
+  tab.click("Diary")
+  expect shown(tab, "tbody .muted") == "Skipped | Part of a bill"
+}
+
+test "after a bill's date is changed, deleting an earlier part payment reserves nothing" {
+  tab = with_part_paid()
+  jot(tab, "paid rent")
+  for button in ["Bills & pay", "Edit Rent"] { tab.click(button) }
+  tab.type("Next due", "2027-04-06")
+  tab.click("Save")
+  change_oldest(tab)
+  expect receipt(tab) == "$50.00 | $450.00 | $0.00 | $500.00"
+  tab.click("Diary")
+  expect shown(tab, "tbody :is(.muted, .money)") == "Bill | -$300.00"
+}

@@ -4,10 +4,13 @@ import time { Date }
 import ../rules/diary { Diary, Side }
 import ../rules/helpers { march, purchase, terms }
 import ../steps {
-  days_later, figures, has_it, jot, lacks_it, match_bank, open_with, shown, start, start_with_rent,
+  days_later, figures, has_it, jot, lacks_it, match_bank, open_with, receipt, shown, start,
+  start_with_rent,
 }
 
 with test_tabs
+
+const already_reflected = "The balance I gave today already reflects this"
 
 fn money_left(tab: BrowserTab) -> Text { shown(tab, ".total dd") }
 
@@ -216,4 +219,30 @@ test "pay that was due and came after the balance has no checkbox in its Edit fo
   jot(tab, "got paid")
   for button in ["Diary", "Edit Paycheck, today"] { tab.click(button) }
   expect tab.count(css("dialog [type=checkbox]")) == 0
+}
+
+test "only its Edit form can put a purchase on the balance's own day in the balance" {
+  tab = start()
+  tab.type("What did you spend?", "tea 2")
+  expect not tab.is_visible(already_reflected)
+  tab.click("Add")
+  expect receipt(tab) == "$28.00 | $270.00 | $0.00 | $298.00"
+  tab.click("Edit Tea, today")
+  expect not tab.is_checked(already_reflected)
+  for button in [already_reflected, "Save"] { tab.click(button) }
+  expect receipt(tab) == "$28.20 | $271.80 | $0.00 | $300.00"
+  for button in ["Edit Tea, today", "Delete"] { tab.click(button) }
+  expect receipt(tab) == "$30.00 | $270.00 | $0.00 | $300.00"
+}
+
+test "an answer outlasts a look at another screen, but not a change to the line" {
+  tab = matched_on_payday()
+  tab.type("What did you spend?", "got paid")
+  for button in [has_it, "Diary", "Today"] { tab.click(button) }
+  expect tab.is_checked(has_it)
+  jot(tab, "got paid 990")
+  expect not tab.is_checked(has_it) and not tab.is_checked(lacks_it)
+  expect money_left(tab) == "$1,100.00"
+  for button in [lacks_it, "Add"] { tab.click(button) }
+  expect receipt(tab) == "$149.29 | $1,940.71 | $0.00 | $2,090.00"
 }

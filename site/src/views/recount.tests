@@ -118,3 +118,17 @@ test "any bill with money set aside is charged once, however the diary learns th
     while tab.is_visible("Undo the last change") { tab.click("Undo the last change") }
   }
 }
+
+test "pay can be ticked from three days before it's due, and is then dated that day" {
+  too_early = days_later(start(), 6)
+  too_early.click("My bank says otherwise")
+  expect too_early.count(css("dialog [type=checkbox]")) == 0
+  tab = days_later(too_early, 1)
+  tab.click("My bank says otherwise")
+  tab.type("Money you have now", "1100")
+  for button in ["Paycheck, $1,000.00, due Thu, Mar 11", "Save"] { tab.click(button) }
+  expect receipt(tab) == "$64.71 | $1,035.29 | $0.00 | $1,100.00"
+  expect shown(tab, "#payday") == "Thu, Mar 25"
+  tab.click("Diary")
+  expect shown(tab, "tbody :is(strong, time)") == "Paycheck | Mon, Mar 8"
+}

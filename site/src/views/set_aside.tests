@@ -63,6 +63,15 @@ test "a skipped bill isn't said to have been paid" {
   expect shown(tab, ".question") == "Rent was skipped today. Choose how to count this one."
 }
 
+test "skipped pay isn't said to have come" {
+  tab = days_later(start(), 10)
+  for button in ["Got it: Paycheck due today", "Skip this one"] { tab.click(button) }
+  before = tab.stored(:unsent, "diary")
+  jot(tab, "got paid")
+  expect shown(tab, ".question") == "Paycheck was skipped today. Choose how to count this one."
+  expect tab.stored(:unsent, "diary") == before
+}
+
 test "a purchase that was jotted before its bill was listed can be made its payment" {
   tab = start(balance: "800")
   jot(tab, "landlord 500")
@@ -153,4 +162,11 @@ test "a purchase can be made the payment of a later bill that has a part set asi
   add_bill(tab, "Rent", "1100", "2027-03-12")
   tab.click("Yes, that paid Rent")
   expect receipt(tab) == "$30.00 | $270.00 | $0.00 | $300.00"
+}
+
+test "“Was it…?” offers the purchase that was entered last, and not the latest" {
+  tab = start(balance: "800")
+  for line in ["rent 480", "rent 450 feb 27"] { jot(tab, line) }
+  add_bill(tab, "Rent", "500", "2027-03-05")
+  expect shown(tab, "#set-aside small").contains("Was it “Rent”, $450.00 on Sat, Feb 27?")
 }
