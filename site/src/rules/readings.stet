@@ -1,7 +1,7 @@
 // Turns a jotted line, or a tap on a usual, into the entries that it could stand for.
 import time { Date }
 import ./carry { Carry }
-import ./diary { Diary }
+import ./diary { Answer, Diary }
 import ./entry { Entry, Kind, unnamed_purchase }
 import ./line { Line, Problem, read_line }
 import ./matching { Match, bills_at_risk, matches, plainly_pays }
@@ -11,7 +11,8 @@ import ./plan { Plan }
 import ./regular { Due }
 import ./usuals { Usual }
 
-// With a carry, the entry is the whole payment, before it's shared among the turns.
+// One way to count something that's new. Its entry isn't ready to record, so use `entries`. With a
+// carry it's the whole payment, and it says nothing about the balance.
 pub data Reading { entry: Entry, due: Due? = none, carry: Carry? = none }
 
 // This tells a reading from the others for its line.
@@ -21,10 +22,17 @@ pub fn Reading.choice(self) -> Choice {
   Choice { kind: @entry.kind, is_carried: @carry is not none }
 }
 
-pub fn Reading.entries(self) -> List<Entry> {
-  claim if @carry is none { result == [@entry] }
+// Gives what to record for a line, a tap, "Got it" or Mark paid. It's none while the question about
+// the balance is unanswered. A payment that's carried on has one answer for all of its turns.
+pub fn Reading.entries(self, diary: Diary, answer: Answer?) -> List<Entry>? {
+  claim (result is none) == (diary.reflects_new(@entry, answer) is none)
+  claim if result is some(entries) and diary.reflects_new(@entry, answer) is some(is_in_balance) {
+    (every entry in entries { entry.is_in_balance == is_in_balance })
+      and (@carry is not none or entries == [Entry { ..@entry, is_in_balance }])
+  }
 
-  @carry?.payments(@entry.day, @entry.is_in_balance) else [@entry]
+  is_in_balance = try diary.reflects_new(@entry, answer)
+  @carry?.payments(@entry.day, is_in_balance) else [Entry { ..@entry, is_in_balance }]
 }
 
 // With no doubt, the first reading is the one that was meant. Otherwise the person has to choose.
@@ -86,12 +94,6 @@ pub fn Readings.new(text: Str, diary: Diary, plan: Plan) -> Readings fails Probl
   }
 
   prove if best is none { options[0].entry.kind is not :bill(_) }
-  spec first = options[0]
-  for edit option in options { option.entry.is_in_balance = line.day < diary.balance_day }
-  prove options[0].due == first.due
-    and options[0].carry == first.carry
-    and options[0].entry.kind == first.entry.kind
-    and options[0].entry.amount == first.entry.amount
   doubt = if best?.likeness == :sure { none } else { best }
 
   // With no doubt, the first reading is the one that's used, so that's the one that must be plain.
@@ -119,8 +121,9 @@ pub fn Readings.of_usual(usual: Usual, diary: Diary, plan: Plan) -> Readings {
   }
 
   // Then it's that purchase, and leaves the money unless the balance was given on a later day.
-  claim if result.chosen(none)?.entry is some(entry) {
-    entry.note == usual.name
+  claim if result.chosen(none) is some(option) {
+    option.entries(diary, none) is some([entry])
+      and entry.note == usual.name
       and entry.kind == :purchase(usual.spread)
       and entry.is_in_balance == (plan.today < diary.balance_day)
   }
@@ -137,7 +140,6 @@ pub fn Readings.of_usual(usual: Usual, diary: Diary, plan: Plan) -> Readings {
   // Carrying a payment on would make several entries of one tap.
   var options = as_regulars(line, price, leading, diary).filter(option => option.carry is none)
   options.push(Reading { entry: purchase })
-  for edit option in options { option.entry.is_in_balance = line.day < diary.balance_day }
   Readings { options, doubt: leading.first(), rivals: rivals_of(leading.first(), leading) }
 }
 

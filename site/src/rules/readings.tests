@@ -12,6 +12,13 @@ fn readings_of(text: Str, diary: Diary, today: Date) -> Readings {
   Readings(text, diary, Plan(diary, today))
 }
 
+// Lists what a reading records once it's said, if that has to be, that the balance lacks it.
+fn recorded(reading: Reading, diary: Diary) -> List<Entry> {
+  reading.entries(diary, none)
+    else reading.entries(diary, diary.answer(false))
+    else panic("an answer is always enough")
+}
+
 // Lists a line's readings, with a question mark in front if the person has to choose.
 fn meanings(text: Str, diary: Diary = simple_diary(), today: Date = march(1)) -> Text {
   listed(readings_of(text, diary, today))
@@ -20,7 +27,8 @@ fn meanings(text: Str, diary: Diary = simple_diary(), today: Date = march(1)) ->
 fn listed(readings: Readings) -> Text {
   labels = readings.options.map(option => match option.entry.kind {
     :purchase(days) => "{days}d"
-    :bill(_) if option.carry is not none => "{option.entries().size} of {option.entry.note}"
+    :bill(_) if option.carry is not none =>
+      "{recorded(option, simple_diary()).size} of {option.entry.note}"
     :bill(payment) => "{if payment.settles { "all" } else { "part" }} {option.entry.note}"
     :pay(_) => "pay {option.entry.amount}"
     :income => "in {option.entry.amount}"
@@ -221,8 +229,9 @@ test "a payday's name is compared with its marks" {
 }
 
 test "a purchase from before the balance was given is taken to be in it" {
-  expect readings_of("tea 2 yesterday", simple_diary(), march(1)).options[0].entry.is_in_balance
-  expect not readings_of("tea 2 yesterday", simple_diary(), march(2)).options[0].entry.is_in_balance
+  (today, is_in_balance) = each((march(1), true), (march(2), false))
+  tea = readings_of("tea 2 yesterday", simple_diary(), today).options[0]
+  expect tea.entries(simple_diary(), none)?.map(it => it.is_in_balance) == [is_in_balance]
 }
 
 test "a purchase near a bill's day, with its name or its amount, may have been that bill" {
@@ -315,7 +324,8 @@ test "a line with a reserved bill's name or amount is a purchase only by choice"
         expect readings.options[0].entry.turn() == march_rent
         expect kinds.any(kind => kind is :purchase(_))
         expect readings.options.all(
-          it => readings.chosen(it.choice())?.entries().sum(entry => entry.amount) == cents
+          it => readings.chosen(it.choice()) is some(chosen)
+            and recorded(chosen, diary).sum(entry => entry.amount) == cents
         )
       }
     }
@@ -336,7 +346,7 @@ test "whatever share of a bill's reserve is jotted, some choice changes no allow
     if cents == 0 { continue }
     expect readings_of("rent {plain(cents)}", diary, march(1)).options.any(option => {
       var paid = copy diary
-      for entry in option.entries() { paid.apply(:record(entry)) }
+      for entry in recorded(option, diary) { paid.apply(:record(entry)) }
       after = Plan(paid, march(1))
       after.money_left == before.money_left - cents
         and after.allowances == before.allowances
@@ -359,8 +369,12 @@ test "a bill or pay that the bank had counted can be jotted without counting aga
     readings = readings_of("{line} {march(1 + went)}", diary, march(balance_day + until_jotted))
     expect readings.options[0].due is not none
     for option in readings.options.filter(it => it.due is not none) {
-      expect diary.may_reflect(option.entry)
-      expect option.entry.is_in_balance == (until_matched > 0)
+      is_due = option.due is some(due) and due.day <= diary.balance_day
+      is_asked = is_due and until_matched == 0
+      expect diary.prompt_for_new(option.entry) == if is_asked { :question } else { :checkbox }
+      expect (option.entries(diary, none) is none) == is_asked
+      expect recorded(option, diary).all(it => it.is_in_balance == (until_matched > 0))
+      expect option.entries(diary, diary.answer(true))?.all(it => it.is_in_balance) == true
     }
   }
 }
@@ -569,13 +583,14 @@ fn tapping(name: Str, price: Amount, diary: Diary = simple_diary(), day: Int = 1
 
 test "a tap is today's purchase, whatever a line would make of its name" {
   name = each("Bus 42", "Friday lunch", "Refund desk", "Paycheck", "Tea 2, bun 3", "2+2")
-  expect tapping(name, 1000_00).chosen(none)?.entries()
+  expect tapping(name, 1000_00).chosen(none)?.entries(simple_diary(), none)
     == [purchase(name, 1000_00, march(1), days: 7)]
 }
 
 test "a tap is in the balance only if that was given on a later day, as after flying west" {
-  expect tapping("Tea", 2_00, day: 0).options.map(it => it.entry.is_in_balance) == [true]
-  expect tapping("Tea", 2_00, day: 1).options.map(it => it.entry.is_in_balance) == [false]
+  (day, is_in_balance) = each((0, true), (1, false))
+  entries = tapping("Tea", 2_00, day: day).options.flat_map(it => recorded(it, simple_diary()))
+  expect entries.map(it => it.is_in_balance) == [is_in_balance]
 }
 
 test "a tap with a reserved bill's name or amount is asked about, and never carried on" {

@@ -35,7 +35,9 @@ fn write_sample(today: Date) -> Diary {
   diary.apply(:add(:bill, terms("Electric", 64_20, shifted(today, 7), :monthly)))
   diary.apply(:add(:bill, terms("Student loan", 145_00, shifted(today, 15), :monthly)))
   for line in lines {
-    diary.apply(:record(Readings(line, diary, Plan(diary, today)).options[0].entry))
+    reading = Readings(line, diary, Plan(diary, today)).options[0]
+    entries = reading.entries(diary, none) else panic("nothing was due by the sample's balance")
+    for entry in entries { diary.apply(:record(entry)) }
   }
 
   diary

@@ -34,11 +34,8 @@ view EditEntry(diary: Diary, id: Int, entry: Entry, on.close) {
   var chosen_in_balance: Bool? = none
   var complaint = ""
 
-  live new_day = @day else entry.day
-  live may_be_in_balance =
-    entry.is_in_balance or @new_day <= diary.balance_day or diary.may_have_been_due(entry)
-  live is_in_balance =
-    @may_be_in_balance and (@chosen_in_balance else diary.reflects_if_moved(entry, @new_day))
+  live in_balance_box =
+    diary.checkbox_for_correction(entry, @day else entry.day, @chosen_in_balance)
 
   fn save() {
     kind: Kind = match entry.kind {
@@ -52,7 +49,7 @@ view EditEntry(diary: Diary, id: Int, entry: Entry, on.close) {
       amount: inputs.amount_from(@amount, "the amount"),
       day: inputs.past_day_from(@day),
       kind,
-      is_in_balance: @is_in_balance,
+      is_in_balance: @in_balance_box == true,
     }
 
     if state.apply([:correct(id, corrected)], "Saved {corrected.note}.") { on.close() }
@@ -76,8 +73,8 @@ view EditEntry(diary: Diary, id: Int, entry: Entry, on.close) {
     if entry.kind is :bill(_) {
       <label><input type="checkbox" checked={edit @settles}/>"This settles the bill"</label>
     }
-    if @may_be_in_balance {
-      <InBalanceBox diary={diary} is_on={@is_in_balance} on.toggle={@chosen_in_balance = value}/>
+    if @in_balance_box is some(is_on) {
+      <InBalanceBox diary={diary} is_on={is_on} on.toggle={@chosen_in_balance = value}/>
     }
     <Complaint text={@complaint}/>
     view extra_button() {

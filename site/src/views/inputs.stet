@@ -74,10 +74,10 @@ pub view Complaint(text: Str) {
 
 // For a new entry, this is a question that has to be answered, a checkbox, or nothing.
 pub view InBalanceField(diary: Diary, entry: Entry, edit answer: Answer?) {
-  live is_in_balance = diary.reflects(entry, @answer)
+  live is_in_balance = diary.reflects_new(entry, @answer)
 
-  if diary.must_ask_about(entry) {
-    <fieldset>
+  match diary.prompt_for_new(entry) {
+    :question => <fieldset>
       <legend class="question">
         "Does the balance you gave {say.on_day(diary.balance_day)} already have this?"
       </legend>
@@ -93,12 +93,12 @@ pub view InBalanceField(diary: Diary, entry: Entry, edit answer: Answer?) {
         </label>
       }
     </fieldset>
-  } else if diary.may_reflect(entry) {
-    <InBalanceBox
+    :checkbox => <InBalanceBox
       diary={diary}
       is_on={@is_in_balance == true}
       on.toggle={@answer = diary.answer(value)}
     />
+    :nothing => {}
   }
 }
 

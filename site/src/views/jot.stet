@@ -54,7 +54,7 @@ pub view Jot(diary: Diary, plan: Plan) {
     none
   }
 
-  live ready = if @reading is some(reading) { as_answered(reading, diary, @answer) } else { none }
+  live ready = if @reading is some(reading) { reading.entries(diary, @answer) } else { none }
 
   fn write(line: Str) {
     start_line(line)
@@ -69,16 +69,16 @@ pub view Jot(diary: Diary, plan: Plan) {
   fn add() {
     @was_refused = true
     if @understood is :readings(_) and @reading is none { @was_asked = true }
-    added = copy @ready else return
+    added = copy @reading else return
     was_typed = @waiting is none
-    if not record(added) { return }
+    if not record(added, diary, @answer) { return }
     if was_typed { write("") } else { start_line("") }
   }
 
   fn tap(usual: Usual) {
     start_line("")
     match Readings.of_usual(usual, diary, plan).chosen(none) {
-      some(purchase) => _ = record(purchase)
+      some(purchase) => _ = record(purchase, diary, none)
       none => (@was_asked, @waiting_key) = (true, usual.name_key)
     }
   }
@@ -148,13 +148,13 @@ view Usuals(offered: [Usual], on.tap: Usual) {
   </div>
 }
 
-view Preview(diary: Diary, entry: Entry, ready: Reading?) {
+view Preview(diary: Diary, entry: Entry, ready: List<Entry>?) {
   <p class="preview">
     <span id="understood">
       <strong>{entry.note}</strong> ", {say.money(entry.amount)}, {say.when(entry.day)}"
     </span>
-    if ready is some(reading) {
-      <span id="effect">{effect(reading.entries(), diary)}</span>
+    if ready is some(entries) {
+      <span id="effect">{effect(entries, diary)}</span>
     }
   </p>
 }
@@ -186,9 +186,10 @@ fn alphabetical(offered: [Usual]) -> List<Usual> {
   sorted
 }
 
-fn record(reading: Reading) -> Bool {
-  notice = "Added {reading.entry.note}, {say.money(reading.entry.amount)}."
-  state.record(reading.entries(), notice)
+// Returns false if the question about the balance is unanswered, or the diary refuses the entry.
+fn record(reading: Reading, diary: Diary, said: Answer?) -> Bool {
+  entries = reading.entries(diary, said) else return false
+  state.record(entries, "Added {reading.entry.note}, {say.money(reading.entry.amount)}.")
 }
 
 fn understand(text: Str, waiting: Usual?, diary: Diary, plan: Plan) -> Understood {
@@ -196,12 +197,6 @@ fn understand(text: Str, waiting: Usual?, diary: Diary, plan: Plan) -> Understoo
   if text.is_blank() { return :blank }
   readings = Readings(text, diary, plan) catch problem { return :problem(problem) }
   :readings(readings)
-}
-
-// Gives none while the question about the balance is unanswered.
-fn as_answered(reading: Reading, diary: Diary, said: Answer?) -> Reading? {
-  is_in_balance = try diary.reflects(reading.entry, said)
-  Reading { ..reading, entry: Entry { ..reading.entry, is_in_balance } }
 }
 
 fn effect(entries: [Entry], diary: Diary) -> Text {

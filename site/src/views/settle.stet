@@ -5,6 +5,7 @@ import ../rules/diary { Answer, Diary, Side }
 import ../rules/entry { Entry }
 import ../rules/matching { possible_payments }
 import ../rules/money { Amount, plain, read_amount }
+import ../rules/readings { Reading }
 import ../rules/regular { Due }
 import ../state
 import ./inputs { Complaint, FormDialog, InBalanceField, Mistake, MoneyField }
@@ -52,14 +53,10 @@ view Settle(diary: Diary, side: Side, due: Due, on.close) {
   fn save() {
     cents = inputs.amount_from(@amount, "the amount")
     on_day = inputs.past_day_from(@day)
-    paid = entry(cents, on_day, @is_all)
-    is_in_balance = diary.reflects(paid, @answer)
+    carried = if @is_carried { @carry } else { none }
+    reading = Reading { entry: entry(cents, on_day, @is_all), due, carry: carried }
+    entries = reading.entries(diary, @answer)
       else fail Mistake { message: "Say whether that balance already has it." }
-    entries: List<Entry> = match @carry {
-      some(carry) if @is_carried => carry.payments(on_day, is_in_balance)
-      else => [Entry { ..paid, is_in_balance }]
-    }
-
     state.record(entries, "Added {due.name}, {say.money(cents)}.")
     on.close()
   }
