@@ -34,8 +34,8 @@ pub fn has_every_word(text: Str, name: Str) -> Bool {
 // Whether a note says more than a name does, as "phone case" does. Little words, signs and "pay"
 // say nothing more.
 pub fn has_other_words(note: Str, name: Str) -> Bool {
-  own = bare_words(unmarked(name))
-  without_little_words(bare_words(unmarked(note)))
+  own = words_to_compare(unmarked(name))
+  without_little_words(words_to_compare(unmarked(note)))
     .any(word => not (own.has(word) or is_filler(word) or word == "pay"))
 }
 
@@ -58,8 +58,8 @@ fn share_a_word(a: Str, b: Str) -> Bool {
 // Little words and signs such as "&" needn't be there, unless they're all of the name, as in
 // "Bill".
 fn has_words_of(text: Str, name: Str) -> Bool {
-  written = bare_words(text)
-  whole = bare_words(name)
+  written = words_to_compare(text)
+  whole = words_to_compare(name)
   telling = without_little_words(whole)
   wanted = if telling.is_empty() { whole } else { telling }
   wanted.all(word => written.has(word))
@@ -69,7 +69,7 @@ fn without_little_words(words: [Text]) -> List<Text> {
   telling_words(words.join(" ")).filter(word => word.char_list().any(unicode.is_word_char))
 }
 
-fn bare_words(text: Str) -> List<Text> {
+fn words_to_compare(text: Str) -> List<Text> {
   var words = List<Text>()
   for word in unicode.name_key(text).words() { words.push(word.trim_end_chars(closing_marks)) }
   words

@@ -1,5 +1,5 @@
 // Reads the phrases that say when a purchase was made, and how long it should count for. Each
-// function looks at the start of some lowercase words.
+// function looks at the start of some words' keys, which are in lowercase.
 import time { Date }
 import ./money { is_symbol }
 
@@ -15,7 +15,7 @@ const number_names: List<Text> = [
 pub data Phrase { size: Int, days: Int }
 
 // Reads a phrase such as "over a week", "across 3 days" or "over the next month".
-pub fn spread(words: [Str]) -> Phrase? {
+pub fn spread(words: [Text]) -> Phrase? {
   match words {
     ["over" | "across", "the", "next", unit, ..] if unit_days(unit) is some(days) => Phrase {
       size: 4,
@@ -34,7 +34,7 @@ pub fn spread(words: [Str]) -> Phrase? {
 }
 
 // Reads a phrase such as "yesterday" or "on March 3", as a number of days before today.
-pub fn days_ago(words: [Str], today: Date) -> Phrase? {
+pub fn days_ago(words: [Text], today: Date) -> Phrase? {
   if words is ["on", ..] and bare_days_ago(words[1..], today) is some(phrase) {
     return Phrase { ..phrase, size: phrase.size + 1 }
   }
@@ -42,8 +42,12 @@ pub fn days_ago(words: [Str], today: Date) -> Phrase? {
   bare_days_ago(words, today)
 }
 
+pub fn spread_or_day(words: [Text], today: Date) -> Phrase? {
+  spread(words) else days_ago(words, today)
+}
+
 // Reads a date, with any weekday that's straight before or after it.
-pub fn date(words: [Str], today: Date) -> Phrase? {
+pub fn date(words: [Text], today: Date) -> Phrase? {
   start = match words {
     ["last", name, ..] if is_weekday(name) => 2
     [name, ..] if is_weekday(name) => 1
@@ -56,21 +60,27 @@ pub fn date(words: [Str], today: Date) -> Phrase? {
   phrase
 }
 
-pub fn is_date_with_wrong_weekday(words: [Str], today: Date) -> Bool {
-  phrase = date(words, today) else return false
-  words[..phrase.size].any(
+// Reads a date only if it's given with a weekday that isn't its own.
+pub fn date_with_wrong_weekday(words: [Text], today: Date) -> Phrase? {
+  phrase = try date(words, today)
+  is_wrong = words[..phrase.size].any(
     word => days_since(word, today) is some(days) and days != phrase.days.floor_mod(7)
   )
+  if is_wrong { phrase } else { none }
 }
 
-// A currency sign makes the number an amount, even if it's set apart.
-pub fn is_date_with_year(words: [Str], today: Date) -> Bool {
-  rest = words[(date(words, today) else return false).size..]
-  rest is [number, ..] and is_near_year(number, today) and not is_symbol(rest.get(1) else "")
+// Reads a date only if a year follows it. A currency sign makes that number an amount, even if it's
+// set apart.
+pub fn date_with_year(words: [Text], today: Date) -> Phrase? {
+  phrase = try date(words, today)
+  rest = words[phrase.size..]
+  has_year =
+    rest is [number, ..] and is_near_year(number, today) and not is_symbol(rest.get(1) else "")
+  if has_year { Phrase { ..phrase, size: phrase.size + 1 } } else { none }
 }
 
 // Whether all that a comma between these words parts is a date from its weekday or its year.
-pub fn meet_in_date(before: [Str], after: [Str], today: Date) -> Bool {
+pub fn meet_in_date(before: [Text], after: [Text], today: Date) -> Bool {
   (last, next) = (before.last() else return false, after.first() else return false)
   if is_weekday(last) and calendar_date(after, today) is not none { return true }
   (is_weekday(next) or is_near_year(next, today))
@@ -79,7 +89,7 @@ pub fn meet_in_date(before: [Str], after: [Str], today: Date) -> Bool {
     )
 }
 
-fn bare_days_ago(words: [Str], today: Date) -> Phrase? {
+fn bare_days_ago(words: [Text], today: Date) -> Phrase? {
   if date(words, today) is some(phrase) { return phrase }
   match words {
     ["today" | "tonight", ..] => Phrase { size: 1, days: 0 }
@@ -98,7 +108,7 @@ fn bare_days_ago(words: [Str], today: Date) -> Phrase? {
   }
 }
 
-fn calendar_date(words: [Str], today: Date) -> Phrase? {
+fn calendar_date(words: [Text], today: Date) -> Phrase? {
   if Date.parse(try words.first()) is some(day) {
     return Phrase { size: 1, days: time.days_between(day, today) }
   }
