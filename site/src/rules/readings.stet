@@ -49,17 +49,10 @@ pub fn Readings.new(text: Str, diary: Diary, plan: Plan) -> Readings fails Probl
   }
 
   // Unless it's chosen, a line pays only the one bill that it plainly means, and settles that with
-  // the amount that it gives, or else what's owed. Nothing is carried on.
+  // the amount that it gives, or else what's owed. It has no other words, and nothing is carried
+  // on.
   claim if succeeds and read_line(text, plan.today) returns line {
     pays_only_plainly(result, line, diary)
-  }
-
-  // So a line with other words than a bill's name never settles it, unless that's chosen.
-  claim if succeeds and read_line(text, plan.today) returns line {
-    if result.chosen(none)?.entry.kind is some(:bill(payment)) {
-      diary.bills.get(payment.turn.id) is some(bill)
-        and not names.has_other_words(line.note, bill.name)
-    }
   }
 
   // A choice that's labeled with a bill or a payday is for that very turn, and no other choice is.
@@ -81,27 +74,23 @@ pub fn Readings.new(text: Str, diary: Diary, plan: Plan) -> Readings fails Probl
     else => []
   }
 
-  leading = strong + apart_from(at_risk, strong)
   faint = apart_from(found.filter(it => it.likeness == :faint), at_risk)
-  var options = as_regulars(line, price, leading, diary)
-    + as_written(line, price)
-    + as_regulars(line, price, faint, diary)
-  if options.is_empty() { fail Problem.no_amount }
-
-  best = leading.first()
-  prove if best is some(it) and it.likeness == :sure {
-    found.has(it) and is_whole_of(options[0], it, line.amount)
-  }
-
-  prove if best is none { options[0].entry.kind is not :bill(_) }
-  doubt = if best?.likeness == :sure { none } else { best }
+  var readings = rank(line, price, strong, at_risk, diary)
+  readings.options += as_written(line, price) + as_regulars(line, price, faint, diary)
+  if readings.options.is_empty() { fail Problem.no_amount }
 
   // With no doubt, the first reading is the one that's used, so that's the one that must be plain.
-  prove if doubt is none and options[0].entry.kind is :bill(_) {
-    options[0].due is some(due) and plainly_pays(line, due, diary)
+  spec first = readings.options[0]
+  prove if readings.doubt is none and strong.first() is some(it) {
+    found.has(it) and it.likeness == :sure and is_whole_of(first, it, line.amount)
   }
 
-  Readings { options, doubt, rivals: rivals_of(doubt, leading) }
+  prove if readings.doubt is none and strong.is_empty() { first.entry.kind is not :bill(_) }
+  prove if readings.doubt is none and first.entry.kind is :bill(_) {
+    first.due is some(due) and plainly_pays(line, due, diary)
+  }
+
+  readings
 }
 
 // A tap's entry isn't read from a line, which could find an amount or a day in the usual's name.
@@ -133,14 +122,16 @@ pub fn Readings.of_usual(usual: Usual, diary: Diary, plan: Plan) -> Readings {
 
   Usual { name, price, spread, .. } = usual
   line = as_line(usual, plan.today)
-  strong = bills_meant_by(usual, diary, plan.today)
-  leading = strong + apart_from(bills_at_risk(name, price, diary, plan), strong)
-  purchase = Entry { day: line.day, note: name, amount: price, kind: :purchase(spread) }
+
+  // A tap never settles a bill unasked, so no match is sure.
+  likely = bills_meant_by(usual, diary, plan.today).map(it => Match { ..it, likeness: :likely })
+  var readings = rank(line, price, likely, bills_at_risk(name, price, diary, plan), diary)
 
   // Carrying a payment on would make several entries of one tap.
-  var options = as_regulars(line, price, leading, diary).filter(option => option.carry is none)
-  options.push(Reading { entry: purchase })
-  Readings { options, doubt: leading.first(), rivals: rivals_of(leading.first(), leading) }
+  readings.options.retain(option => option.carry is none)
+  purchase = Entry { day: line.day, note: name, amount: price, kind: :purchase(spread) }
+  readings.options.push(Reading { entry: purchase })
+  readings
 }
 
 // Once a question `was_asked`, it needs an answer, even if the bill that raised it has since gone.
@@ -162,6 +153,24 @@ pub fn Readings.chosen(self, choice: Choice?, was_asked: Bool = false) -> Readin
   if @doubt is none and not was_asked { @options.first() } else { none }
 }
 
+// Offers the bills and paydays that are `meant`, and then the other bills that are at risk. The
+// first of them all is the doubt, unless it's sure.
+fn rank(line: Line, price: Amount?, meant: [Match], at_risk: [Match], diary: Diary) -> Readings {
+  leading = meant + apart_from(at_risk, meant)
+  options = as_regulars(line, price, leading, diary)
+  if leading.first() is some(best) and best.likeness != :sure {
+    rivals =
+      leading.filter(it => it.side == :bill and it.id != best.id and Int(it.fit) <= Int(best.fit))
+    return Readings { options, doubt: best, rivals }
+  }
+
+  Readings { options, doubt: none, rivals: [] }
+}
+
+fn apart_from(found: [Match], others: [Match]) -> List<Match> {
+  found.filter(it => others.all(other => other.due != it.due))
+}
+
 // Lists the bills that a line with this name and price would settle, or ask about for its likeness
 // to them. If that line would be refused, the name is compared as it stands.
 fn bills_meant_by(usual: Usual, diary: Diary, today: Date) -> List<Match> {
@@ -171,26 +180,6 @@ fn bills_meant_by(usual: Usual, diary: Diary, today: Date) -> List<Match> {
 
 fn as_line(usual: Usual, day: Date) -> Line {
   Line { note: usual.name, amount: usual.price, day, spread: usual.spread, is_income: false }
-}
-
-spec fn pays_only_plainly(readings: Readings, line: Line, diary: Diary) -> Bool {
-  opaque
-  option = readings.chosen(none) else return true
-  if option.entry.kind is not :bill(_) { return true }
-  option.due is some(due)
-    and plainly_pays(line, due, diary)
-    and option.entry.settles(due.turn)
-    and option.entry.amount == (line.amount else due.amount)
-    and option.carry is none
-}
-
-fn rivals_of(doubt: Match?, found: [Match]) -> List<Match> {
-  best = doubt else return []
-  found.filter(it => it.side == :bill and it.id != best.id and Int(it.fit) <= Int(best.fit))
-}
-
-fn apart_from(found: [Match], others: [Match]) -> List<Match> {
-  found.filter(it => others.all(other => other.due != it.due))
 }
 
 // "A coffee yesterday" needs no amount if there has been a coffee before. The latest has the last
@@ -267,6 +256,17 @@ fn as_regular(line: Line, price: Amount?, found: Match, diary: Diary) -> List<Re
 
   carry = Carry.of(due, amount, diary) else return [whole]
   [whole, Reading { ..whole, carry }]
+}
+
+spec fn pays_only_plainly(readings: Readings, line: Line, diary: Diary) -> Bool {
+  opaque
+  option = readings.chosen(none) else return true
+  if option.entry.kind is not :bill(_) { return true }
+  option.due is some(due)
+    and plainly_pays(line, due, diary)
+    and option.entry.settles(due.turn)
+    and option.entry.amount == (line.amount else due.amount)
+    and option.carry is none
 }
 
 spec fn is_whole_of(option: Reading, found: Match, price: Amount?) -> Bool {
