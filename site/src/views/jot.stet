@@ -3,7 +3,7 @@
 import locale
 import ../rules/diary { Answer, Diary }
 import ../rules/entry { Entry }
-import ../rules/line { Problem }
+import ../rules/pending { Pending }
 import ../rules/plan { Plan }
 import ../rules/readings { Choice, Reading, Readings }
 import ../rules/usuals { Usual, find_usuals }
@@ -18,68 +18,48 @@ const examples: List<Text> = [
   "+20 from Sam",
 ]
 
-type Understood = blank | problem(Problem) | readings(Readings)
+// This is outside the view, so that a line outlasts a look at another screen.
+var pending = Pending(:line(""))
 
-// These are outside the view, so that a line outlasts a look at another screen.
-var text = ""
-var choice: Choice? = none
-var answer: Answer? = none
-var was_refused = false
-
-// A line or a tap that was held back for a choice still needs one, whatever changes meanwhile.
-var was_asked = false
-
-// A usual that was tapped, and may be a bill, takes the line's place until it's answered.
-var waiting_key: Text? = none
-
-// A choice that was made for one line mustn't carry over to another.
-fn start_line(line: Str) {
-  (@text, @choice, @answer, @was_refused) = (line, none, none, false)
-  (@was_asked, @waiting_key) = (false, none)
-}
+fn clear() { @pending = Pending(:line("")) }
 
 task drop_the_line_with_its_diary {
   run while state.diary is none
 
-  start_line("")
+  clear()
 }
 
 pub view Jot(diary: Diary, plan: Plan) {
   live offered = find_usuals(diary, state.today)
-  live waiting = @offered.first_where(usual => usual.name_key == @waiting_key)
-  live understood = understand(@text, @waiting, diary, plan)
-  live reading = if @understood is :readings(readings) {
-    readings.chosen(@choice, was_asked: @was_asked)
-  } else {
-    none
-  }
 
-  live ready = if @reading is some(reading) { reading.entries(diary, @answer) } else { none }
+  // This has its own name, so that making a choice doesn't have the line read again.
+  live source = @pending.source
+  live understood = @source.understand(@offered, diary, plan)
+  live reading = @pending.reading(@understood)
 
   fn write(line: Str) {
-    start_line(line)
+    @pending = Pending(:line(line))
     Window.focus("line")
   }
 
   fn choose(picked: Choice) {
-    @choice = picked
-    if @waiting is none { Window.focus("line") }
+    @pending.choice = picked
+    if @source is :line(_) { Window.focus("line") }
   }
 
   fn add() {
-    @was_refused = true
-    if @understood is :readings(_) and @reading is none { @was_asked = true }
-    added = copy @reading else return
-    was_typed = @waiting is none
-    if not record(added, diary, @answer) { return }
-    if was_typed { write("") } else { start_line("") }
+    if copy @reading is some(chosen) and record(chosen, diary, @pending.answer) {
+      if @source is :line(_) { write("") } else { clear() }
+    } else {
+      @pending.refuse(@understood)
+    }
   }
 
   fn tap(usual: Usual) {
-    start_line("")
+    clear()
     match Readings.of_usual(usual, diary, plan).chosen(none) {
       some(purchase) => _ = record(purchase, diary, none)
-      none => (@was_asked, @waiting_key) = (true, usual.name_key)
+      none => @pending = Pending(:tap(usual.name_key))
     }
   }
 
@@ -92,20 +72,20 @@ pub view Jot(diary: Diary, plan: Plan) {
         placeholder="What did you spend?"
         autocomplete="off"
         enterkeyhint="done"
-        value={@text}
+        value={@source.text()}
         on.input={write(value)}
         on.keydown.escape={write("")}
       />
       <button class="primary">"Add"</button>
     </div>
-    <div id="reading" class.refused={@was_refused}>
-      if @text.is_blank() and not @offered.is_empty() {
+    <div id="reading" class.refused={@pending.attempt != :untried}>
+      if @source.text().is_blank() and not @offered.is_empty() {
         <Usuals offered={@offered} on.tap={tap(value)}/>
       }
-      if @waiting is some(usual) {
+      if @source.usual(@offered) is some(usual) {
         <p id="waiting">
           "{say.usual(usual)} isn't added yet. "
-          <button type="button" class="link" on.click={start_line("")}>"Never mind"</button>
+          <button type="button" class="link" on.click={clear()}>"Never mind"</button>
         </p>
       }
       match @understood {
@@ -113,13 +93,13 @@ pub view Jot(diary: Diary, plan: Plan) {
         :problem(problem) => <p class="question" role="status">{problem.message}</p>
         :readings(readings) => {
           if @reading is some(reading) {
-            <Preview diary={diary} entry={reading.entry} ready={@ready}/>
+            <Preview diary={diary} reading={reading} answer={@pending.answer}/>
           } else {
             <p class="question" role="status">{question(readings, diary)}</p>
           }
           <Choices options={readings.options} chosen={@reading?.choice()} on.pick={choose(value)}/>
           if @reading?.entry is some(entry) {
-            <InBalanceField diary={diary} entry={entry} answer={edit @answer}/>
+            <InBalanceField diary={diary} entry={entry} answer={edit @pending.answer}/>
           }
         }
       }
@@ -148,12 +128,16 @@ view Usuals(offered: [Usual], on.tap: Usual) {
   </div>
 }
 
-view Preview(diary: Diary, entry: Entry, ready: List<Entry>?) {
+view Preview(diary: Diary, reading: Reading, answer: Answer?) {
+  live ready = reading.entries(diary, answer)
+
+  entry = reading.entry
+
   <p class="preview">
     <span id="understood">
       <strong>{entry.note}</strong> ", {say.money(entry.amount)}, {say.when(entry.day)}"
     </span>
-    if ready is some(entries) {
+    if @ready is some(entries) {
       <span id="effect">{effect(entries, diary)}</span>
     }
   </p>
@@ -190,13 +174,6 @@ fn alphabetical(offered: [Usual]) -> List<Usual> {
 fn record(reading: Reading, diary: Diary, said: Answer?) -> Bool {
   entries = reading.entries(diary, said) else return false
   state.record(entries, "Added {reading.entry.note}, {say.money(reading.entry.amount)}.")
-}
-
-fn understand(text: Str, waiting: Usual?, diary: Diary, plan: Plan) -> Understood {
-  if waiting is some(usual) { return :readings(Readings.of_usual(usual, diary, plan)) }
-  if text.is_blank() { return :blank }
-  readings = Readings(text, diary, plan) catch problem { return :problem(problem) }
-  :readings(readings)
 }
 
 fn effect(entries: [Entry], diary: Diary) -> Text {
