@@ -66,6 +66,20 @@ h2 { font-size: 1.35rem }
 .rows small { color: var(--muted-foreground) }
 .rows .late { color: var(--bill); font-weight: 600 }
 
+.chips { display: flex; flex-wrap: wrap; align-items: center; gap: 0.375rem; font-size: 0.875rem }
+
+.chip {
+  max-width: 100%;
+  padding: 0.3rem 0.75rem;
+  border: 1px solid var(--rule);
+  border-radius: 1rem;
+  background: var(--paper);
+  white-space: normal;
+  text-align: start;
+}
+.chip:hover { border-color: var(--free) }
+.chip[aria-pressed="true"] { border-color: transparent; background: var(--primary); color: var(--primary-foreground) }
+
 dialog { background: var(--sheet) }
 dialog .aside { margin-inline-end: auto; color: var(--bill) }
 

@@ -10,20 +10,3 @@ form { max-width: none }
 #effect { color: var(--primary-text); font-weight: 600 }
 
 .refused :global(.question) { color: var(--bill); font-weight: 600 }
-
-.chips { display: flex; flex-wrap: wrap; align-items: center; gap: 0.375rem; font-size: 0.875rem }
-
-.chip {
-  max-width: 100%;
-  padding: 0.3rem 0.75rem;
-  border: 1px solid var(--rule);
-  border-radius: 1rem;
-  background: var(--paper);
-  white-space: normal;
-  text-align: start;
-}
-.chip:hover { border-color: var(--free) }
-.chip[aria-pressed="true"] { border-color: transparent; background: var(--primary); color: var(--primary-foreground) }
-
-/* One tap spends money, so these are big enough for a thumb. */
-.usual { min-height: 2.75rem; padding-inline: 1rem; border-radius: 1.375rem; font-size: 1rem; touch-action: manipulation }

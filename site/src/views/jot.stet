@@ -1,6 +1,5 @@
 // The field for short lines, with the usuals under it. It shows what a line will do before it's
 // added.
-import locale
 import ../rules/diary { Answer, Diary }
 import ../rules/entry { Entry }
 import ../rules/pending { Pending }
@@ -8,8 +7,10 @@ import ../rules/plan { Plan }
 import ../rules/readings { Choice, Reading, Readings }
 import ../rules/usuals { Usual, find_usuals }
 import ../state
+import ./choices { Choices, Question }
 import ./inputs { InBalanceField }
 import ./say
+import ./usual_buttons { UsualButtons }
 
 const examples: List<Text> = [
   "coffee 4.50",
@@ -80,7 +81,7 @@ pub view Jot(diary: Diary, plan: Plan) {
     </div>
     <div id="reading" class.refused={@pending.attempt != :untried}>
       if @source.text().is_blank() and not @offered.is_empty() {
-        <Usuals offered={@offered} on.tap={tap(value)}/>
+        <UsualButtons offered={@offered} on.tap={tap(value)}/>
       }
       if @source.usual(@offered) is some(usual) {
         <p id="waiting">
@@ -95,7 +96,7 @@ pub view Jot(diary: Diary, plan: Plan) {
           if @reading is some(reading) {
             <Preview diary={diary} reading={reading} answer={@pending.answer}/>
           } else {
-            <p class="question" role="status">{question(readings, diary)}</p>
+            <Question readings={readings} diary={diary}/>
           }
           <Choices options={readings.options} chosen={@reading?.choice()} on.pick={choose(value)}/>
           if @reading?.entry is some(entry) {
@@ -116,18 +117,6 @@ view Examples(on.pick: Text) {
   </div>
 }
 
-view Usuals(offered: [Usual], on.tap: Usual) {
-  live in_order = alphabetical(offered)
-
-  <div id="usuals" class="chips" role="group" aria-label="Add one of your usuals">
-    for usual in @in_order {
-      <button type="button" class="plain chip usual" on.click={on.tap(usual)}>
-        {say.usual(usual)}
-      </button>
-    }
-  </div>
-}
-
 view Preview(diary: Diary, reading: Reading, answer: Answer?) {
   live ready = reading.entries(diary, answer)
 
@@ -141,33 +130,6 @@ view Preview(diary: Diary, reading: Reading, answer: Answer?) {
       <span id="effect">{effect(entries, diary)}</span>
     }
   </p>
-}
-
-view Choices(options: [Reading], chosen: Choice?, on.pick: Choice) {
-  has_bill = options.any(option => option.entry.kind is :bill(_))
-
-  <div class="chips" role="group" aria-label="How to count it">
-    for i, option in options key i {
-      <button
-        type="button"
-        class="plain chip"
-        aria-pressed={chosen == option.choice()}
-        on.click={on.pick(option.choice())}
-      >
-        {label(option)}
-        if has_bill and option.entry.kind is :purchase(_) {
-          " (a purchase, leaving the bill unpaid)"
-        }
-      </button>
-    }
-  </div>
-}
-
-// The keys settle names that sort alike, such as "Bus 7" and "Bus 07", so no tap can swap them.
-fn alphabetical(offered: [Usual]) -> List<Usual> {
-  var sorted = offered.sorted_by(usual => usual.name_key[..])
-  locale.sort_by(edit sorted, usual => usual.name)
-  sorted
 }
 
 // Returns false if the question about the balance is unanswered, or the diary refuses the entry.
@@ -187,30 +149,4 @@ fn effect(entries: [Entry], diary: Diary) -> Text {
   today = "Leaves {say.money(plan.left_today())} today"
   tomorrow = plan.allowances.get(1) else return today
   "{today}, {say.money(tomorrow)} tomorrow"
-}
-
-fn question(readings: Readings, diary: Diary) -> Text {
-  doubt = readings.doubt else return "Choose how to count it."
-  names = Set.of([doubt.name] + readings.rivals.map(it => it.name)).keys()
-  plain = "This looks like {locale.list(names, list_type: :disjunction)}. Choose how to count it."
-  if names.size > 1 { return plain }
-  last = doubt.last_settled else return plain
-  outcome = if doubt.was_skipped(diary) { "skipped" } else { "last paid" }
-  "{doubt.name} was {outcome} {say.on_day(last)}. Choose how to count this one."
-}
-
-fn label(reading: Reading) -> Text {
-  turn = if reading.due is some(due) { "{due.name} due {say.when(due.day)}" } else { "" }
-  if reading.carry is some(carry) {
-    return "Pays {turn}, and carries the rest {say.reach(carry)}"
-  }
-
-  match reading.entry.kind {
-    :purchase(1) => "All on that day"
-    :purchase(7) => "Across a week"
-    :purchase(days) => "Across {days} days"
-    :bill(payment) => if payment.settles { "Settles {turn}" } else { "Part of {turn}" }
-    :pay(_) => turn
-    :income => "Extra money in"
-  }
 }
