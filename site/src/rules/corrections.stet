@@ -1,13 +1,6 @@
 // Corrects or deletes an entry. Cutting a part payment may leave a settled bill owing again.
 part of diary
 
-// A skip settles a turn with nothing. Closing one that was paid in parts is no skip.
-pub fn Diary.was_skipped(self, turn: Turn, regular: Regular) -> Bool {
-  paid = @paid_toward(turn)
-  (paid == 0 or paid < regular.amount)
-    and @entries.any((_, entry) => entry.settles(turn) and entry.amount == 0)
-}
-
 fn Diary.correct(edit self, id: Int, entry: Entry) {
   proved require @entries.has(id)
   proved require every other, it in @entries {

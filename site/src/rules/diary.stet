@@ -7,6 +7,7 @@ import ./schedule { Schedule }
 
 part corrections
 part in_balance
+part skips
 part stored
 
 pub type Side = bill | payday

@@ -40,14 +40,6 @@ pub fn matches(line: Line, diary: Diary) -> List<Match> {
     .sorted_by(it => (Int(it.likeness), Int(it.fit), it.due?.day else line.day))
 }
 
-// Whether the turn that was last settled was skipped.
-pub fn Match.was_skipped(self, diary: Diary) -> Bool {
-  entries = diary.entries.values()
-  last = entries.last_where(entry => entry.day == @last_settled and entry.settled_turn()?.id == @id)
-    else return false
-  last.turn() is some(turn) and diary.was_skipped(turn, diary.regulars(@side)[@id])
-}
-
 // The line could settle this bill's oldest open turn, and has no word beyond its name. No other
 // bill that's still to pay has a name that fits better, and none that fits as well could be settled
 // too.

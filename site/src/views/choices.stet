@@ -34,7 +34,7 @@ fn question(readings: Readings, diary: Diary) -> Text {
   plain = "This looks like {locale.list(names, list_type: :disjunction)}. Choose how to count it."
   if names.size > 1 { return plain }
   last = doubt.last_settled else return plain
-  outcome = if doubt.was_skipped(diary) { "skipped" } else { "last paid" }
+  outcome = if diary.was_skipped_on(doubt.side, doubt.id, last) { "skipped" } else { "last paid" }
   "{doubt.name} was {outcome} {say.on_day(last)}. Choose how to count this one."
 }
 

@@ -2,7 +2,7 @@
 import fields
 import time { Date }
 import extra/data_table
-import ../rules/diary { Diary }
+import ../rules/diary { Diary, looks_like_skip }
 import ../rules/entry { Entry }
 import ./entry_form { EditEntryButton }
 import ./say
@@ -51,11 +51,12 @@ fn newest_first(diary: Diary) -> List<Row> {
 }
 
 fn describe(entry: Entry) -> Text {
+  // This judges the entry alone, and not its turn. skips.stet says why.
+  if looks_like_skip(entry) { return "Skipped" }
   match entry.kind {
     :purchase(1) => "Purchase"
     :purchase(days) => "Across {days} days"
     :bill(payment) if not payment.settles => "Part of a bill"
-    :bill(_) | :pay(_) if entry.amount == 0 => "Skipped"
     :bill(_) => "Bill"
     :pay(_) => "Pay"
     :income => "Money in"
