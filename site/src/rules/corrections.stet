@@ -2,6 +2,14 @@
 part of diary
 
 fn Diary.correct(edit self, id: Int, entry: Entry) {
+  before = @entries.get(id) else fail Refusal.gone
+  starts_to_settle = entry.settled_turn() is some(turn) and not before.settles(turn)
+  is_new_payment = entry.turn() != before.turn() or starts_to_settle
+  if is_new_payment and @is_repeat(entry) { fail Refusal.already_settled }
+  @replace_entry(id, entry)
+}
+
+fn Diary.replace_entry(edit self, id: Int, entry: Entry) {
   proved require @entries.has(id)
   proved require every other, it in @entries {
     other == id or entry.settled_turn() is none or it.settled_turn() != entry.settled_turn()
@@ -21,9 +29,7 @@ fn Diary.correct(edit self, id: Int, entry: Entry) {
 
 fn Diary.erase(edit self, id: Int) {
   claim identical(self, Diary { ..old self, entries: @entries })
-  claim money_in(self)
-    == money_in(old self)
-      - (if (old @entries).get(id) is some(entry) { moved_by(entry) } else { 0 })
+  claim money_in(self) == money_in(old self) - moved_at(old self, id)
   claim keeps_the_others(old self, self, :erase(id))
   claim frees_nothing_owed(old self, self, :erase(id))
 
@@ -39,8 +45,7 @@ fn Diary.drop(edit self, id: Int) {
     @entries.get(other) == if other == id { none } else { old @entries.get(other) }
   }
 
-  claim money_in(self)
-    == money_in(old self) - (if gone is some(entry) { moved_by(entry) } else { 0 })
+  claim money_in(self) == money_in(old self) - moved_at(old self, id)
   claim every turn: Turn {
     paid_for(self, turn) == paid_for(old self, turn) - (gone?.paid_toward(turn) else 0)
   }
@@ -114,6 +119,10 @@ spec fn keeps_the_others(before: Diary, after: Diary, change: Change) -> Bool {
         and after.entries.get(id)
           == Entry { ..entry, kind: :bill(Payment { turn, settles: false }) })
   }
+}
+
+spec fn is_about(change: Change, id: Int) -> Bool {
+  change is :correct(named, _) | :erase(named) and named == id
 }
 
 // Gives the turn of the part payment that a change deletes or lowers.

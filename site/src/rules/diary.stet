@@ -7,6 +7,7 @@ import ./schedule { Schedule }
 
 part corrections
 part in_balance
+part promises
 part skips
 part stored
 
@@ -77,117 +78,34 @@ pub fn Diary.next_dues(self, side: Side) -> List<Due> {
   dues.sorted_by(due => due.day)
 }
 
+// promises.stet spells out the words that these claims use.
 pub fn Diary.apply(edit self, change: Change) fails Refusal {
+  // A change is refused just when it should be, and then does nothing.
+  claim change is :revise(_, _, _) or fails == is_refused(old self, change)
   claim if fails { identical(self, old self) }
 
-  // A bill appears only when it's added by name. No run of purchases can make one.
-  claim change is :add(:bill, _) or every id, _ in @bills { (old @bills).has(id) }
-
-  // Adding gives just the one that was asked for, and only a change to a bill alters the others.
-  claim if change is :add(:bill, terms) {
-    added = Regular { name: terms.name, amount: terms.amount, schedule: terms.schedule }
-    succeeds and @bills.values() == (old @bills).values() + [added]
+  // Otherwise it does just what was asked. So no run of purchases can make a bill.
+  claim if succeeds { money_in(self) == money_after(old self, change) }
+  claim if succeeds { changes_entries_as_asked(old self, self, change) }
+  claim if succeeds { changes_regulars_as_asked(:bill, old @bills, @bills, change) }
+  claim if succeeds {
+    changes_regulars_as_asked(:payday, old @paydays, @paydays, change)
   }
 
-  claim change is :add(:bill, _) | :revise(:bill, _, _) | :remove(:bill, _)
-    or identical(@bills, old @bills)
+  claim @is_evened == if change is :set_evened(is_on) { is_on } else { old @is_evened }
 
-  // A change loses no bill, payday or entry but the one that it names. It alters no other, except
-  // that a payment becomes a part if the change leaves its turn short.
-  claim every id, bill in old @bills { is_about(change, id) or @bills.get(id) == bill }
-  claim every id, payday in old @paydays { is_about(change, id) or @paydays.get(id) == payday }
-  claim if fails or change is not :erase(_) | :correct(_, _) {
-    every id, entry in old @entries {
-      is_in_balance = entry.is_in_balance or change is :recount(_, _)
-      @entries.get(id) == Entry { ..entry, is_in_balance }
-    }
-  } else {
-    keeps_the_others(old self, self, change)
-  }
-
-  // Deleting or lowering a part payment never frees money that's still owed.
-  claim if succeeds and change is :erase(_) | :correct(_, _) {
-    frees_nothing_owed(old self, self, change)
-  }
-
-  // After an edit, what's next due is on the very day that was given.
+  // After an edit, what's next due is on the very day given, and no later turn passes for paid.
   claim if succeeds and change is :revise(side, id, terms) {
     @regulars(side)[id].next_due(id, @entries.values())?.day == terms.schedule.start
   }
 
-  // A new schedule can put the next turn on any day, but can't pass off a later one as paid.
   claim if succeeds and change is :revise(side, id, _) {
-    (before, after) = ((old self).regulars(side)[id], @regulars(side)[id])
-    every _, entry in @entries {
-      if entry.turn() is some(turn) and turn.id == id and turn.number > after.first_turn {
-        stays_near(turn, before, after)
-      }
-    }
+    keeps_paid_turns_near(id, (old self).regulars(side)[id], @regulars(side)[id], @entries)
   }
-
-  // An entry is refused just when it's for a turn that has been settled.
-  claim if change is :record(entry) {
-    fails == (entry.turn() is some(turn) and any _, other in old @entries { other.settles(turn) })
-  }
-
-  // One that's accepted goes after the others, and leaves the bills and the paydays as they were.
-  claim if succeeds and change is :record(entry) {
-    @entries.values() == (old @entries).values() + [entry]
-      and identical(@bills, old @bills)
-      and identical(@paydays, old @paydays)
-  }
-
-  // No other entry can be corrected into a payment for a settled turn.
-  claim if succeeds and change is :correct(id, entry) and entry.turn() is some(turn) {
-    (old @entries).get(id)?.turn() == turn
-      or every _, other in old @entries { not other.settles(turn) }
-  }
-
-  // Within its own turn, a correction is refused just when it would settle that a second time.
-  claim if change is :correct(id, entry)
-      and (old @entries).get(id) is some(before)
-      and before.turn() == entry.turn() {
-    fails
-      == (entry.turn() is some(turn)
-        and entry.settles(turn)
-        and not before.settles(turn)
-        and any _, other in old @entries { other.settles(turn) })
-  }
-
-  // An entry moves the money left once, by its own amount, and a recount replaces it. Nothing else
-  // moves it, so listing a bill or a payday neither spends money nor brings any.
-  claim if succeeds {
-    before = money_in(old self)
-    money_in(self) == match change {
-      :record(entry) => before + moved_by(entry)
-      :correct(id, entry) => before - moved_by((old @entries)[id]) + moved_by(entry)
-      :erase(id) if (old @entries).get(id) is some(entry) => before - moved_by(entry)
-      :recount(balance, _) => balance
-      else => before
-    }
-  }
-
-  // A recount takes in every entry so far, so deleting one of those later moves nothing.
-  claim if change is :recount(_, day) {
-    succeeds and @balance_day == day and every _, entry in @entries { entry.is_in_balance }
-  }
-
-  // Evening is switched only when that's asked for.
-  claim @is_evened == if change is :set_evened(is_on) { is_on } else { old @is_evened }
 
   match change {
-    :record(entry) => {
-      if @is_repeat(entry) { fail Refusal.already_settled }
-      @entries[@next_id] = entry
-      @next_id += 1
-    }
-    :correct(id, entry) => {
-      before = @entries.get(id) else fail Refusal.gone
-      starts_to_settle = entry.settled_turn() is some(turn) and not before.settles(turn)
-      is_new_payment = entry.turn() != before.turn() or starts_to_settle
-      if is_new_payment and @is_repeat(entry) { fail Refusal.already_settled }
-      @correct(id, entry)
-    }
+    :record(entry) => @record(entry)
+    :correct(id, entry) => @correct(id, entry)
     :erase(id) => @erase(id)
     :add(side, terms) => @add(side, terms)
     :revise(side, id, terms) => @revise(side, id, terms)
@@ -198,6 +116,12 @@ pub fn Diary.apply(edit self, change: Change) fails Refusal {
     :set_currency(currency) => @currency = currency
     :set_evened(is_on) => @is_evened = is_on
   }
+}
+
+fn Diary.record(edit self, entry: Entry) {
+  if @is_repeat(entry) { fail Refusal.already_settled }
+  @entries[@next_id] = entry
+  @next_id += 1
 }
 
 fn Diary.is_repeat(self, entry: Entry) -> Bool {
@@ -246,30 +170,6 @@ fn is_displaced(turn: Turn, before: Regular, after: Regular) -> Bool {
 fn Diary.recount(edit self, balance: Balance, day: Date) {
   (@balance, @balance_day) = (balance, day)
   for _, edit entry in @entries { entry.is_in_balance = true }
-}
-
-pub spec fn money_in(diary: Diary) -> Int {
-  diary.balance + diary.entries.values().sum(entry => moved_by(entry))
-}
-
-// A purchase leaves all at once, however many days it counts across.
-spec fn moved_by(entry: Entry) -> Int {
-  if entry.is_in_balance { return 0 }
-  if entry.kind is :pay(_) | :income { entry.amount } else { 0 - entry.amount }
-}
-
-spec fn is_about(change: Change, id: Int) -> Bool {
-  match change {
-    :correct(named, _) | :erase(named) | :revise(_, named, _) | :remove(_, named) => named == id
-    else => false
-  }
-}
-
-// If the turn still comes round, it has moved by less than half of the gap that it had.
-spec fn stays_near(turn: Turn, before: Regular, after: Regular) -> Bool {
-  now = after.due(turn) else return true
-  gap = before.schedule.rhythm.days
-  before.due(turn) is some(was) and 0 - gap < 2 * days_between(was.day, now.day) < gap
 }
 
 spec fn settles_once(entries: Map<Int, Entry>) -> Bool {
