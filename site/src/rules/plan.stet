@@ -3,12 +3,17 @@ import time { Date, days_between }
 import ./cover { is_part_of, just_covers, keeps_pace, uncovered }
 import ./diary { Diary }
 import ./entry { Entry }
-import ./regular { Due, calendar, has_no_repeats, is_owed, open_part, open_turns, total }
+import ./regular {
+  Due, calendar, has_no_repeats, is_owed, open_part, open_turns, open_turns_are_listed, total,
+}
 import ./schedule { shifted }
 import ./sharing { share_out, slice_of }
 
 part evening
 part paying
+part paying_facts
+part paying_owed
+part paying_shares
 
 const days_without_payday = 30
 const days_to_find_payday = 400

@@ -196,6 +196,22 @@ pub spec fn open_part(dues: [Due], entries: [Entry]) -> [Due] {
   dues.filter(due => is_open(due, entries)).map(due => reduced(due, entries))
 }
 
+// Leaving out the settled turns adds no turn, and repeats none.
+pub proof fn open_turns_are_listed(dues: [Due], entries: [Entry]) {
+  require has_no_repeats(dues)
+  claim every open in open_part(dues, entries) {
+    any due in dues { due.turn == open.turn }
+  }
+
+  claim every open in open_part(dues, entries) {
+    every entry in entries { not entry.settles(open.turn) }
+  }
+
+  claim has_no_repeats(open_part(dues, entries))
+
+  if dues.size > 0 { open_turns_are_listed(dues[..dues.size - 1], entries) }
+}
+
 spec fn is_open(due: Due, entries: [Entry]) -> Bool {
   every entry in entries { not entry.settles(due.turn) }
 }
