@@ -37,13 +37,11 @@ pub fn shown(tab: BrowserTab, selector: Str) -> Text { tab.texts(css(selector)).
 
 pub fn left_today(tab: BrowserTab) -> Text { shown(tab, "#left-today") }
 
+// Gives every amount on the receipt: today, the other days, what's set aside, anything that's kept
+// or short, and the money left.
 pub fn receipt(tab: BrowserTab) -> Text { shown(tab, "#receipt dd") }
 
-// These are what's left today, what's set aside and the money left, when there's no shortfall.
-pub fn figures(tab: BrowserTab) -> Text {
-  [today, _, set_aside, money] = tab.texts(css("#receipt dd")) else return receipt(tab)
-  "{today} | {set_aside} | {money}"
-}
+pub fn money_left(tab: BrowserTab) -> Text { shown(tab, "#receipt .total dd") }
 
 pub fn jot(tab: BrowserTab, line: Str) {
   tab.type("What did you spend?", line)

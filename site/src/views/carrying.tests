@@ -1,10 +1,10 @@
 // Paying several turns of a bill at once, by a line or by Mark paid.
 import test_tabs { BrowserTab, open_tab }
-import ../steps { add_bill, figures, jot, shown, start }
+import ../steps { add_bill, jot, receipt, shown, start }
 
 with test_tabs
 
-const at_the_start = "$30.00 | $200.00 | $500.00"
+const at_the_start = "$30.00 | $270.00 | $200.00 | $500.00"
 const carry_rent = "Pays Rent due tomorrow, and carries the rest"
 
 fn start_with_weekly_rent() -> BrowserTab {
@@ -16,22 +16,27 @@ fn start_with_weekly_rent() -> BrowserTab {
 test "a line can be carried on to the next turns, and one Undo takes it all back" {
   tab = start_with_weekly_rent()
   (amount, reach, expected, next_due) = each(
-    ("200", "through Tue, Mar 9", "$30.00 | $0.00 | $300.00", "Mar 16"),
-    ("150", "as far as $50.00 of the one due Tue, Mar 9", "$30.00 | $50.00 | $350.00", "Mar 9"),
-    ("300", "through Tue, Mar 16", "$20.00 | $0.00 | $200.00", "Mar 23"),
+    ("200", "through Tue, Mar 9", "$30.00 | $270.00 | $0.00 | $300.00", "Mar 16"),
+    (
+      "150",
+      "as far as $50.00 of the one due Tue, Mar 9",
+      "$30.00 | $270.00 | $50.00 | $350.00",
+      "Mar 9",
+    ),
+    ("300", "through Tue, Mar 16", "$20.00 | $180.00 | $0.00 | $200.00", "Mar 23"),
   )
   jot(tab, "rent {amount}")
-  expect figures(tab) == at_the_start
+  expect receipt(tab) == at_the_start
   tab.click("{carry_rent} {reach}")
   expect shown(tab, "#understood") == "Rent, ${amount}.00, today"
   expect shown(tab, "#effect").starts_with("Leaves {expected[..6]} today")
   tab.click("Add")
-  expect figures(tab) == expected and tab.is_visible("Added Rent, ${amount}.00.")
+  expect receipt(tab) == expected and tab.is_visible("Added Rent, ${amount}.00.")
   tab.click("Bills & pay")
   expect shown(tab, "#all-bills small") == "Every week | Due Tue, {next_due}"
   tab.click("Undo the last change")
   tab.click("Today")
-  expect figures(tab) == at_the_start
+  expect receipt(tab) == at_the_start
 }
 
 test "so can Mark paid" {
@@ -40,9 +45,9 @@ test "so can Mark paid" {
   tab.type("Amount", "200")
   tab.click("Carry the other $100.00 through Tue, Mar 9")
   tab.click("Save")
-  expect figures(tab) == "$30.00 | $0.00 | $300.00"
+  expect receipt(tab) == "$30.00 | $270.00 | $0.00 | $300.00"
   tab.click("Undo")
-  expect figures(tab) == at_the_start
+  expect receipt(tab) == at_the_start
 }
 
 test "nothing is carried on unless that's chosen" {
@@ -50,17 +55,17 @@ test "nothing is carried on unless that's chosen" {
   jot(tab, "rent 200")
   tab.click("Settles Rent due tomorrow")
   tab.click("Add")
-  expect figures(tab) == "$20.00 | $100.00 | $300.00"
+  expect receipt(tab) == "$20.00 | $180.00 | $100.00 | $300.00"
   tab.click("Undo")
 
   tab.click("Mark paid: Rent due tomorrow")
   tab.type("Amount", "200")
   tab.click("Save")
-  expect figures(tab) == "$20.00 | $100.00 | $300.00"
+  expect receipt(tab) == "$20.00 | $180.00 | $100.00 | $300.00"
   tab.click("Undo")
 
   jot(tab, "rent 120")
-  expect figures(tab) == "$28.00 | $100.00 | $380.00"
+  expect receipt(tab) == "$28.00 | $252.00 | $100.00 | $380.00"
 }
 
 test "a line's choice to carry is dropped if another tab pays its first turn" {
@@ -69,7 +74,7 @@ test "a line's choice to carry is dropped if another tab pays its first turn" {
   tab.click("{carry_rent} through Tue, Mar 9")
   jot(open_tab("/"), "rent 100")
   tab.click("Add")
-  expect figures(tab) == "$30.00 | $100.00 | $400.00"
+  expect receipt(tab) == "$30.00 | $270.00 | $100.00 | $400.00"
 }
 
 test "a carried line that the balance already reflects leaves none of the money again" {
@@ -78,7 +83,7 @@ test "a carried line that the balance already reflects leaves none of the money 
   tab.click("{carry_rent} through Tue, Mar 9")
   tab.click("The balance I gave today already reflects this")
   tab.click("Add")
-  expect figures(tab) == "$50.00 | $0.00 | $500.00"
+  expect receipt(tab) == "$50.00 | $450.00 | $0.00 | $500.00"
 }
 
 test "Mark paid carries on from the turn that's marked, and takes the balance into account" {
@@ -88,7 +93,7 @@ test "Mark paid carries on from the turn that's marked, and takes the balance in
   tab.type("Paid on", "2027-02-28")
   tab.click("Carry the other $130.00 as far as $30.00 of the one due Tue, Mar 23")
   tab.click("Save")
-  expect figures(tab) == "$40.00 | $100.00 | $500.00"
+  expect receipt(tab) == "$40.00 | $360.00 | $100.00 | $500.00"
   expect shown(tab, "#set-aside small") == "Due tomorrow"
 }
 
@@ -99,11 +104,11 @@ test "its tick counts only while it shows, and not for a skip" {
   tab.click("Carry the other $100.00 through Tue, Mar 9")
   if each(true, false) {
     tab.click("Skip this one")
-    expect figures(tab) == "$40.00 | $100.00 | $500.00"
+    expect receipt(tab) == "$40.00 | $360.00 | $100.00 | $500.00"
   } else {
     tab.type("Amount", "60")
     tab.click("Save")
-    expect figures(tab) == "$30.00 | $140.00 | $440.00"
+    expect receipt(tab) == "$30.00 | $270.00 | $140.00 | $440.00"
   }
 }
 

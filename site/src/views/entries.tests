@@ -1,5 +1,5 @@
 import test_tabs { BrowserTab, css, role }
-import ../steps { days_later, figures, jot, left_today, receipt, shown, start, start_with_rent }
+import ../steps { days_later, jot, left_today, money_left, receipt, shown, start, start_with_rent }
 
 with test_tabs
 
@@ -135,8 +135,7 @@ test "a corrected date leaves the money that jotting that date would have" {
       tab.type("Date", corrected)
       tab.click("Save")
       tab.click("Today")
-      expect shown(tab, ".total dd")
-        == if corrected < "2027-03-01" { "$800.00" } else { once_counted }
+      expect money_left(tab) == if corrected < "2027-03-01" { "$800.00" } else { once_counted }
       for _ in 0..2 { tab.click("Undo the last change") }
     }
   }
@@ -153,7 +152,7 @@ test "a move that stays before the balance, or stops on its day, keeps what was 
   tab.type("Date", each("2027-02-27", "2027-03-01"))
   tab.click("Save")
   tab.click("Today")
-  expect shown(tab, ".total dd") == if is_unticked { "$280.00" } else { "$300.00" }
+  expect money_left(tab) == if is_unticked { "$280.00" } else { "$300.00" }
 }
 
 fn with_part_paid() -> BrowserTab {
@@ -176,13 +175,14 @@ test "deleting or lowering a part payment of a settled bill sets the rest aside 
   tab = with_part_paid()
   jot(tab, "paid rent")
   change_oldest(tab)
-  expect figures(tab) == "$30.00 | $200.00 | $500.00"
+  expect receipt(tab) == "$30.00 | $270.00 | $200.00 | $500.00"
   tab.click("Undo")
-  expect figures(tab) == "$30.00 | $0.00 | $300.00"
+  expect receipt(tab) == "$30.00 | $270.00 | $0.00 | $300.00"
   change_oldest(tab, amount: "20")
-  expect figures(tab) == "$30.00 | $180.00 | $480.00"
+  expect receipt(tab) == "$30.00 | $270.00 | $180.00 | $480.00"
   jot(tab, "paid rent")
-  expect tab.is_visible("Added Rent, $180.00.") and figures(tab) == "$30.00 | $0.00 | $300.00"
+  expect tab.is_visible("Added Rent, $180.00.")
+    and receipt(tab) == "$30.00 | $270.00 | $0.00 | $300.00"
 }
 
 test "so it does if the bill was settled for less, though raising the part doesn't" {
@@ -191,16 +191,16 @@ test "so it does if the bill was settled for less, though raising the part doesn
   for button in ["Settles Rent due Fri, Mar 5", "Add"] { tab.click(button) }
   expect left_today(tab) == "$35.00"
   change_oldest(tab, amount: "210")
-  expect figures(tab) == "$34.00 | $0.00 | $340.00"
+  expect receipt(tab) == "$34.00 | $306.00 | $0.00 | $340.00"
   change_oldest(tab)
-  expect figures(tab) == "$30.00 | $250.00 | $550.00"
+  expect receipt(tab) == "$30.00 | $270.00 | $250.00 | $550.00"
 }
 
 test "a turn that was skipped stays skipped when its part payment is deleted" {
   tab = with_part_paid()
   for button in ["Mark paid: Rent due Fri, Mar 5", "Skip this one"] { tab.click(button) }
   change_oldest(tab)
-  expect figures(tab) == "$80.00 | $0.00 | $800.00"
+  expect receipt(tab) == "$80.00 | $720.00 | $0.00 | $800.00"
 }
 
 test "one that was closed after its parts had paid it is no skip, and is owed again" {
@@ -208,7 +208,7 @@ test "one that was closed after its parts had paid it is no skip, and is owed ag
   change_oldest(tab, amount: "500")
   for button in ["Mark paid: Rent due Fri, Mar 5", "Save"] { tab.click(button) }
   change_oldest(tab, amount: "200")
-  expect figures(tab) == "$30.00 | $300.00 | $600.00"
+  expect receipt(tab) == "$30.00 | $270.00 | $300.00 | $600.00"
   tab.click("Diary")
   expect shown(tab, "tbody .muted") == "Part of a bill | Part of a bill"
 }

@@ -5,12 +5,6 @@ with test_tabs
 
 const switch = "Even out my paychecks"
 
-// These are what's left today, what's set aside, what's kept if anything is, and the money left.
-fn amounts(tab: BrowserTab) -> Text {
-  sums = tab.texts(css("#receipt dd"))
-  (sums[..1] + sums[2..]).join(" | ")
-}
-
 fn note(tab: BrowserTab) -> Text { shown(tab, "#evening") }
 
 test "the switch starts off, and says what it would keep" {
@@ -52,20 +46,21 @@ test "a line's preview follows the evened plan" {
   tab.type("What did you spend?", "coffee 4.50")
   expect shown(tab, "#effect") == "Leaves $30.91 today, $35.41 tomorrow"
   tab.click("Add")
-  expect amounts(tab) == "$30.91 | $0.00 | $445.90 | $795.50"
+  expect receipt(tab) == "$30.91 | $318.69 | $0.00 | $445.90 | $795.50"
 }
 
 test "so do going over and tomorrow's number" {
   tab = start_evened()
   jot(tab, "shoes 60")
-  expect amounts(tab) == "$0.00 | $0.00 | $430.94 | $740.00" and shown(tab, "#tomorrow") == "$34.34"
+  expect receipt(tab) == "$0.00 | $309.06 | $0.00 | $430.94 | $740.00"
+    and shown(tab, "#tomorrow") == "$34.34"
   expect shown(tab, "#explanation") == "You went $24.59 over. The days ahead make up for it."
 }
 
 test "a spread past payday needs less kept" {
   tab = start_evened()
   jot(tab, "groceries 140 over 14 days")
-  expect amounts(tab) == "$25.41 | $0.00 | $405.90 | $660.00"
+  expect receipt(tab) == "$25.41 | $228.69 | $0.00 | $405.90 | $660.00"
 }
 
 test "what was kept is there to spend in the lean stretch" {
@@ -73,27 +68,28 @@ test "what was kept is there to spend in the lean stretch" {
   jot(before, "stuff 354.10")
   tab = days_later(before, 10)
   for button in ["Got it: Paycheck due today", "Save"] { tab.click(button) }
-  expect amounts(tab) == "$35.43 | $950.00 | $1,445.90" and note(tab) == "Nothing is kept for now."
+  expect receipt(tab) == "$35.43 | $460.47 | $950.00 | $1,445.90"
+    and note(tab) == "Nothing is kept for now."
   tab.click(switch)
-  expect amounts(tab) == "$35.43 | $950.00 | $1,445.90" and note(tab) == ""
+  expect receipt(tab) == "$35.43 | $460.47 | $950.00 | $1,445.90" and note(tab) == ""
 }
 
 test "paying what's set aside changes no allowance" {
   tab = start_evened(rent: "1200")
-  expect amounts(tab) == "$25.00 | $200.00 | $350.00 | $800.00"
+  expect receipt(tab) == "$25.00 | $225.00 | $200.00 | $350.00 | $800.00"
   expect shown(tab, "#explanation")
     == "Yours to spend, with $200.00 set aside for bills and $350.00 kept for later."
   jot(tab, "rent 200")
   for button in ["Part of Rent due Fri, Mar 12", "Add"] { tab.click(button) }
-  expect amounts(tab) == "$25.00 | $0.00 | $350.00 | $600.00"
+  expect receipt(tab) == "$25.00 | $225.00 | $0.00 | $350.00 | $600.00"
 }
 
 test "a bill that's paid early comes out of what's kept" {
   tab = start_evened(balance: "2000")
-  expect amounts(tab) == "$42.61 | $0.00 | $1,573.90 | $2,000.00"
+  expect receipt(tab) == "$42.61 | $383.49 | $0.00 | $1,573.90 | $2,000.00"
   expect note(tab).starts_with("$1,573.90 is kept for later, to last until Jan 13, 2028. ")
   jot(tab, "paid rent")
-  expect amounts(tab) == "$42.61 | $0.00 | $623.90 | $1,050.00"
+  expect receipt(tab) == "$42.61 | $383.49 | $0.00 | $623.90 | $1,050.00"
 }
 
 test "a yearly bill is saved for" {
@@ -101,13 +97,13 @@ test "a yearly bill is saved for" {
   add_bill(tab, "Car insurance", "600", "2027-06-15", rhythm: "Every year")
   expect left_today(tab) == "$50.00"
   tab.click(switch)
-  expect amounts(tab) == "$44.44 | $0.00 | $55.60 | $500.00"
+  expect receipt(tab) == "$44.44 | $399.96 | $0.00 | $55.60 | $500.00"
   expect note(tab)
     == "$55.60 is kept for later, to last until Thu, Jun 17. "
       + "The largest bill until then is Car insurance, $600.00 due Tue, Jun 15."
   jot(tab, each("car insurance 250", "half of car insurance 300", "geico 600"))
   expect shown(tab, ".question") == "This looks like Car insurance. Choose how to count it."
-  expect amounts(tab) == "$44.44 | $0.00 | $55.60 | $500.00"
+  expect receipt(tab) == "$44.44 | $399.96 | $0.00 | $55.60 | $500.00"
 }
 
 test "with no bill to name, it only says how long the money has to last" {
@@ -132,7 +128,7 @@ test "a payday that can't be reached is a warning, and no shortfall" {
 test "with a shortfall, nothing is kept" {
   tab = start_evened(due: "2027-03-05")
   if each(true, false) { tab.click(switch) }
-  expect amounts(tab) == "$0.00 | $950.00 | -$150.00 | $800.00"
+  expect receipt(tab) == "$0.00 | $0.00 | $950.00 | -$150.00 | $800.00"
   expect shown(tab, "#explanation") == "You're $150.00 short of covering your bills."
 }
 
@@ -146,9 +142,9 @@ test "a warning leaves the shortfall out of what's lacking" {
 test "with no later payday, nothing is kept" {
   tab = start(balance: "800", rhythm: "Just once")
   add_bill(tab, "Rent", "950", "2027-03-12")
-  expect amounts(tab) == "$80.00 | $0.00 | $800.00" and note(tab) == ""
+  expect receipt(tab) == "$80.00 | $720.00 | $0.00 | $800.00" and note(tab) == ""
   tab.click(switch)
-  expect amounts(tab) == "$80.00 | $0.00 | $800.00"
+  expect receipt(tab) == "$80.00 | $720.00 | $0.00 | $800.00"
   expect note(tab) == "Nothing is kept, since no later payday is listed."
 }
 

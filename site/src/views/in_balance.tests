@@ -4,15 +4,13 @@ import time { Date }
 import ../rules/diary { Diary, Side }
 import ../rules/helpers { march, purchase, terms }
 import ../steps {
-  days_later, figures, has_it, jot, lacks_it, match_bank, open_with, receipt, shown, start,
+  days_later, has_it, jot, lacks_it, match_bank, money_left, open_with, receipt, shown, start,
   start_with_rent,
 }
 
 with test_tabs
 
 const already_reflected = "The balance I gave today already reflects this"
-
-fn money_left(tab: BrowserTab) -> Text { shown(tab, ".total dd") }
 
 // The balance includes the pay, but its tick was missed.
 fn matched_on_payday() -> BrowserTab {
@@ -33,11 +31,13 @@ test "pay that was due by the balance isn't added until it's said whether the ba
   expect money_left(tab) == "$1,100.00" and tab.count(css("#awaited li")) == 1
   expect tab.is_visible("Does the balance you gave today already have this?")
   expect not tab.is_checked(has_it) and not tab.is_checked(lacks_it)
-  (answer, expected) =
-    each((has_it, "$78.58 | $0.00 | $1,100.00"), (lacks_it, "$150.00 | $0.00 | $2,100.00"))
+  (answer, expected) = each(
+    (has_it, "$78.58 | $1,021.42 | $0.00 | $1,100.00"),
+    (lacks_it, "$150.00 | $1,950.00 | $0.00 | $2,100.00"),
+  )
   tab.click(answer)
   tab.click(if is_jotted { "Add" } else { "Save" })
-  expect figures(tab) == expected and not tab.is_visible("Has your pay come in?")
+  expect receipt(tab) == expected and not tab.is_visible("Has your pay come in?")
 }
 
 test "the answer can be changed in the Edit form of pay that's dated later" {
@@ -60,13 +60,13 @@ test "a bill that was due by the balance is asked about in the same way" {
   jot(tab, "paid rent")
   expect money_left(tab) == "$300.00" and tab.count(css("#set-aside li")) == 1
   for button in [has_it, "Add"] { tab.click(button) }
-  expect figures(tab) == "$50.00 | $0.00 | $300.00"
+  expect receipt(tab) == "$50.00 | $250.00 | $0.00 | $300.00"
 }
 
 test "pay or a bill that was due after the balance is added at once" {
   tab = start_with_rent()
   jot(tab, "paid rent")
-  expect figures(tab) == "$30.00 | $0.00 | $300.00"
+  expect receipt(tab) == "$30.00 | $270.00 | $0.00 | $300.00"
   later = days_later(tab, 10)
   jot(later, "got paid")
   expect money_left(later) == "$1,300.00"

@@ -3,7 +3,8 @@ import ../rules/entry { Payment }
 import ../rules/helpers { march, simple_diary, terms }
 import ../rules/money { read_amount }
 import ../steps {
-  add_bill, days_later, figures, jot, left_today, open_with, receipt, shown, start, start_with_rent,
+  add_bill, days_later, jot, left_today, money_left, open_with, receipt, shown, start,
+  start_with_rent,
 }
 
 with test_tabs
@@ -238,24 +239,24 @@ test "a purchase with a bill's name and its amount is asked about" {
   for line in ["march rent 500", "phone case 40"] {
     jot(tab, line)
     expect tab.value("What did you spend?") == line
-    expect figures(tab) == "$26.00 | $540.00 | $800.00"
+    expect receipt(tab) == "$26.00 | $234.00 | $540.00 | $800.00"
   }
 
   tab.click("All on that day (a purchase, leaving the bill unpaid)")
   tab.click("Add")
-  expect figures(tab) == "$0.00 | $540.00 | $760.00"
+  expect receipt(tab) == "$0.00 | $220.00 | $540.00 | $760.00"
 }
 
 test "a line with no other words still settles its bill at once" {
   tab = start_with_rent()
   add_bill(tab, "Phone", "40", "2027-03-08")
   (line, expected) = each(
-    ("pay rent 500", "$26.00 | $40.00 | $300.00"),
-    ("paid the rent", "$26.00 | $40.00 | $300.00"),
-    ("rent 520", "$24.00 | $40.00 | $280.00"),
+    ("pay rent 500", "$26.00 | $234.00 | $40.00 | $300.00"),
+    ("paid the rent", "$26.00 | $234.00 | $40.00 | $300.00"),
+    ("rent 520", "$24.00 | $216.00 | $40.00 | $280.00"),
   )
   jot(tab, line)
-  expect figures(tab) == expected
+  expect receipt(tab) == expected
 }
 
 test "part of a bill's name settles it only with no other word" {
@@ -263,9 +264,9 @@ test "part of a bill's name settles it only with no other word" {
   add_bill(tab, "Car insurance", "90", "2027-03-08")
   jot(tab, "car wash 90")
   expect tab.is_visible("This looks like Car insurance. Choose how to count it.")
-  expect figures(tab) == "$21.00 | $590.00 | $800.00"
+  expect receipt(tab) == "$21.00 | $189.00 | $590.00 | $800.00"
   jot(tab, "insurance 90")
-  expect figures(tab) == "$21.00 | $500.00 | $710.00"
+  expect receipt(tab) == "$21.00 | $189.00 | $500.00 | $710.00"
 }
 
 test "a mark on a bill's name doesn't hide it" {
@@ -274,23 +275,23 @@ test "a mark on a bill's name doesn't hide it" {
   for line in ["landlord (rent) 250", "moms loan 30", "mom’s loan 30"] {
     jot(tab, line)
     expect tab.value("What did you spend?") == line
-    expect figures(tab) == "$24.00 | $560.00 | $800.00"
+    expect receipt(tab) == "$24.00 | $216.00 | $560.00 | $800.00"
   }
 
   tab.click("Part of Mom's loan due Mon, Mar 8")
   tab.click("Add")
-  expect figures(tab) == "$24.00 | $530.00 | $770.00"
+  expect receipt(tab) == "$24.00 | $216.00 | $530.00 | $770.00"
 }
 
 test "nor does it stop a line from settling the bill, or make a bill of another word" {
   tab = start_with_rent()
   add_bill(tab, "Mom's loan", "60", "2027-03-08")
   (line, expected) = each(
-    ("paid mom’s loan", "$24.00 | $500.00 | $740.00"),
-    ("parent gift 20", "$4.00 | $560.00 | $780.00"),
+    ("paid mom’s loan", "$24.00 | $216.00 | $500.00 | $740.00"),
+    ("parent gift 20", "$4.00 | $216.00 | $560.00 | $780.00"),
   )
   jot(tab, line)
-  expect figures(tab) == expected
+  expect receipt(tab) == expected
 }
 
 test "a line with a sum is refused, and asks for the total" {
@@ -302,7 +303,7 @@ test "a line with a sum is refused, and asks for the total" {
     "dinner 20, +3.50 tip",
   ] {
     jot(tab, line)
-    expect figures(tab) == "$30.00 | $500.00 | $800.00"
+    expect receipt(tab) == "$30.00 | $270.00 | $500.00 | $800.00"
     expect tab.value("What did you spend?") == line
     expect tab.is_visible("There's a + between two numbers. Jot the total, as in “dinner 23.50”.")
   }
@@ -317,7 +318,7 @@ test "other lines with a + or a spare number are still added" {
     ("2 shifts +80.00", "$887.75"),
   ] {
     jot(tab, line)
-    expect figures(tab).ends_with(money)
+    expect money_left(tab) == money
   }
 }
 
@@ -430,7 +431,7 @@ test "a date is read with its weekday, and a number after it may be the amount" 
     tab.click("Add")
   }
 
-  expect figures(tab).ends_with("| $1,263.50") and not tab.is_visible("Has your pay come in?")
+  expect money_left(tab) == "$1,263.50" and not tab.is_visible("Has your pay come in?")
 }
 
 test "a date with the wrong weekday, or with a year after it, is refused" {
@@ -443,6 +444,6 @@ test "a date with the wrong weekday, or with a year after it, is refused" {
     ),
   )
   jot(tab, line)
-  expect tab.value("What did you spend?") == line and figures(tab).ends_with("| $296.00")
+  expect tab.value("What did you spend?") == line and money_left(tab) == "$296.00"
   expect shown(tab, ".question") == reason
 }

@@ -1,6 +1,7 @@
 import test_tabs { BrowserTab, css }
 import ../steps {
-  add_bill, days_later, has_it, jot, lacks_it, match_bank, receipt, shown, start, start_with_rent,
+  add_bill, days_later, has_it, jot, lacks_it, match_bank, money_left, receipt, shown, start,
+  start_with_rent,
 }
 
 with test_tabs
@@ -80,7 +81,7 @@ test "a line leaves the money alone just when a tick or a yes shows, whatever wa
       is_ticked = boxes.any(box => tab.is_visible(box) and tab.is_checked(box))
       if tab.is_visible(lacks_it) and not is_ticked { tab.click(lacks_it) }
       tab.click("Add")
-      expect receipt(tab).ends_with(if is_ticked { "| $800.00" } else { "| $788.00" })
+      expect money_left(tab) == if is_ticked { "$800.00" } else { "$788.00" }
       tab.click("Undo the last change")
     }
   }

@@ -2,7 +2,7 @@
 import test_tabs { css }
 import ../rules/helpers { evened_diary, march, purchase, rent_payment, simple_diary, terms }
 import ../rules/plan { unpaid_bills }
-import ../steps { figures, left_today, open_with, shown }
+import ../steps { left_today, open_with, receipt, shown }
 
 with test_tabs
 
@@ -58,5 +58,5 @@ test "with 5,000 entries of one name, a price is found and a part payment is del
   tab.click("Diary")
   tab.click(css("tbody tr:nth-child(2) button"))
   for button in ["Delete", "Today"] { tab.click(button) }
-  expect figures(tab) == "$30.00 | $300.00 | $600.00"
+  expect receipt(tab) == "$30.00 | $270.00 | $300.00 | $600.00"
 }

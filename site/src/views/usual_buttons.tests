@@ -1,7 +1,7 @@
 import test_tabs { BrowserTab, css, open_tab, wait }
 import ../rules/helpers { march, purchase, simple_diary }
 import ../steps {
-  add_bill, days_later, figures, jot, left_today, open_with, receipt, shown, start, start_evened,
+  add_bill, days_later, jot, left_today, open_with, receipt, shown, start, start_evened,
   start_with_rent,
 }
 
@@ -26,13 +26,13 @@ test "a second purchase makes a usual, which each tap adds once" {
   expect has_examples(tab) and buttons(tab) == ""
   jot(tab, "Coffee 4.50 yesterday")
   expect not has_examples(tab) and buttons(tab) == coffee
-  expect tab.is_focused(line) and figures(tab) == "$30.00 | $0.00 | $300.00"
+  expect tab.is_focused(line) and receipt(tab) == "$30.00 | $270.00 | $0.00 | $300.00"
   tab.click(coffee)
-  expect figures(tab) == "$25.50 | $0.00 | $295.50" and not tab.is_focused(line)
+  expect receipt(tab) == "$25.50 | $270.00 | $0.00 | $295.50" and not tab.is_focused(line)
   tab.click(coffee)
-  expect figures(tab) == "$21.00 | $0.00 | $291.00"
+  expect receipt(tab) == "$21.00 | $270.00 | $0.00 | $291.00"
   tab.click(each("Undo", "Undo the last change"))
-  expect figures(tab) == "$25.50 | $0.00 | $295.50"
+  expect receipt(tab) == "$25.50 | $270.00 | $0.00 | $295.50"
 }
 
 test "a usual goes when a purchase is 60 days old" {
@@ -50,7 +50,7 @@ test "one that's older makes no usual" {
 test "a usual is spread as its latest purchase was" {
   tab = after(["groceries 70 over a week feb 15", "groceries 84 over a week feb 22"], start())
   tab.click("Groceries $84.00 over 7 days")
-  expect figures(tab) == "$18.00 | $0.00 | $216.00"
+  expect receipt(tab) == "$18.00 | $198.00 | $0.00 | $216.00"
   expect tab.texts(css("#days .money"))
     == List<Text>.filled(7, "$18.00") + List<Text>.filled(3, "$30.00")
 }
@@ -107,7 +107,7 @@ test "a usual follows a new name, in which a number is no amount" {
 
 test "money in, and purchases with no name, make no usual" {
   tab = after(["+20 from Sam", "+20 from Sam", "5", "5"], start())
-  expect figures(tab) == "$24.00 | $0.00 | $330.00"
+  expect receipt(tab) == "$24.00 | $306.00 | $0.00 | $330.00"
   expect has_examples(tab) and buttons(tab) == ""
 }
 
@@ -180,14 +180,14 @@ test "a usual that may be a reserved bill is asked about, and then pays it once"
   expect shown(tab, "#waiting") == "Landlord $500.00 isn't added yet. Never mind"
   expect tab.is_visible("This looks like Rent. Choose how to count it.")
   tab.click("Add")
-  expect figures(tab) == "$30.00 | $500.00 | $800.00"
+  expect receipt(tab) == "$30.00 | $270.00 | $500.00 | $800.00"
   tab.click("Settles Rent due Fri, Mar 5")
   expect not tab.is_focused(line)
   tab.double_click("Add")
-  expect figures(tab) == "$30.00 | $0.00 | $300.00"
+  expect receipt(tab) == "$30.00 | $270.00 | $0.00 | $300.00"
   expect shown(tab, "#waiting") == "" and not tab.is_focused(line)
   tab.click("Undo")
-  expect figures(tab) == "$30.00 | $500.00 | $800.00"
+  expect receipt(tab) == "$30.00 | $270.00 | $500.00 | $800.00"
 }
 
 test "it's a purchase once that's chosen, and the next tap asks again" {
@@ -209,7 +209,7 @@ test "the question can be dropped, and its choice goes with it" {
   }
 
   tab.click("Add")
-  expect shown(tab, "#waiting") == "" and figures(tab) == "$25.50 | $500.00 | $795.50"
+  expect shown(tab, "#waiting") == "" and receipt(tab) == "$25.50 | $270.00 | $500.00 | $795.50"
 }
 
 test "a usual that has been made a bill is asked about too" {
@@ -225,10 +225,10 @@ test "a tap that's waiting adds nothing once its bill is marked paid, and the ne
   for button in ["Make it a bill: Rent", "Rent $500.00"] { tab.click(button) }
   if each(true, false) { tab.click("Settles Rent due Fri, Mar 5") }
   for button in ["Mark paid: Rent due Fri, Mar 5", "Save", "Add"] { tab.click(button) }
-  expect figures(tab) == "$30.00 | $0.00 | $300.00"
+  expect receipt(tab) == "$30.00 | $270.00 | $0.00 | $300.00"
   tab.click("Rent $500.00")
   expect shown(tab, ".question") == "Rent was last paid today. Choose how to count this one."
-  expect figures(tab) == "$30.00 | $0.00 | $300.00"
+  expect receipt(tab) == "$30.00 | $270.00 | $0.00 | $300.00"
   tab.click("Diary")
   expect shown(tab, "tbody time") == "Mon, Mar 1 | Fri, Feb 5 | Tue, Jan 5"
 }
@@ -246,7 +246,7 @@ test "a tap asks about a bill that has nothing set aside yet" {
   expect left_today(tab) == "$35.00"
   tab.click(coffee)
   expect left_today(tab) == "$30.50"
-  expect figures(days_later(tab, 10)) == "$24.68 | $0.00 | $345.50"
+  expect receipt(days_later(tab, 10)) == "$24.68 | $320.82 | $0.00 | $345.50"
 }
 
 // Each of these leaves no bill that "Landlord" for $500 looks like.
