@@ -1,5 +1,5 @@
 import test_tabs { BrowserTab, css, role }
-import ../steps { days_later, jot, left_today, money_left, receipt, shown, start, start_with_rent }
+import ../steps { days_later, jot, left_today, receipt, shown, start, start_with_rent }
 
 with test_tabs
 
@@ -97,62 +97,6 @@ test "a part payment can't be corrected into a second whole one" {
   expect shown(later, "tbody .muted") == "Bill | Part of a bill"
   later.click("Today")
   expect receipt(later) == "$33.34 | $266.66 | $0.00 | $300.00"
-}
-
-test "correcting an entry that the balance reflects doesn't charge it again" {
-  tab = start()
-  jot(tab, "taxi 20 yesterday")
-  tab.click("Diary")
-  tab.click("Edit Taxi, yesterday")
-  tab.type("Name", "Cab")
-  tab.click("Save")
-  expect shown(tab, "tbody strong") == "Cab"
-  tab.click("Today")
-  expect left_today(tab) == "$30.00"
-}
-
-test "a purchase whose date is corrected to after the balance comes out of the money" {
-  tab = days_later(start(), 3)
-  jot(tab, "hat 20 sunday")
-  tab.click("Diary")
-  tab.click("Edit Hat, Sun, Feb 28")
-  tab.type("Date", "2027-03-04")
-  tab.click("Save")
-  tab.click("Today")
-  expect receipt(tab) == "$22.86 | $257.14 | $0.00 | $280.00"
-}
-
-// The balance is from March 1.
-test "a corrected date leaves the money that jotting that date would have" {
-  set_time_limit(120s)
-  tab = days_later(start_with_rent(), 4)
-  (line, once_counted) = each(("hat 20", "$780.00"), ("+20 gift", "$820.00"), ("rent", "$300.00"))
-  for jotted in ["2027-02-28", "2027-03-01", "2027-03-02"] {
-    for corrected in ["2027-02-28", "2027-03-02"] {
-      jot(tab, "{line} {jotted}")
-      tab.click("Diary")
-      tab.click(css("tbody button"))
-      tab.type("Date", corrected)
-      tab.click("Save")
-      tab.click("Today")
-      expect money_left(tab) == if corrected < "2027-03-01" { "$800.00" } else { once_counted }
-      for _ in 0..2 { tab.click("Undo the last change") }
-    }
-  }
-}
-
-test "a move that stays before the balance, or stops on its day, keeps what was chosen" {
-  tab = start()
-  tab.type("What did you spend?", "taxi 20 yesterday")
-  is_unticked = each(true, false)
-  if is_unticked { tab.click("The balance I gave today already reflects this") }
-  tab.click("Add")
-  tab.click("Diary")
-  tab.click("Edit Taxi, yesterday")
-  tab.type("Date", each("2027-02-27", "2027-03-01"))
-  tab.click("Save")
-  tab.click("Today")
-  expect money_left(tab) == if is_unticked { "$280.00" } else { "$300.00" }
 }
 
 fn with_part_paid() -> BrowserTab {

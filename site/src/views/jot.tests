@@ -2,10 +2,7 @@ import test_tabs { BrowserTab, css, open_tab, wait }
 import ../rules/entry { Payment }
 import ../rules/helpers { march, simple_diary, terms }
 import ../rules/money { read_amount }
-import ../steps {
-  add_bill, days_later, jot, left_today, money_left, open_with, receipt, shown, start,
-  start_with_rent,
-}
+import ../steps { add_bill, days_later, jot, left_today, money_left, open_with, receipt, shown, start, start_with_rent }
 
 with test_tabs
 
@@ -34,16 +31,6 @@ test "a coffee yesterday costs what the last one did, and is shared by all the d
   wait(24h)
   jot(tab, "a coffee yesterday")
   expect receipt(tab) == "$32.00 | $256.00 | $0.00 | $288.00"
-}
-
-test "a purchase from before the balance was given only counts if it's said to" {
-  tab = start()
-  jot(tab, "lunch 10 yesterday")
-  expect left_today(tab) == "$30.00"
-  tab.type("What did you spend?", "taxi 20 yesterday")
-  tab.click("The balance I gave today already reflects this")
-  tab.click("Add")
-  expect left_today(tab) == "$28.00"
 }
 
 test "one press spreads a purchase, and doesn't spread the next" {

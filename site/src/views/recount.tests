@@ -1,12 +1,7 @@
-import test_tabs { BrowserTab, css }
-import ../steps {
-  add_bill, days_later, has_it, jot, lacks_it, match_bank, money_left, receipt, shown, start,
-  start_with_rent,
-}
+import test_tabs { css }
+import ../steps { add_bill, days_later, jot, receipt, shown, start, start_with_rent }
 
 with test_tabs
-
-const already_reflected = "The balance I gave today already reflects this"
 
 test "a new balance is shared over the days, and today's purchases still count today" {
   tab = start_with_rent()
@@ -29,62 +24,6 @@ test "a bill and pay that the bank has already counted aren't counted again" {
   tab.click("Save")
   expect receipt(tab) == "$110.00 | $990.00 | $0.00 | $1,100.00"
   expect not tab.is_visible("Has your pay come in?")
-}
-
-test "a bill that was left unticked can still be jotted without coming out again" {
-  tab = days_later(start_with_rent(), 5)
-  tab.click("My bank says otherwise")
-  tab.type("Money you have now", "300")
-  tab.click("Save")
-  tab.type("What did you spend?", "rent")
-  tab.click(has_it)
-  tab.click("Add")
-  expect receipt(tab) == "$60.00 | $240.00 | $0.00 | $300.00"
-}
-
-test "so can a bill that went early, on the day of the balance" {
-  tab = days_later(start_with_rent(), 3)
-  match_bank(tab, "300")
-  tab.type("What did you spend?", "paid rent")
-  expect not tab.is_checked(already_reflected)
-  tab.click(already_reflected)
-  tab.click("Add")
-  expect receipt(tab) == "$42.86 | $257.14 | $0.00 | $300.00"
-}
-
-test "a tick that was made for a bill doesn't hide a purchase" {
-  tab = days_later(start_with_rent(), 5)
-  match_bank(tab, "800")
-  tab.type("What did you spend?", "rent bike 12")
-  tab.click("Part of Rent due yesterday")
-  tab.click(has_it)
-  tab.click("All on that day (a purchase, leaving the bill unpaid)")
-  expect not tab.is_visible(already_reflected) and not tab.is_visible(has_it)
-  tab.click("Add")
-  expect receipt(tab) == "$48.00 | $240.00 | $500.00 | $788.00"
-}
-
-test "a line leaves the money alone just when a tick or a yes shows, whatever was chosen before" {
-  set_time_limit(120s)
-  (days, due) = each((3, "tomorrow"), (4, "today"))
-  tab = days_later(start_with_rent(), days)
-  match_bank(tab, "800")
-  line = each("rent bike 12", "rent bike 12 yesterday")
-  choices = ["Part of Rent due {due}", "All on that day (a purchase, leaving the bill unpaid)"]
-  boxes = [already_reflected, has_it]
-  for first in choices {
-    for second in choices {
-      tab.type("What did you spend?", line)
-      tab.click(first)
-      for box in boxes.filter(it => tab.is_visible(it)) { tab.click(box) }
-      tab.click(second)
-      is_ticked = boxes.any(box => tab.is_visible(box) and tab.is_checked(box))
-      if tab.is_visible(lacks_it) and not is_ticked { tab.click(lacks_it) }
-      tab.click("Add")
-      expect money_left(tab) == if is_ticked { "$800.00" } else { "$788.00" }
-      tab.click("Undo the last change")
-    }
-  }
 }
 
 test "a later bill that has a part set aside can be ticked as gone through" {

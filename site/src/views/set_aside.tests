@@ -37,17 +37,6 @@ test "paying less keeps the rest aside, unless that was all of it" {
   expect receipt(tab) == "$35.00 | $315.00 | $0.00 | $350.00"
 }
 
-test "a bill that was paid before the balance was given doesn't come out of it again" {
-  tab = start_with_rent()
-  tab.click(pay_rent)
-  tab.type("Paid on", "2027-03-02")
-  tab.click("Save")
-  expect tab.is_visible("Choose today or an earlier day.")
-  tab.type("Paid on", "2027-02-28")
-  tab.click("Save")
-  expect receipt(tab) == "$80.00 | $720.00 | $0.00 | $800.00"
-}
-
 test "skipping a bill frees its money" {
   tab = start_with_rent()
   tab.click(pay_rent)

@@ -1,9 +1,6 @@
 import test_tabs { BrowserTab, css, open_tab, wait }
 import ../rules/helpers { march, purchase, simple_diary }
-import ../steps {
-  add_bill, days_later, jot, left_today, open_with, receipt, shown, start, start_evened,
-  start_with_rent,
-}
+import ../steps { add_bill, days_later, jot, left_today, open_with, receipt, shown, start, start_evened, start_with_rent }
 
 with test_tabs
 
