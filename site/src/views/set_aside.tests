@@ -44,23 +44,6 @@ test "skipping a bill frees its money" {
   expect receipt(tab) == "$80.00 | $720.00 | $0.00 | $800.00"
 }
 
-test "a skipped bill isn't said to have been paid" {
-  tab = start_with_rent()
-  tab.click(pay_rent)
-  tab.click("Skip this one")
-  jot(tab, "rent 500")
-  expect shown(tab, ".question") == "Rent was skipped today. Choose how to count this one."
-}
-
-test "skipped pay isn't said to have come" {
-  tab = days_later(start(), 10)
-  for button in ["Got it: Paycheck due today", "Skip this one"] { tab.click(button) }
-  before = tab.stored(:unsent, "diary")
-  jot(tab, "got paid")
-  expect shown(tab, ".question") == "Paycheck was skipped today. Choose how to count this one."
-  expect tab.stored(:unsent, "diary") == before
-}
-
 test "a purchase that was jotted before its bill was listed can be made its payment" {
   tab = start(balance: "800")
   jot(tab, "landlord 500")

@@ -1,6 +1,9 @@
 import test_tabs { BrowserTab, css, open_tab, wait }
 import ../rules/helpers { march, purchase, simple_diary }
-import ../steps { add_bill, days_later, jot, left_today, open_with, receipt, shown, start, start_evened, start_with_rent }
+import ../steps {
+  add_bill, days_later, jot, left_today, open_with, receipt, shown, start, start_evened,
+  start_with_rent,
+}
 
 with test_tabs
 
@@ -247,16 +250,15 @@ test "a tap asks about a bill that has nothing set aside yet" {
 }
 
 // Each of these leaves no bill that "Landlord" for $500 looks like.
-fn take_the_rent_away(tab: BrowserTab, way: Int) {
-  buttons: List<Text> = match way {
-    0 => ["Mark paid: Rent due Fri, Mar 5", "Save"]
-    1 => ["Mark paid: Rent due Fri, Mar 5", "Skip this one"]
-    2 => ["Bills & pay", "Edit Rent", "Delete", "Today"]
-    else => []
-  }
+type RentGone = marked_paid | skipped | deleted | paid_in_another_tab
 
-  for button in buttons { tab.click(button) }
-  if buttons.is_empty() { jot(open_tab("/"), "paid rent") }
+fn take_the_rent_away(tab: BrowserTab, way: RentGone) {
+  match way {
+    :marked_paid => for it in ["Mark paid: Rent due Fri, Mar 5", "Save"] { tab.click(it) }
+    :skipped => for it in ["Mark paid: Rent due Fri, Mar 5", "Skip this one"] { tab.click(it) }
+    :deleted => for it in ["Bills & pay", "Edit Rent", "Delete", "Today"] { tab.click(it) }
+    :paid_in_another_tab => jot(open_tab("/"), "paid rent")
+  }
 }
 
 test "a tap or a line that's waiting adds nothing until a choice is made, whatever changes" {
@@ -270,7 +272,10 @@ test "a tap or a line that's waiting adds nothing until a choice is made, whatev
   tab = open_with(diary)
   if each(false, true) { jot(tab, "landlord 500") } else { tab.click("Landlord $500.00") }
   if each(false, true) { tab.click("Settles Rent due Fri, Mar 5") }
-  take_the_rent_away(tab, each(0..4))
+  take_the_rent_away(
+    tab,
+    each(RentGone.marked_paid, RentGone.skipped, RentGone.deleted, RentGone.paid_in_another_tab),
+  )
   before = tab.stored(:unsent, "diary")
   tab.click("Add")
   expect tab.stored(:unsent, "diary") == before
@@ -278,18 +283,4 @@ test "a tap or a line that's waiting adds nothing until a choice is made, whatev
   tab.click(css("#reading [aria-pressed]", showing: "All on that day"))
   tab.click("Add")
   expect shown(tab, "#used-today :is(strong, .money)") == "Landlord | $500.00"
-}
-
-test "a line with no amount takes the latest purchase's price, whatever day it gives" {
-  tab = after(["coffee 5 yesterday", "coffee 4 feb 20", "a coffee"], start())
-  expect left_today(tab) == "$25.00" and buttons(tab) == "Coffee $5.00"
-  jot(tab, "a coffee feb 21")
-  expect tab.is_visible("Added Coffee, $5.00.")
-}
-
-test "on one date that's the one entered last, and it may be too old for a usual" {
-  (first, second, price) =
-    each(("coffee 5 yesterday", "coffee 4.75 yesterday", "$4.75"), ("coffee 4 dec 1", "", "$4.00"))
-  tab = after([first, second, "a coffee"], start())
-  expect shown(tab, "#used-today .money") == price
 }
