@@ -100,7 +100,7 @@ test "a sample that has been changed is discarded only after a yes" {
   expect tab.is_visible("Find your number")
 }
 
-test "any kind of change counts, unless it's undone" {
+test "any kind of change makes the sample ask before it's discarded, unless it's undone" {
   set_time_limit(120s)
   tab = open_tab("/")
   tab.click("Look around a sample diary")
@@ -152,7 +152,7 @@ test "every screen fits a small phone, even with long names and large sums" {
   }
 }
 
-test "so do the longest choices for a line" {
+test "the longest choices for a line fit a small phone" {
   tab = start()
   tab.resize(340, 700)
   add_bill(tab, "Donaudampfschifffahrtsgesellschaft", "100", "2027-03-02", rhythm: "Every week")

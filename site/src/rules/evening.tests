@@ -31,7 +31,11 @@ test "going over is measured from this morning's level" {
   expect Plan(diary, march(1)).overspent() == 24_59
 }
 
-test "so it's just what a purchase passes today's number by" (dollars: u8, cents: u8, rent: u8) {
+test "with evening on, going over is just what a purchase passes today's number by" (
+  dollars: u8,
+  cents: u8,
+  rent: u8,
+) {
   var diary = evened_diary(balance: each(100_00, 800_00), rent: Int(rent) * 10_00)
   (before, price) = (Plan(diary, march(1)), Int(dollars) * 100 + cents)
   diary.apply(:record(purchase("shoes", price, march(1))))

@@ -22,7 +22,7 @@ test "a line that only looks like a bill is asked about" {
   expect meanings("rent 500 feb 5") == "? all Rent, 1d, 7d"
 }
 
-test "a passing likeness gets in the way only while the bill has money set aside" {
+test "a passing likeness to a bill is asked about only while the bill has money set aside" {
   var diary = simple_diary()
   expect meanings("rent bike 12") == "? all Rent, part Rent, 1d, 7d"
   expect meanings("+500 rent") == "in 50000"
@@ -31,7 +31,7 @@ test "a passing likeness gets in the way only while the bill has money set aside
   expect meanings("sofa 500", diary: diary) == "1d, 7d, all Rent"
 }
 
-test "while money is kept, so does a likeness to any bill before the payday that's named" {
+test "while money is kept, a likeness to any bill before the payday that's named is asked about" {
   var diary = evened_diary()
   diary.apply(:add(:bill, terms("Gym", 9_00, march(24), rhythm: :once)))
   diary.apply(:add(:bill, terms("Dentist", 8_00, march(25), rhythm: :once)))
@@ -43,7 +43,7 @@ test "while money is kept, so does a likeness to any bill before the payday that
   expect meanings(each("gym socks 4", "socks 9"), diary: diary).starts_with("1d, 7d")
 }
 
-test "with a warning, that's the payday which the warning names" {
+test "with a warning, a likeness to any bill before the payday that it names is asked about" {
   var diary = evened_diary()
   diary.apply(:add(:bill, terms("Tuition", 9000_00, date("2027-06-15"), rhythm: :once)))
   expect meanings("college 9000", diary: diary) == "? all Tuition, 1d, 7d"
@@ -105,7 +105,7 @@ test "a line that fits two bills equally well asks which" {
     == "? all Car insurance, all Home insurance, 1d, 7d"
 }
 
-test "so it does when only one of them has all of the line's words" {
+test "a line that partly fits two bills asks which, even if only one has all of its words" {
   var diary = with_like_names()
   diary.apply(:add(:bill, terms("Car wash club", 90_00, march(4))))
   expect settled_at_once("car wash 90", diary: diary) is none
@@ -128,14 +128,14 @@ test "a bill that has just been paid isn't paid again without asking" {
   expect meanings("rent 500", diary: diary, today: march(31)) == "all Rent, 1d, 7d"
 }
 
-test "nor is one whose part payments have come to all of it" {
+test "a bill whose part payments have come to all of it isn't settled without asking" {
   var diary = simple_diary()
   diary.apply(:record(rent_payment(50_00, settles: false)))
   diary.apply(:correct(2, rent_payment(500_00, settles: false)))
   expect meanings("paid rent", diary: diary, today: march(35)) == "? all Rent"
 }
 
-test "nor is a one-off bill" {
+test "a line asks about a one-off bill that has just been paid, but not weeks later" {
   var diary = simple_diary()
   diary.apply(:add(:bill, terms("Dentist", 80_00, march(2), rhythm: :once)))
   diary.apply(:record(readings_of("dentist", diary, march(1)).options[0].entry))
@@ -152,7 +152,7 @@ test "a line settles a bill at once from half its usual gap before its day" {
   }
 }
 
-test "it has to be nearer to that day than to the last payment that settled the bill" {
+test "a line settles a bill at once only if it's nearer to the due day than to the last payment" {
   var diary = Diary(800_00, march(-30))
   diary.apply(:add(:bill, terms("Rent", 500_00, date("2027-01-05"))))
   for day in [march(-30), march(1)] { diary.apply(:record(diary.next_dues(:bill)[0].payment(day))) }
@@ -307,7 +307,7 @@ test "a purchase near a bill's day, with its name or its amount, may have been t
   expect possible_payments(Plan(diary, march(1)).bills[0], diary).map(it => it.0) == [3]
 }
 
-test "so may the payment of a bill that was deleted and then listed again" {
+test "the payment of a bill that was deleted may have paid the one that's listed in its place" {
   var diary = simple_diary()
   diary.apply(:record(rent_payment(500_00)))
   diary.apply(:remove(:bill, 1))
@@ -315,7 +315,7 @@ test "so may the payment of a bill that was deleted and then listed again" {
   expect possible_payments(Plan(diary, march(1)).bills[0], diary).map(it => it.0) == [2]
 }
 
-test "its name is enough, but another bill's payment is never offered" {
+test "a purchase with just a bill's name may have paid it, but another bill's payment can't have" {
   var diary = simple_diary()
   diary.apply(:add(:bill, terms("Loan", 500_00, march(2))))
   diary.apply(:record(purchase("the rent", 480_00, march(1))))

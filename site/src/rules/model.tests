@@ -63,7 +63,7 @@ test "after every change, the plan agrees with a day-by-day model" (
 }
 
 // Drawn bills soon outrun drawn pay, so this starts from a wage that leaves something to even out.
-test "so it does with evening on, and a steady wage" (
+test "the plan agrees with the model with evening on, and a steady wage" (
   balance: Cents,
   wage: Cents,
   bills: Drafts,
@@ -76,7 +76,7 @@ test "so it does with evening on, and a steady wage" (
 
 // Drawn steps seldom work on one turn for long, so this tries every short run that does. The bill
 // is reserved in full if it's due before payday, and otherwise in part.
-test "so it does after any four steps on one turn of a bill" {
+test "the plan agrees with the model after any four steps on one turn of a bill" {
   set_time_limit(120s)
   choices: List<Step> = [
     :pay(0, 0, 120_00, false, false), :pay_in_full(0, 0), :correct(0, 90_00, true),
@@ -91,7 +91,7 @@ test "so it does after any four steps on one turn of a bill" {
 }
 
 // The turn is settled in full, for less or by a skip, or is closed after its parts have paid it.
-test "so it does after any two changes to a turn that was paid in parts" {
+test "the plan agrees with the model after any two changes to a turn that was paid in parts" {
   set_time_limit(120s)
   choices: List<Step> = [
     :erase(0),

@@ -77,7 +77,7 @@ test "marks in a line or in a bill's name change nothing about how it's read" (
   }
 }
 
-test "nor do they hide a purchase that may have paid the bill" (
+test "marks in a name don't hide a purchase that may have paid the bill" (
   in_note: Marking,
   in_name: Marking,
 ) {

@@ -24,7 +24,7 @@ test "three steady payments are a pattern, in whatever order they were jotted" {
   expect found(with_gym([(-85, 900), (-53, 950), (-23, 1000)])) == "1000 monthly 2027-03-05"
 }
 
-test "two are enough if they're equal and a month apart" {
+test "two payments are a pattern if they're equal and a month apart" {
   expect found(with_gym([(-54, 999), (-23, 999)])) == "999 monthly 2027-03-05"
   expect found(with_gym([(-54, 998), (-23, 999)])) == ""
   expect found(with_gym([(-7, 999), (0, 999)])) == ""
@@ -51,19 +51,19 @@ test "a pattern that has lapsed isn't offered" {
   expect found(diary, today: march(12)) != "" and found(diary, today: march(13)) == ""
 }
 
-test "nor is one that's a bill already" {
+test "a pattern that's a bill already isn't offered" {
   var diary = with_gym([(-54, 999), (-23, 999)])
   diary.apply(:add(:bill, terms("The GYM", 999, march(5))))
   expect found(diary) == ""
 }
 
-test "whatever marks either name has" {
+test "a pattern that's a bill already isn't offered, whatever marks the bill's name has" {
   var diary = with_gym([(-54, 999), (-23, 999)])
   diary.apply(:add(:bill, terms(each("“Gym”", "(gym)", "Gym'"), 999, march(5))))
   expect found(diary) == ""
 }
 
-test "one that an earlier version saved as declined stays declined" {
+test "a pattern that an earlier version saved as declined stays declined" {
   (note, saved_key) = each(("Mom’s gym", "mom’s gym"), ("The (Gym)", "(gym)"))
   var diary = simple_diary()
   for day in [-54, -23] { diary.apply(:record(purchase(note, 999, march(day)))) }
@@ -72,7 +72,7 @@ test "one that an earlier version saved as declined stays declined" {
   expect found(diary) == ""
 }
 
-test "even if its name had a semicolon, which a line now drops" {
+test "a pattern stays declined even if its name had a semicolon, which a line now drops" {
   var diary = with_gym([(-54, 999), (-23, 999)])
   diary.apply(:stop_suggesting("gym;"))
   expect found(diary) == ""
@@ -115,6 +115,6 @@ test "a monthly pattern is for the month's last day just if each of its payments
   }
 }
 
-test "a quarterly one stays quarterly" {
+test "a quarterly pattern on months' last days stays quarterly" {
   expect found(with_gym([(-181, 999), (-90, 999), (0, 999)])) == "999 quarterly 2027-05-28"
 }

@@ -21,7 +21,7 @@ test "a usual has two purchases in the 60 days that end today" {
   expect offered(bought([("Tea", 1), ("Tea", 2)])) == ""
 }
 
-test "names are compared as they are to find a price" {
+test "a usual's names are compared as they are to find a missing price" {
   expect offered(bought([("CAFÉ", 0), ("My café", 1)])) == "My café"
   expect offered(bought([("Coffee", 0), ("Iced coffee", 1)])) == ""
 }
@@ -37,7 +37,7 @@ test "money in and a bill's payments aren't purchases" {
   expect offered(diary_of([gift, gift, part, part, purchase("Rent", 20_00, march(1))])) == ""
 }
 
-test "the latest is the one with the last date, and then the one entered last" {
+test "a usual's latest purchase is the one with the last date, and then the one entered last" {
   var diary = diary_of([
     purchase("Tea", 1_00, march(0)),
     purchase("TEA", 2_00, march(0), days: 7),
@@ -49,7 +49,7 @@ test "the latest is the one with the last date, and then the one entered last" {
   expect find_usuals(diary, march(1)) == [latest]
 }
 
-test "the four with the most purchases are offered, and a tie goes to the later" {
+test "the four usuals with the most purchases are offered, and a tie goes to the later" {
   diary = bought([
     ("Tea", -9), ("Tea", -9), ("Tea", -9), ("Bus", -1), ("Bus", 1), ("Gum", 0), ("Jam", 0),
     ("Pie", 0), ("Pie", -2), ("Jam", -2), ("Gum", -2), ("Gum", -70),

@@ -92,9 +92,11 @@ fn rescued(saved: Str) -> List<u8> {
   tab.downloads()[0].body
 }
 
-test "and its text can be downloaded" { expect rescued("damaged") == "damaged".bytes }
+test "the text of a saved diary that can't be read can be downloaded" {
+  expect rescued("damaged") == "damaged".bytes
+}
 
-test "byte for byte, however it was damaged" {
+test "a saved diary is downloaded byte for byte, however it was damaged" {
   whole = `{"diary":` + rent_settled_twice + `}`
   saved = each(
     whole[..200],

@@ -39,7 +39,7 @@ test "a line can be carried on to the next turns, and one Undo takes it all back
   expect receipt(tab) == at_the_start
 }
 
-test "so can Mark paid" {
+test "Mark paid can carry a payment on to the next turn, and one Undo takes it all back" {
   tab = start_with_weekly_rent()
   tab.click("Mark paid: Rent due tomorrow")
   tab.type("Amount", "200")
@@ -97,7 +97,7 @@ test "Mark paid carries on from the turn that's marked, and takes the balance in
   expect shown(tab, "#set-aside small") == "Due tomorrow"
 }
 
-test "its tick counts only while it shows, and not for a skip" {
+test "Mark paid's tick to carry on counts only while it shows, and not for a skip" {
   tab = start_with_weekly_rent()
   tab.click("Mark paid: Rent due tomorrow")
   tab.type("Amount", "200")

@@ -105,7 +105,7 @@ test "a mark on a bill's name doesn't hide it" {
   expect receipt(tab) == "$24.00 | $216.00 | $530.00 | $770.00"
 }
 
-test "nor does it stop a line from settling the bill, or make a bill of another word" {
+test "a mark on a bill's name doesn't stop a line from settling it, and “parent” isn't “rent”" {
   tab = start_with_rent()
   add_bill(tab, "Mom's loan", "60", "2027-03-08")
   (line, expected) = each(
@@ -176,7 +176,7 @@ test "the question names every bill that fits equally" {
     == "This looks like Car insurance or Home insurance. Choose how to count it."
 }
 
-test "it does so however they tie, and leaves out one that fits less well" {
+test "the question names the bills that tie in any way, and leaves out one that fits less well" {
   var diary = simple_diary()
   for (name, day) in [("Car insurance", 2), ("Home insurance", 6), ("Pet insurance", 8)] {
     diary.apply(:add(:bill, terms(name, 90_00, march(day))))
@@ -208,7 +208,7 @@ test "beside a bill's choices, a purchase says that it leaves the bill unpaid" {
   ]
 }
 
-test "every purchase says so beside a bill, however it's spread, and none does otherwise" {
+test "a purchase says that it leaves a bill unpaid just when one is offered, however it's spread" {
   tab = start_with_rent()
   add_bill(tab, "Car insurance", "90", "2027-03-08")
   for (line, has_bill) in [

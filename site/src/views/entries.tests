@@ -129,7 +129,7 @@ test "deleting or lowering a part payment of a settled bill sets the rest aside 
     and receipt(tab) == "$30.00 | $270.00 | $0.00 | $300.00"
 }
 
-test "so it does if the bill was settled for less, though raising the part doesn't" {
+test "deleting a part payment reopens a bill that was settled for less, but raising it doesn't" {
   tab = with_part_paid()
   jot(tab, "rent 250")
   for button in ["Settles Rent due Fri, Mar 5", "Add"] { tab.click(button) }
@@ -147,7 +147,7 @@ test "a turn that was skipped stays skipped when its part payment is deleted" {
   expect receipt(tab) == "$80.00 | $720.00 | $0.00 | $800.00"
 }
 
-test "one that was closed after its parts had paid it is no skip, and is owed again" {
+test "a turn that was closed after its parts had paid it is no skip, so lowering one reopens it" {
   tab = with_part_paid()
   change_oldest(tab, amount: "500")
   for button in ["Mark paid: Rent due Fri, Mar 5", "Save"] { tab.click(button) }

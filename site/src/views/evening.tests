@@ -7,14 +7,14 @@ const switch = "Even out my paychecks"
 
 fn note(tab: BrowserTab) -> Text { shown(tab, "#evening") }
 
-test "the switch starts off, and says what it would keep" {
+test "evening starts off, and says what it would keep" {
   tab = start(balance: "800")
   add_bill(tab, "Rent", "950", "2027-03-12")
   expect not tab.is_checked(switch) and receipt(tab) == "$80.00 | $720.00 | $0.00 | $800.00"
   expect note(tab) == "It would keep $445.90 for later."
 }
 
-test "on, it says what's kept, until when and for what, and outlasts a reload" {
+test "evening says what's kept, until when and for what, and outlasts a reload" {
   tab = start_evened()
   tab.reload()
   expect tab.is_checked(switch)
@@ -28,13 +28,13 @@ test "on, it says what's kept, until when and for what, and outlasts a reload" {
   expect tab.texts(css("#days .money")) == List<Text>.filled(10, "$35.41")
 }
 
-test "it can be undone, or switched off again" {
+test "switching evening on can be undone, or it can be switched off again" {
   tab = start_evened()
   tab.click(each("Undo", "Undo the last change", switch))
   expect not tab.is_checked(switch) and left_today(tab) == "$80.00"
 }
 
-test "another tab follows the switch" {
+test "another tab follows the switch for evening" {
   first = start_evened()
   second = open_tab("/")
   second.click(switch)
@@ -49,7 +49,7 @@ test "a line's preview follows the evened plan" {
   expect receipt(tab) == "$30.91 | $318.69 | $0.00 | $445.90 | $795.50"
 }
 
-test "so do going over and tomorrow's number" {
+test "going over and tomorrow's number follow the evened plan" {
   tab = start_evened()
   jot(tab, "shoes 60")
   expect receipt(tab) == "$0.00 | $309.06 | $0.00 | $430.94 | $740.00"
@@ -106,7 +106,7 @@ test "a yearly bill is saved for" {
   expect receipt(tab) == "$44.44 | $399.96 | $0.00 | $55.60 | $500.00"
 }
 
-test "with no bill to name, it only says how long the money has to last" {
+test "with no bill to name, evening only says how long the money has to last" {
   tab = start(balance: "800", pay: "140")
   tab.click(switch)
   expect note(tab) == "$682.00 is kept for later, to last until Mar 23, 2028."
@@ -148,7 +148,7 @@ test "with no later payday, nothing is kept" {
   expect note(tab) == "Nothing is kept, since no later payday is listed."
 }
 
-test "it fits a small phone, even with a long name and large sums" {
+test "evening fits a small phone, even with a long name and large sums" {
   tab = start(balance: "9,876,543.21")
   tab.resize(340, 700)
   add_bill(tab, "Donaudampfschifffahrtsgesellschaftskapitän", "123456.78", "2027-05-05")

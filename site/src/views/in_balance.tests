@@ -93,7 +93,7 @@ test "a bill that was due by the balance is asked about, and a yes leaves the mo
   expect receipt(tab) == "$50.00 | $250.00 | $0.00 | $300.00"
 }
 
-test "a bill that was left unticked can still be jotted without coming out again" {
+test "a bill that wasn't ticked when the bank was matched can be jotted without coming out again" {
   tab = days_later(start_with_rent(), 5)
   tab.click("My bank says otherwise")
   tab.type("Money you have now", "300")
@@ -104,7 +104,7 @@ test "a bill that was left unticked can still be jotted without coming out again
   expect receipt(tab) == "$60.00 | $240.00 | $0.00 | $300.00"
 }
 
-test "a line shows what it will leave only once it's answered" {
+test "a line shows what it will leave only once the question about the balance is answered" {
   tab = matched_on_payday()
   tab.type("What did you spend?", "got paid")
   expect shown(tab, "#understood") == "Paycheck, $1,000.00, today" and shown(tab, "#effect") == ""
@@ -112,7 +112,7 @@ test "a line shows what it will leave only once it's answered" {
   expect shown(tab, "#effect") == "Leaves $78.58 today, $78.58 tomorrow"
 }
 
-test "a skip isn't asked about" {
+test "a skip isn't asked whether the balance has it" {
   tab = matched_on_payday()
   for button in ["Got it: Paycheck due today", "Skip this one"] { tab.click(button) }
   expect money_left(tab) == "$1,100.00" and not tab.is_visible("Has your pay come in?")
@@ -289,7 +289,7 @@ test "only its Edit form can put a purchase on the balance's own day in the bala
   expect receipt(tab) == "$30.00 | $270.00 | $0.00 | $300.00"
 }
 
-test "the answer can be changed in the Edit form of pay that's dated later" {
+test "the answer about the balance can be changed in the Edit form of pay that's dated later" {
   tab = days_later(matched_on_payday(), 1)
   jot(tab, "got paid")
   expect money_left(tab) == "$1,100.00"
@@ -303,7 +303,7 @@ test "the answer can be changed in the Edit form of pay that's dated later" {
   }
 }
 
-test "the answer can still be changed once the payday has been moved or deleted" {
+test "the answer about the balance can still be changed once the payday is moved or deleted" {
   tab = days_later(matched_on_payday(), 1)
   jot(tab, "got paid")
   for button in [lacks_it, "Add", "Bills & pay", "Edit Paycheck"] { tab.click(button) }
@@ -321,7 +321,7 @@ test "pay that was due and came after the balance has no checkbox in its Edit fo
   expect tab.count(css("dialog [type=checkbox]")) == 0
 }
 
-test "correcting the date to a later one keeps the answer" {
+test "correcting the date to a later one keeps the answer about the balance" {
   tab = days_later(matched_on_payday(), 1)
   jot(tab, "got paid yesterday")
   for button in [has_it, "Add", "Diary", "Edit Paycheck, yesterday"] { tab.click(button) }

@@ -157,7 +157,7 @@ test "a line that hasn't been added outlasts a look at another screen" {
   expect tab.value("What did you spend?") == "paid half of rent 250"
 }
 
-test "so does all that was chosen for it, until the diary is erased" {
+test "what was chosen for a line outlasts a look at another screen, until the diary is erased" {
   tab = start_with_rent()
   tab.type("What did you spend?", "rent 250")
   for choice in [
@@ -193,7 +193,7 @@ test "a line with a sum is refused, and asks for the total" {
   }
 }
 
-test "other lines with a + or a spare number are still added" {
+test "a line with a + or a spare number is added if it has no sum" {
   tab = start_with_rent()
   for (line, money) in [
     ("bus 42 2.75", "$797.25"),

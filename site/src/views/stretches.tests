@@ -39,7 +39,7 @@ test "with evening on, each stretch has its level, and the caption says so" {
   expect tab.is_visible("Each paycheck less its bills, with nothing carried over")
 }
 
-test "one that can't be met says how short it is, and the next has to make that up" {
+test "a stretch that can't be met says how short it is, and the next has to make that up" {
   tab = start_evened(rent: "0")
   add_bill(tab, "Tuition", "4000", "2027-04-15", rhythm: "Just once")
   tab.click("Bills & pay")
@@ -47,7 +47,7 @@ test "one that can't be met says how short it is, and the next has to make that 
     == "$0.00 a day | $0.00 a day | $200.00 short | $57.14 a day"
 }
 
-test "a shortfall has to be made up too, in the stretch whose bill it's for" {
+test "a shortfall has to be made up in the stretch whose bill it's for" {
   tab = start_evened(balance: "100", rent: "1200")
   tab.click("Bills & pay")
   expect shown(tab, "#stretches li:first-child strong") == "$100.00 short"

@@ -20,7 +20,7 @@ test "a recurring payment is offered, and is set aside only once it's accepted" 
   expect shown(tab, ".suggestion") == ""
 }
 
-test "one that's declined changes nothing, and isn't offered again" {
+test "a pattern that's declined changes nothing, and isn't offered again" {
   tab = start_with_pattern()
   tab.click("No, it isn't: Streaming")
   tab.reload()

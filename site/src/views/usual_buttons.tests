@@ -42,7 +42,7 @@ test "a usual goes when a purchase is 60 days old" {
   expect has_examples(tab) and buttons(tab) == ""
 }
 
-test "one that's older makes no usual" {
+test "a purchase that's already 60 days old makes no usual" {
   tab = after(["coffee 4 dec 31", "coffee 4.50 yesterday"], start())
   expect has_examples(tab) and buttons(tab) == ""
 }
@@ -65,14 +65,14 @@ fn with_five_usuals() -> BrowserTab {
 
 const top_four = "Apples $2.00 | Bus $2.00 | Lunch $2.00 | Tea $2.00"
 
-test "four are offered, in an order that a tap doesn't change" {
+test "four usuals are offered, in an order that a tap doesn't change" {
   tab = with_five_usuals()
   expect buttons(tab) == top_four
   tab.click("Lunch $2.00")
   expect buttons(tab) == top_four and left_today(tab) == "$28.00"
 }
 
-test "they follow a deletion, and its Undo" {
+test "the usuals follow a deletion, and its Undo" {
   tab = with_five_usuals()
   for button in ["Diary", "Edit Tea, Sun, Feb 21", "Delete", "Today"] { tab.click(button) }
   expect buttons(tab) == "Apples $2.00 | Bus $2.00 | Lunch $2.00 | Soda $2.00"
@@ -80,7 +80,7 @@ test "they follow a deletion, and its Undo" {
   expect buttons(tab) == top_four
 }
 
-test "the alphabet ignores capitals and accents" {
+test "the usuals' alphabetical order ignores capitals and accents" {
   lines: List<Text> = ["ZOO 1", "eggs 1", "éclair 1", "EXAM 1"]
   expect buttons(after(lines + lines, start()))
     == "éclair $1.00 | Eggs $1.00 | EXAM $1.00 | ZOO $1.00"
@@ -139,7 +139,7 @@ test "two tabs tap into one diary, each at the price that it shows" {
   expect left_today(first) == "$11.00" and left_today(second) == "$11.00"
 }
 
-test "four long names fit a small phone" {
+test "four usuals with long names fit a small phone" {
   set_time_limit(120s)
   tab = start()
   tab.resize(340, 700)
@@ -190,7 +190,7 @@ test "a usual that may be a reserved bill is asked about, and then pays it once"
   expect receipt(tab) == "$30.00 | $270.00 | $500.00 | $800.00"
 }
 
-test "it's a purchase once that's chosen, and the next tap asks again" {
+test "a usual that may be a bill is a purchase once that's chosen, and the next tap asks again" {
   tab = with_landlord_tapped()
   tab.click("All on that day (a purchase, leaving the bill unpaid)")
   tab.click("Add")
@@ -199,7 +199,7 @@ test "it's a purchase once that's chosen, and the next tap asks again" {
   expect receipt(tab) == "$0.00 | $0.00 | $500.00 | -$200.00 | $300.00"
 }
 
-test "the question can be dropped, and its choice goes with it" {
+test "the question about a tap can be dropped, and its choice goes with it" {
   tab = with_landlord_tapped()
   tab.click("Settles Rent due Fri, Mar 5")
   match each("button", "line", "tap") {
@@ -212,7 +212,7 @@ test "the question can be dropped, and its choice goes with it" {
   expect shown(tab, "#waiting") == "" and receipt(tab) == "$25.50 | $270.00 | $500.00 | $795.50"
 }
 
-test "a usual that has been made a bill is asked about too" {
+test "a usual that has been made a bill is asked about" {
   tab = open_tab("/")
   for button in ["Look around a sample diary", "Make it a bill: Climbing gym"] { tab.click(button) }
   before = receipt(tab)
