@@ -37,7 +37,7 @@ pub table Problem   | message: Str {
 // Takes out the spread, the day and then the amount, which leaves the note. Every refusal is here.
 pub fn read_line(text: Str, today: Date) -> Line fails Problem {
   if has_sum(text) { fail Problem.sum }
-  if count_purchases(text, today) > 1 { fail Problem.several_purchases }
+  if has_several_purchases(text, today) { fail Problem.several_purchases }
 
   var words = Words(without_commas_in_dates(text, today))
   if words.has(keys => phrases.date_with_year(keys, today)) { fail Problem.year }
@@ -83,9 +83,9 @@ fn has_sum(text: Str) -> Bool {
   false
 }
 
-// Counts the pieces of a line that are a name followed by a number, once every day and spread is
+// Whether two pieces of a line are each a name followed by a number, once every day and spread is
 // left out.
-fn count_purchases(text: Str, today: Date) -> Int {
+fn has_several_purchases(text: Str, today: Date) -> Bool {
   var count = 0
   for index, piece in pieces(text) {
     from = if index == 0 { first_place_for_day(piece, today) } else { 0 }
@@ -94,9 +94,10 @@ fn count_purchases(text: Str, today: Date) -> Int {
       .filter(word => not is_filler(word))
     last = telling.last() else continue
     if is_number(last) and telling.any(word => not is_number(word)) { count += 1 }
+    if count == 2 { return true }
   }
 
-  count
+  false
 }
 
 // Parts a line's words at each semicolon or "and", and at each comma that isn't inside an amount.
